@@ -1,0 +1,157 @@
+// One spinning coin. Lengths are in micrometers, speeds in micrometers a second, and masses in
+// grams, which puts energy in femtojoules.
+//
+// The coin's wobble is a store of energy that only ever runs down. The drumhead drains it, and it
+// pays for any speed that the coin can't get by rolling downhill. As it empties, the coin leans
+// lower and its rim runs round faster, until it lies flat.
+import ./meter { ms_per_tick, ticks_per_second }
+import ./mint { Kind }
+import ./toss { Toss, Turning, most_spin }
+import ./vector { Vector }
+
+pub const drum_radius = 130_000
+
+// A tilt runs from 0, which is flat, to this, which is on edge.
+pub const upright = 1_000_000
+
+// A phase of this much is once round the coin's rim.
+pub const full_turn = 1_000_000
+
+// How fast the head drains a wobble, in thousandths of the usual rate. It's slack in the middle.
+pub const drain_at_center = 1200
+pub const drain_at_hoop = 750
+
+// These three set how a coin wanders. They're accelerations in thousandths, for each unit of its
+// distance from the center, or for the drag, of its speed.
+const sag = 450
+const swirl = 850
+const drag = 1500
+
+const gravity = 9_810_000
+
+// `wait` is how many ticks remain until the coin lands.
+pub type Coin {
+  pub readonly kind: Kind,
+  pub readonly wait: Int,
+  pub readonly position: Vector,
+  pub readonly velocity: Vector,
+  pub readonly wobble: Int,
+  pub readonly phase: Int,
+  turning: Turning,
+}
+  claim @wait >= 0 and 0 <= @wobble <= full_wobble(@kind)
+  claim if @wobble == 0 { @wait == 0 and @velocity == Vector {} }
+  claim is_on_drum(@kind, @position)
+
+pub fn Coin.new(toss: Toss) -> Coin {
+  claim result.kind == toss.kind and result.wait == toss.landing and result.wobble > 0
+
+  Coin {
+    kind: toss.kind,
+    wait: toss.landing,
+    position: Vector { x: toss.spot.x * 1000, y: toss.spot.y * 1000 },
+    velocity: Vector {},
+    wobble: full_wobble(toss.kind) / most_spin * toss.spin,
+    phase: 0,
+    turning: toss.turning,
+  }
+}
+
+pub fn radius_of(kind: Kind) -> Int { kind.radius_mm * 1000 }
+
+// The energy that it takes to stand a coin on its edge.
+pub fn full_wobble(kind: Kind) -> Int { kind.grams * gravity * radius_of(kind) }
+
+fn is_on_drum(kind: Kind, position: Vector) -> Bool {
+  room = drum_radius - radius_of(kind)
+  position.length_squared() <= room * room
+}
+
+pub fn Coin.has_landed(self) -> Bool { @wait == 0 }
+pub fn Coin.is_spinning(self) -> Bool { @wait == 0 and @wobble > 0 }
+pub fn Coin.is_flat(self) -> Bool { @wobble == 0 }
+
+pub fn Coin.tilt(self) -> Int { @wobble.ceil_div(full_wobble(@kind) / upright) }
+
+// All that the coin has: its wobble, its speed, and its height on the sagging head.
+pub fn Coin.energy(self) -> Int { @wobble + travel_energy(@kind, @position, @velocity) }
+
+pub fn travel_energy(kind: Kind, position: Vector, velocity: Vector) -> Int {
+  kind.grams * (velocity.length_squared() / 2 + position.length_squared() * sag / 2000)
+}
+
+// How far round its rim the coin rolls in a tick. As for Euler's disk, that goes as one over the
+// square root of its radius times its tilt.
+pub fn whirl(kind: Kind, tilt: Int) -> Int {
+  // The last sliver of tilt would otherwise send the rate off to infinity.
+  70_000_000 / (kind.radius_mm * max(tilt, 2500)).isqrt()
+}
+
+// Moves the coin on by one tick.
+pub fn Coin.advance(edit self) {
+  claim @kind == old @kind and @wait == max(old @wait - 1, 0)
+  claim if old @is_spinning() { @wobble < old @wobble and @energy() < old @energy() }
+  claim if not old @is_spinning() { @wobble == old @wobble and @energy() == old @energy() }
+  claim if old @is_flat() { identical(self, old self) }
+
+  if @wait > 0 {
+    @wait -= 1
+  } else if @wobble > 0 {
+    @phase += whirl(@kind, @tilt()) * @turning.sign
+    @roll()
+  }
+}
+
+fn Coin.roll(edit self) {
+  proved require @is_spinning()
+
+  var velocity = @velocity.plus(@acceleration().scaled(1, ticks_per_second))
+  var position = @position.plus(velocity.scaled(1, ticks_per_second))
+  if not is_on_drum(@kind, position) {
+    velocity = @velocity.scaled(-1, 2)
+    position = @position
+  }
+
+  gain = travel_energy(@kind, position, velocity) - travel_energy(@kind, @position, @velocity)
+  cost = @drain() + max(gain, 0)
+  if cost < @wobble {
+    @position = position
+    @velocity = velocity
+    @wobble -= cost
+  } else {
+    @fall_flat()
+  }
+}
+
+// The sag pulls the coin in, and its spin steers it round, less and less as it leans over.
+fn Coin.acceleration(self) -> Vector {
+  inward = @position.scaled(-sag, 1000)
+  around = @position.turned().scaled(swirl * @turning.sign * @tilt() / upright, 1000)
+  inward.plus(around).minus(@velocity.scaled(drag, 1000))
+}
+
+// What the head takes from the wobble in a tick.
+fn Coin.drain(self) -> Int {
+  claim result > 0
+
+  usual = full_wobble(@kind) * ms_per_tick / @kind.full_spin_ms
+  relief = (drain_at_center - drain_at_hoop) * @position.length() / drum_radius
+  usual / 1000 * (drain_at_center - relief)
+}
+
+fn Coin.fall_flat(edit self) {
+  proved require @is_spinning()
+
+  @wobble = 0
+  @velocity = Vector {}
+}
+
+// The soonest and the latest that a coin can fall, in ticks after it lands, if nothing touches it.
+pub fn lifetime_alone(toss: Toss) -> (Int, Int) {
+  usual = usual_lifetime(toss)
+  (usual * 1000 / drain_at_center, usual * 1000 / drain_at_hoop)
+}
+
+pub fn usual_lifetime(toss: Toss) -> Int {
+  toss.kind.full_spin_ms * toss.spin / most_spin / ms_per_tick
+}
