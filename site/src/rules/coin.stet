@@ -27,6 +27,9 @@ const sag = 450
 const swirl = 850
 const drag = 1500
 
+// A jolt of this speed would knock down even a coin that's on edge.
+const felling_jolt = 700_000
+
 const gravity = 9_810_000
 
 // `wait` is how many ticks remain until the coin lands.
@@ -74,9 +77,13 @@ pub fn Coin.is_flat(self) -> Bool { @wobble == 0 }
 pub fn Coin.tilt(self) -> Int { @wobble.ceil_div(full_wobble(@kind) / upright) }
 
 // All that the coin has: its wobble, its speed, and its height on the sagging head.
-pub fn Coin.energy(self) -> Int { @wobble + travel_energy(@kind, @position, @velocity) }
+pub spec fn Coin.energy(self) -> Int {
+  speed_squared = @velocity.x * @velocity.x + @velocity.y * @velocity.y
+  distance_squared = @position.x * @position.x + @position.y * @position.y
+  @wobble + @kind.grams * (speed_squared / 2 + distance_squared * sag / 2000)
+}
 
-pub fn travel_energy(kind: Kind, position: Vector, velocity: Vector) -> Int {
+fn travel_energy(kind: Kind, position: Vector, velocity: Vector) -> Int {
   kind.grams * (velocity.length_squared() / 2 + position.length_squared() * sag / 2000)
 }
 
@@ -85,6 +92,12 @@ pub fn travel_energy(kind: Kind, position: Vector, velocity: Vector) -> Int {
 pub fn whirl(kind: Kind, tilt: Int) -> Int {
   // The last sliver of tilt would otherwise send the rate off to infinity.
   70_000_000 / (kind.radius_mm * max(tilt, 2500)).isqrt()
+}
+
+// The less wobble a coin has left, the faster it rattles.
+pub proof fn rattle_only_rises(earlier: Coin, later: Coin) {
+  require earlier.kind == later.kind and later.wobble <= earlier.wobble
+  claim whirl(later.kind, later.tilt()) >= whirl(earlier.kind, earlier.tilt())
 }
 
 // Moves the coin on by one tick.
@@ -105,21 +118,40 @@ pub fn Coin.advance(edit self) {
 fn Coin.roll(edit self) {
   proved require @is_spinning()
 
-  var velocity = @velocity.plus(@acceleration().scaled(1, ticks_per_second))
-  var position = @position.plus(velocity.scaled(1, ticks_per_second))
-  if not is_on_drum(@kind, position) {
-    velocity = @velocity.scaled(-1, 2)
-    position = @position
+  velocity = @velocity.plus(@acceleration().scaled(1, ticks_per_second))
+  position = @position.plus(velocity.scaled(1, ticks_per_second))
+  if is_on_drum(@kind, position) {
+    @move(position, velocity, @drain())
+  } else {
+    @move(@position, @velocity.scaled(-1, 2), @drain())
   }
+}
+
+// Changes the coin's velocity by `jolt`, as another coin does. Even a touch that doesn't turn it
+// aside rubs some of its wobble away.
+pub fn Coin.take_jolt(edit self, jolt: Vector) {
+  proved require @is_spinning()
+  claim @energy() < old @energy() and @wobble < old @wobble
+  claim @kind == old @kind and @position == old @position and @has_landed()
+
+  shock = full_wobble(@kind) / felling_jolt * jolt.length()
+  @move(@position, @velocity.plus(jolt), @drain() + shock)
+}
+
+// The wobble pays the toll, and for any energy that the move would add. A coin that can't pay falls
+// flat where it is.
+fn Coin.move(edit self, position: Vector, velocity: Vector, toll: Int) {
+  proved require @is_spinning() and is_on_drum(@kind, position) and toll > 0
 
   gain = travel_energy(@kind, position, velocity) - travel_energy(@kind, @position, @velocity)
-  cost = @drain() + max(gain, 0)
+  cost = toll + max(gain, 0)
   if cost < @wobble {
     @position = position
     @velocity = velocity
     @wobble -= cost
   } else {
-    @fall_flat()
+    @wobble = 0
+    @velocity = Vector {}
   }
 }
 
@@ -137,13 +169,6 @@ fn Coin.drain(self) -> Int {
   usual = full_wobble(@kind) * ms_per_tick / @kind.full_spin_ms
   relief = (drain_at_center - drain_at_hoop) * @position.length() / drum_radius
   usual / 1000 * (drain_at_center - relief)
-}
-
-fn Coin.fall_flat(edit self) {
-  proved require @is_spinning()
-
-  @wobble = 0
-  @velocity = Vector {}
 }
 
 // The soonest and the latest that a coin can fall, in ticks after it lands, if nothing touches it.

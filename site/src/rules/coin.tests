@@ -17,7 +17,7 @@ fn spun_out(toss: Toss) -> (Coin, Int) {
 
 test "a coin's energy is its wobble, its height and its speed" {
   // The wobble is 60% of 8 g × 9.81 m/s² × 14 mm, and the height is 8 g × 0.45/s² × (100 mm)² / 2.
-  expect Coin(ducat_at(60, -80)).energy() == 659_232_000_000 + 18_000_000_000
+  claim Coin(ducat_at(60, -80)).energy() == 659_232_000_000 + 18_000_000_000
   expect travel_energy(:ducat, Vector {}, Vector { x: 30_000, y: 40_000 }) == 10_000_000_000
 }
 

@@ -1,0 +1,129 @@
+// What happens when coins touch.
+import ./coin { Coin, radius_of, upright }
+import ./vector { Vector }
+
+// Directions are vectors of this length.
+const unit = 1000
+
+// Spinning rims fling each other apart at this speed, and by up to `upright_kick` more.
+const least_kick = 30_000
+const upright_kick = 60_000
+
+// Two coins met. They're given by their places in the list, and `speed` is how much the blow
+// changed the speed between them.
+pub data Knock { first: Int, second: Int, place: Vector, speed: Int }
+
+// Two coins that both lie flat have no motion to lose, and don't count.
+pub fn are_touching(a: Coin, b: Coin) -> Bool {
+  reach = radius_of(a.kind) + radius_of(b.kind)
+  a.has_landed()
+    and b.has_landed()
+    and (a.is_spinning() or b.is_spinning())
+    and b.position.minus(a.position).length_squared() <= reach * reach
+}
+
+pub spec fn total_energy(coins: [Coin]) -> Int { coins.sum(coin => coin.energy()) }
+
+// A touch can only take from a coin's wobble, so it never stands a fallen coin up again.
+pub spec fn is_only_slowed(before: Coin, after: Coin) -> Bool {
+  after.kind == before.kind
+    and after.wait == before.wait
+    and after.position == before.position
+    and after.wobble <= before.wobble
+    and (before.is_spinning() or identical(after, before))
+}
+
+// None of the first `count` coins touch each other.
+spec fn are_apart(coins: [Coin], count: Int) -> Bool {
+  every second in 0..count { is_clear(coins, second, second) }
+}
+
+// The coin at `second` touches none of the first `count`.
+spec fn is_clear(coins: [Coin], second: Int, count: Int) -> Bool {
+  every first in 0..count { not are_touching(coins[first], coins[second]) }
+}
+
+// Bounces apart each pair of coins that touch, and returns the blows.
+pub fn settle_contacts(edit coins: [Coin]) -> List<Knock> {
+  // Coins that touch always lose energy overall, and coins that don't are left alone.
+  claim if are_apart(old coins, coins.size) {
+    identical(coins, old coins) and result.is_empty()
+  } else {
+    total_energy(coins) < total_energy(old coins)
+  }
+
+  claim every i in 0..coins.size { is_only_slowed(old coins[i], coins[i]) }
+
+  var knocks = List<Knock>()
+  for second in 0..coins.size {
+    invariant if are_apart(old coins, second) {
+      identical(coins, old coins) and knocks.is_empty()
+    } else {
+      total_energy(coins) < total_energy(old coins)
+    }
+
+    for first in 0..second {
+      invariant if are_apart(old coins, second) and is_clear(old coins, second, first) {
+        identical(coins, old coins) and knocks.is_empty()
+      } else {
+        total_energy(coins) < total_energy(old coins)
+      }
+
+      if not are_touching(coins[first], coins[second]) { continue }
+      knock = bounce_pair(edit coins, first, second)
+      if knock.speed > 0 { knocks.push(knock) }
+    }
+  }
+
+  knocks
+}
+
+fn bounce_pair(edit coins: [Coin], first: Int, second: Int) -> Knock {
+  proved require 0 <= first < second < coins.size and are_touching(coins[first], coins[second])
+  claim total_energy(coins) < total_energy(old coins)
+  claim every i in 0..coins.size { is_only_slowed(old coins[i], coins[i]) }
+
+  (a, b, speed) = collide(coins[first], coins[second])
+  coins[first] = a
+  coins[second] = b
+  Knock { first, second, place: meeting_place(a, b), speed }
+}
+
+// Returns the two coins after the touch, and the speed of the blow.
+fn collide(take a: Coin, take b: Coin) -> (Coin, Coin, Int) {
+  proved require are_touching(a, b)
+  claim result.0.energy() + result.1.energy() < old a.energy() + old b.energy()
+  claim is_only_slowed(old a, result.0) and is_only_slowed(old b, result.1)
+
+  toward_b = direction(a.position, b.position)
+  speed = blow_speed(a, b, toward_b)
+  (jolt_a, jolt_b) = (-share_of(speed, a, b), share_of(speed, b, a))
+  if a.is_spinning() { a.take_jolt(toward_b.scaled(jolt_a, unit)) }
+  if b.is_spinning() { b.take_jolt(toward_b.scaled(jolt_b, unit)) }
+  (a, b, speed)
+}
+
+// Coins part at half the speed at which they met, plus a kick from their spin. If they're already
+// parting, they only scrape.
+fn blow_speed(a: Coin, b: Coin, toward_b: Vector) -> Int {
+  closing = a.velocity.minus(b.velocity).dot(toward_b) / unit
+  if closing < 0 { return 0 }
+  closing * 3 / 2 + least_kick + upright_kick * max(a.tilt(), b.tilt()) / upright
+}
+
+// The lighter coin takes more of a blow. A coin that lies flat grips the head, and takes none.
+fn share_of(speed: Int, coin: Coin, other: Coin) -> Int {
+  if other.is_flat() { return speed }
+  speed * other.kind.grams / (coin.kind.grams + other.kind.grams)
+}
+
+// If one coin is dropped dead on top of another, any direction will do.
+fn direction(from: Vector, to: Vector) -> Vector {
+  gap = to.minus(from)
+  if gap.length() == 0 { Vector { x: unit } } else { gap.scaled(unit, gap.length()) }
+}
+
+fn meeting_place(a: Coin, b: Coin) -> Vector {
+  gap = b.position.minus(a.position)
+  a.position.plus(gap.scaled(a.kind.radius_mm, a.kind.radius_mm + b.kind.radius_mm))
+}
