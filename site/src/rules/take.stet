@@ -1,0 +1,120 @@
+// A take is one whole run of the drum, worked out before it's played. The picture, the sound and
+// the score are all read from it, so they can't disagree.
+import ./coin { Coin, full_wobble }
+import ./contact { Knock, settle_contacts, total_energy }
+import ./toss { Toss }
+
+// Each tick takes at least 1 from a coin's wait or its wobble, so no take has this many frames.
+const never_reached = 2 * full_wobble(:thaler)
+
+pub data TimedKnock { tick: Int, knock: Knock }
+
+// There's a frame for each tick, with a coin for each toss. `endings` has the tick at which each
+// coin falls flat.
+pub type Take {
+  pub readonly tosses: List<Toss>,
+  pub readonly frames: List<List<Coin>>,
+  pub readonly endings: List<Int>,
+  pub readonly knocks: List<TimedKnock>,
+}
+  claim @frames.size > 0 and @endings.size == @tosses.size
+  claim every frame in @frames { frame.size == @tosses.size }
+  // Each coin rattles from its landing until its ending, and at no other time.
+  claim every i, toss in @tosses {
+    toss.landing < @endings[i] < @frames.size and every tick, frame in @frames {
+      frame[i].is_spinning() == (toss.landing <= tick < @endings[i])
+    }
+  }
+  claim every tick in 1..@frames.size { runs_down(@frames[tick - 1], @frames[tick]) }
+
+// From one tick to the next, each spinning coin's wobble falls, and the drum gains no energy.
+spec fn runs_down(before: [Coin], after: [Coin]) -> Bool {
+  after.size == before.size
+    and total_energy(after) <= total_energy(before)
+    and every i, coin in before { follows(coin, after[i]) }
+}
+
+spec fn follows(before: Coin, after: Coin) -> Bool {
+  after.kind == before.kind
+    and after.wait == max(before.wait - 1, 0)
+    and if before.is_spinning() {
+      after.wobble < before.wobble
+    } else {
+      after.wobble == before.wobble
+    }
+}
+
+pub fn Take.new(take tosses: List<Toss>) -> Take {
+  claim result.tosses == old tosses
+  claim terminates
+
+  var coins = tosses.map(toss => Coin(toss))
+  var frames: List<List<Coin>> = [coins]
+  var endings = List.filled(coins.size, 1)
+  var knocks = List<TimedKnock>()
+  while not coins.all(coin => coin.is_flat()) {
+    invariant frames.size > 0 and identical(frames[frames.size - 1], coins)
+    invariant endings.size == tosses.size and every frame in frames { frame.size == tosses.size }
+    invariant every tick in 1..frames.size { runs_down(frames[tick - 1], frames[tick]) }
+    invariant every i, coin in coins {
+      coin.wait == max(tosses[i].landing - (frames.size - 1), 0)
+        and (if coin.is_flat() {
+          tosses[i].landing < endings[i] < frames.size
+        } else {
+          endings[i] == frames.size
+        })
+    }
+
+    invariant every i, toss in tosses {
+      every tick, frame in frames {
+        frame[i].is_spinning() == (toss.landing <= tick < endings[i])
+      }
+    }
+
+    invariant every coin in coins {
+      coin.is_flat() or frames.size + coin.wait + coin.wobble <= never_reached
+    }
+
+    decreases never_reached - frames.size
+
+    tick = frames.size
+    for knock in step(edit coins) { knocks.push(TimedKnock { tick, knock }) }
+    frames.push(coins)
+    put_off(edit endings, coins, tick + 1)
+  }
+
+  Take { tosses, frames, endings, knocks }
+}
+
+// A coin that's still up can't end before `tick`.
+fn put_off(edit endings: [Int], coins: [Coin], tick: Int) {
+  require endings.size == coins.size
+  claim every i, coin in coins {
+    endings[i] == if coin.is_flat() { old endings[i] } else { tick }
+  }
+
+  for i, coin in coins {
+    if not coin.is_flat() { endings[i] = tick }
+  }
+}
+
+fn step(edit coins: [Coin]) -> List<Knock> {
+  claim runs_down(old coins, coins)
+
+  // Contacts come first, so that a coin is heard for at least a tick before it can be knocked down.
+  knocks = settle_contacts(edit coins)
+  for edit coin in coins { coin.advance() }
+  knocks
+}
+
+// The coins at any tick. Before the take they're as it begins, and afterward they lie where they
+// fell.
+pub fn Take.coins_at(self, tick: Int) -> [Coin] { @frames[tick.clamp(0, @frames.size - 1)] }
+
+// The tick at which the last coin falls.
+pub fn Take.last_tick(self) -> Int { @frames.size - 1 }
+
+// How many blows a coin has taken by this tick.
+pub fn Take.knock_count(self, coin: Int, tick: Int) -> Int {
+  @knocks.count(timed => timed.tick <= tick and [timed.knock.first, timed.knock.second].has(coin))
+}
