@@ -4,6 +4,7 @@ import ./mint { Kind }
 
 pub const least_spin = 300
 pub const most_spin = 1000
+pub const spin_step = 5
 
 // A coin's center has to land this near the drum's, so that the largest clears the hoop.
 pub const reach_mm = 105
@@ -21,6 +22,18 @@ pub type Offset = Int where -reach_mm <= it <= reach_mm
 // In millimeters from the center of the drum.
 pub data Spot { x: Offset, y: Offset } where x * x + y * y <= reach_mm * reach_mm
 
+// The spot itself if it's within reach, and otherwise one at the edge in the same direction.
+pub fn Spot.toward(x: Int, y: Int) -> Spot {
+  distance_squared = x * x + y * y
+  if distance_squared <= reach_mm * reach_mm { return Spot { x, y } }
+  distance = distance_squared.isqrt() + 1
+  Spot { x: x * reach_mm / distance, y: y * reach_mm / distance }
+}
+
+pub fn Spot.distance_squared(self, other: Spot) -> Int {
+  (@x - other.x) * (@x - other.x) + (@y - other.y) * (@y - other.y)
+}
+
 pub type Landing = Int where 0 <= it <= meter.most_beats * meter.ticks_per_beat
 
 // `landing` is the tick at which the coin meets the drumhead.
@@ -31,3 +44,11 @@ pub data Toss {
   turning: Turning = :clockwise,
   landing: Landing = 0,
 }
+
+test "a point beyond the reach is drawn back to its edge" (x: i16, y: i16) {
+  distance_squared = Spot.toward(x, y).distance_squared(Spot { x: 0, y: 0 })
+  expect distance_squared >= min(Int(x) * x + Int(y) * y, 102 * 102)
+}
+
+expect Spot.toward(-63, 84) == Spot { x: -63, y: 84 }
+expect Spot.toward(-300, 400) == Spot { x: -62, y: 83 }
