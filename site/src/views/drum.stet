@@ -1,0 +1,136 @@
+// The drum with the coins on it, where the player chooses their landing spots.
+import ../rules/coin { Coin }
+import ../rules/mint { Kind }
+import ../rules/toss { Spot, Toss }
+import ../setup
+import ./camera { Point }
+import ./coins
+import ./snare { Snare }
+
+// A coin that's being dragged. `offset` leads from the pointer to its spot.
+data Grip { pointer: Int, kind: Kind, offset: Point }
+
+pub view Drum() {
+  var grip: Grip? = none
+
+  // A press on a coin takes hold of it, and a press elsewhere on the head brings the selected one.
+  fn press(event: PointerEvent) {
+    if event.button != 0 { return }
+    point = point_under(event)
+    if toss_under(point) is some(toss) {
+      setup.pick(toss.kind)
+      @grip = Grip {
+        pointer: event.id,
+        kind: toss.kind,
+        offset: camera.point_of_spot(toss.spot) - point,
+      }
+    } else if camera.is_on_head(point) and setup.selected is some(toss) {
+      @grip = Grip { pointer: event.id, kind: toss.kind, offset: Point { x: 0.0, y: 0.0 } }
+      drag(event)
+    }
+  }
+
+  fn drag(event: PointerEvent) {
+    held = @grip else return
+    toss = setup.plan.toss_of(held.kind) else return
+    if held.pointer == event.id {
+      setup.adjust(Toss { ..toss, spot: camera.spot_at(point_under(event) + held.offset) })
+    }
+  }
+
+  fn let_go(event: PointerEvent) {
+    if @grip?.pointer == some(event.id) { @grip = none }
+  }
+
+  <div class="drum">
+    <Snare/>
+    <svg
+      class="head"
+      viewBox="0 0 {camera.width} {camera.height}"
+      role="group"
+      aria-label="The drumhead"
+      on.pointerdown={press(event)}
+      on.pointermove={drag(event)}
+      on.pointerup={let_go(event)}
+      on.pointercancel={let_go(event)}
+    >
+      <Arrangement/>
+    </svg>
+  </div>
+}
+
+fn point_under(event: PointerEvent) -> Point {
+  Point { x: event.x, y: event.y } * (camera.width / event.width)
+}
+
+// The nearest coin that the point is on, or whose ring it's in.
+fn toss_under(point: Point) -> Toss? {
+  toss = try setup.plan.tosses.min_by(toss => distance_mm(point, toss).ordered_bits())
+  if distance_mm(point, toss) <= ring_mm(toss.kind) { toss } else { none }
+}
+
+fn distance_mm(point: Point, toss: Toss) -> F64 {
+  to_face = point - camera.pose_of(Coin(toss)).face.middle
+  to_spot = point - camera.point_of_spot(toss.spot)
+  min(to_face.x.hypot(to_face.y), to_spot.x.hypot(to_spot.y / camera.squash)) / camera.units_per_mm
+}
+
+fn ring_mm(kind: Kind) -> F64 { F64(kind.radius_mm + 4) }
+
+view Arrangement() {
+  live back_to_front = setup.plan.tosses.sorted_by(toss => toss.spot.y)
+
+  // The rings keep their order, so that one doesn't lose the focus as it's moved past another.
+  for toss in setup.plan.tosses key toss.kind { <Ring toss={toss}/> }
+  for toss in @back_to_front key toss.kind {
+    pose = camera.pose_of(Coin(toss))
+    <coins.Shadow pose={pose}/>
+    <coins.Solid kind={toss.kind} pose={pose} class="movable"/>
+  }
+}
+
+// Marks a landing spot, with arrows for the way that the coin turns.
+view Ring(toss: Toss) {
+  fn nudge(event: KeyEvent) {
+    (right, down) = match event.key {
+      "ArrowLeft" => (-1, 0)
+      "ArrowRight" => (1, 0)
+      "ArrowUp" => (0, -1)
+      "ArrowDown" => (0, 1)
+      else => return
+    }
+
+    event.prevent_default()
+    stride = if event.shift { 1 } else { 5 }
+    setup.adjust(Toss {
+      ..toss,
+      spot: Spot.toward(toss.spot.x + right * stride, toss.spot.y + down * stride),
+    })
+  }
+
+  <g
+    class="ring movable {toss.kind.name}"
+    class.selected={setup.is_selected(toss.kind)}
+    transform={camera.lying_at(camera.point_of_spot(toss.spot))}
+    tabindex="0"
+    role="application"
+    aria-label="{toss.kind.label}'s landing spot"
+    aria-description="{describe(toss.spot)}. The arrow keys move it."
+    on.focus={setup.pick(toss.kind)}
+    on.keydown={nudge(event)}
+  >
+    <circle r={ring_mm(toss.kind)}/>
+    for degrees in [0, 120, 240] {
+      <path
+        d="M -2.5 -2.6 L 3 0 L -2.5 2.6 Z"
+        transform="rotate({degrees}) translate(0 {ring_mm(toss.kind)}) scale({-toss.turning.sign} 1)"
+      />
+    }
+  </g>
+}
+
+fn describe(spot: Spot) -> Text {
+  across = if spot.x < 0 { "left" } else { "right" }
+  along = if spot.y < 0 { "back" } else { "forward" }
+  "{spot.x.abs()} mm {across} and {spot.y.abs()} mm {along}"
+}

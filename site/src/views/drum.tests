@@ -1,0 +1,48 @@
+import test_tabs { open_tab }
+import ../helpers { drumhead, point_at_mm, spot_of }
+
+with test_tabs
+
+test "a coin is dragged from where it's held, and stays where it's let go" {
+  tab = open_tab("/")
+  point_at_mm(tab, -70.0, 15.0)
+  tab.pointer_down()
+  expect spot_of(tab, "Ducat") == "75 mm left and 10 mm forward"
+  point_at_mm(tab, 25.0, -35.0)
+  tab.pointer_up()
+  point_at_mm(tab, 0.0, 50.0)
+  expect spot_of(tab, "Ducat") == "20 mm right and 40 mm back"
+}
+
+test "a press on the head brings the selected coin, and a press off it doesn't" {
+  tab = open_tab("/")
+  for y in [60.0, 170.0] {
+    point_at_mm(tab, 30.0, y)
+    tab.pointer_down()
+    tab.pointer_up()
+    expect spot_of(tab, "Ducat") == "30 mm right and 60 mm forward"
+  }
+}
+
+test "a coin that's dragged off the drum stops at the hoop" {
+  tab = open_tab("/")
+  point_at_mm(tab, -75.0, 10.0)
+  tab.pointer_down()
+  point_at_mm(tab, 145.0, 0.0)
+  expect spot_of(tab, "Ducat") == "104 mm right and 0 mm forward"
+}
+
+test "a touch that's interrupted lets go of the coin" {
+  tab = open_tab("/")
+  tab.finger_down(drumhead(), 360.0, 258.0)
+  tab.cancel_touch()
+  point_at_mm(tab, 50.0, 50.0)
+  expect spot_of(tab, "Ducat") == "0 mm right and 0 mm forward"
+}
+
+test "the arrow keys move a coin by 5 mm, or by 1 mm with Shift" {
+  tab = open_tab("/")
+  tab.press_in("Ducat's landing spot", "right")
+  tab.press("shift+up")
+  expect spot_of(tab, "Ducat") == "70 mm left and 9 mm forward"
+}
