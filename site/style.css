@@ -6,6 +6,7 @@
   --font-heading: "Iowan Old Style", "Palatino Linotype", Palatino, Georgia, serif;
   --font-size: 15px;
   --gold: #f0c565;
+  --faint: #c4b2a0;
   background: #120b0c;
 }
 
@@ -28,5 +29,16 @@
 .marquee { display: flex; align-items: center; gap: 0.5rem 1.5rem; padding: 0.6rem 1.25rem; }
 .marquee h1 { margin: 0; color: var(--gold); font-size: 1.5rem; font-style: italic; font-weight: 500; white-space: nowrap; }
 
-.hall > main { display: grid; }
+.program { margin-inline: auto; border: 0; }
+.program .numeral { font: 1.1rem var(--font-heading); }
+
+.hall > main { display: grid; justify-items: center; }
+.floor {
+  display: grid;
+  grid-template: 1fr auto / minmax(0, 1fr) 24rem;
+  gap: 0.6rem 1.5rem;
+  width: min(100%, 90rem);
+  margin: 0;
+  padding: 0 1.25rem 1rem;
+}
 .spotlight { container-type: size; display: grid; place-items: center; min-height: 22rem; }

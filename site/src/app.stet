@@ -1,12 +1,23 @@
+import widgets/tabs
+import widgets/tooltips
 import ./views/coins
+import ./views/desk { Desk }
 import ./views/drum { Drum }
+import ./views/program { Program }
 
 view Page() {
   <div class="hall dark">
     <coins.Sheen/>
-    <header class="marquee"><h1>"Coins on a Snare"</h1></header>
+    <header class="marquee">
+      <h1>"Coins on a Snare"</h1>
+      <Program/>
+    </header>
     <main>
-      <div class="spotlight"><Drum/></div>
+      <tabs.Panel id="program" class="floor">
+        <div class="spotlight"><Drum/></div>
+        <Desk/>
+      </tabs.Panel>
     </main>
+    <tooltips.Tooltips/>
   </div>
 }

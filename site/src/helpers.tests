@@ -1,4 +1,4 @@
-import test_tabs { BrowserTab, role }
+import test_tabs { BrowserTab, css, role }
 
 pub fn drumhead() -> Text { role(:group, "The drumhead") }
 
@@ -10,4 +10,9 @@ pub fn point_at_mm(tab: BrowserTab, x: F64, y: F64) {
 pub fn spot_of(tab: BrowserTab, coin: Str) -> Text {
   description = tab.attribute("{coin}'s landing spot", "aria-description") else ""
   description.cut('.').0
+}
+
+// Pieces are numbered from 1.
+pub fn open_piece(tab: BrowserTab, number: Int) {
+  tab.click(css("[role=tab]:nth-of-type({number})"))
 }

@@ -1,0 +1,48 @@
+import test_tabs { css, open_tab }
+import ../helpers { open_piece }
+
+with test_tabs
+
+test "the spin shows about how long the coin will last, and stops at its limits" {
+  tab = open_tab("/")
+  expect tab.texts(css(".reading")) == ["500 rpm, about 3.75 s"]
+  tab.click("More spin")
+  expect tab.texts(css(".reading")) == ["505 rpm, about 3.79 s"]
+  tab.type("Spin", "300")
+  tab.click("Less spin")
+  expect tab.texts(css(".reading")) == ["300 rpm, about 2.25 s"]
+}
+
+test "each coin keeps its own settings" {
+  tab = open_tab("/")
+  open_piece(tab, 2)
+  tab.click("Add the Heller")
+  tab.type("Spin", "800")
+  tab.type("Lands on", "2")
+  tab.click("Counterclockwise")
+  tab.click("Add the Groschen")
+  expect tab.texts(css(".reading")) == ["600 rpm, about 5.40 s", "bar 1, beat 1"]
+  expect tab.attribute("Clockwise", "aria-pressed") == "true"
+
+  tab.click("Select the Heller")
+  expect tab.texts(css(".reading")) == ["800 rpm, about 4.00 s", "bar 1, beat 3"]
+  expect tab.attribute("Counterclockwise", "aria-pressed") == "true"
+  expect tab.count(css(".coin")) == 2
+}
+
+test "coins can be put back until the drum is empty" {
+  tab = open_tab("/")
+  tab.click("Add the Florin")
+  tab.click("Put back")
+  expect tab.texts(css("h3")) == ["Ducat"] and tab.is_focused("Add the Florin")
+  tab.click("Put back")
+  expect tab.count(css(".coin")) == 0
+  expect tab.is_visible("Pick a coin from the purse. The bigger it is, the longer it spins.")
+}
+
+test "each piece has its own purse" {
+  tab = open_tab("/")
+  open_piece(tab, 4)
+  expect tab.texts(css(".desk h2")) == ["Cutting In"]
+  expect tab.texts(css(".purse button")) == ["F Florin", "T Thaler"]
+}
