@@ -42,3 +42,14 @@
   padding: 0 1.25rem 1rem;
 }
 .spotlight { container-type: size; display: grid; place-items: center; min-height: 22rem; }
+
+.paper {
+  position: relative;
+  display: grid;
+  grid-column: 1 / -1;
+  gap: 0.5rem;
+  padding: 0.7rem 1rem;
+  border-radius: 0.75rem;
+  background: linear-gradient(#f8f0dc, #efe3c6);
+  color: #2a1d12;
+}

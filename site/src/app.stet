@@ -3,6 +3,7 @@ import widgets/tooltips
 import ./views/coins
 import ./views/desk { Desk }
 import ./views/drum { Drum }
+import ./views/podium { Podium }
 import ./views/program { Program }
 
 view Page() {
@@ -16,6 +17,7 @@ view Page() {
       <tabs.Panel id="program" class="floor">
         <div class="spotlight"><Drum/></div>
         <Desk/>
+        <section class="paper light" aria-label="The score"><Podium/></section>
       </tabs.Panel>
     </main>
     <tooltips.Tooltips/>

@@ -16,3 +16,11 @@ pub fn spot_of(tab: BrowserTab, coin: Str) -> Text {
 pub fn open_piece(tab: BrowserTab, number: Int) {
   tab.click(css("[role=tab]:nth-of-type({number})"))
 }
+
+// In the very middle a ducat lasts 6.25 ms for each unit of spin, so 720 ends on bar 3, beat 1.
+pub fn center_the_ducat(tab: BrowserTab, spin: Int) {
+  tab.focus("Ducat's landing spot")
+  for _ in 0..15 { tab.press("right") }
+  for _ in 0..2 { tab.press("up") }
+  tab.type("Spin", "{spin}")
+}

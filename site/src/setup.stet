@@ -3,6 +3,7 @@ import ./rules/mint { Kind }
 import ./rules/pieces { Piece }
 import ./rules/plan { Plan }
 import ./rules/toss { Toss }
+import ./stage
 
 pub var plan = Plan.opening(:first_spin)
 var picked: Kind? = none
@@ -16,19 +17,30 @@ pub live selected: Toss? =
 pub fn is_selected(kind: Kind) -> Bool { @selected?.kind == some(kind) }
 
 pub fn open(next: Piece) {
+  if next == @piece { return }
+  stage.clear()
   @plan = Plan.opening(next)
   @picked = none
 }
 
 // Selects a coin, and puts it on the drum if it's still in the purse.
 pub fn pick(kind: Kind) {
-  @plan.add(kind)
+  revise((edit it) => it.add(kind))
   @picked = kind
 }
 
 pub fn adjust(toss: Toss) {
-  @plan.put(toss)
+  revise((edit it) => it.put(toss))
   @picked = toss.kind
 }
 
-pub fn put_back(kind: Kind) { @plan.remove(kind) }
+pub fn put_back(kind: Kind) { revise((edit it) => it.remove(kind)) }
+
+// A take that's playing no longer matches a plan that has changed, so it stops.
+fn revise(change: pure fn(edit Plan)) {
+  var revised = copy @plan
+  change(edit revised)
+  if revised == @plan { return }
+  stage.stop()
+  @plan = revised
+}

@@ -3,8 +3,10 @@ import ../rules/coin { Coin }
 import ../rules/mint { Kind }
 import ../rules/toss { Spot, Toss }
 import ../setup
+import ../stage
 import ./camera { Point }
 import ./coins
+import ./dance { Dance, Trails }
 import ./snare { Snare }
 
 // A coin that's being dragged. `offset` leads from the pointer to its spot.
@@ -15,7 +17,7 @@ pub view Drum() {
 
   // A press on a coin takes hold of it, and a press elsewhere on the head brings the selected one.
   fn press(event: PointerEvent) {
-    if event.button != 0 { return }
+    if event.button != 0 or stage.is_playing { return }
     point = point_under(event)
     if toss_under(point) is some(toss) {
       setup.pick(toss.kind)
@@ -54,7 +56,11 @@ pub view Drum() {
       on.pointerup={let_go(event)}
       on.pointercancel={let_go(event)}
     >
-      <Arrangement/>
+      if stage.latest is some(performance) {
+        <Trails performance={performance} tick={stage.tick}/>
+        if stage.is_playing { <Dance performance={performance} tick={stage.tick}/> }
+      }
+      if not stage.is_playing { <Arrangement/> }
     </svg>
   </div>
 }

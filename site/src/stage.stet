@@ -1,0 +1,43 @@
+// The performance that's playing, or the last one, and how far it has got.
+import ./rules/meter { ms_per_tick, tick_of }
+import ./rules/performance { Performance }
+import ./rules/pieces
+import ./rules/plan { Plan }
+
+// The coins are held up for a moment before the first beat, and the last chord is left to ring.
+const first_tick = -120
+const bow_ticks = 100
+
+pub var latest: Frozen<Performance>? = none
+pub var tick = 0
+
+pub live is_playing = keep_time.running
+
+pub fn release(plan: Plan) {
+  if plan.tosses.is_empty() { return }
+  @latest = Frozen.of(Performance(plan.piece, pieces.targets(plan.piece), plan.tosses))
+  keep_time()
+}
+
+// What has been heard so far stays on show.
+pub fn stop() { keep_time.stop() }
+
+pub fn clear() {
+  stop()
+  @latest = none
+}
+
+// The tick comes from the clock and not from counting frames, so that a slow screen or a hidden tab
+// can't drift away from the sound.
+action keep_time() {
+  restart if running
+
+  @tick = first_tick
+  first_beat_at = await Window.next_frame() - F64(first_tick * ms_per_tick)
+  while @tick < last_tick() {
+    now = await Window.next_frame()
+    @tick = min(((now - first_beat_at) / F64(ms_per_tick)).floor().to_int_clamped(), last_tick())
+  }
+}
+
+fn last_tick() -> Int { tick_of(@latest?.final_beat() else 0) + bow_ticks }

@@ -1,0 +1,64 @@
+import test_tabs { css, open_tab, wait }
+import ./helpers { center_the_ducat, open_piece }
+
+with test_tabs
+
+// The first beat comes 0.6 s after Release.
+test "a coin is held, spins, falls on time, and then goes back to its spot" {
+  tab = open_tab("/")
+  center_the_ducat(tab, 640)
+  tab.click("Release")
+  expect tab.count(css(".coin.held")) == 1
+  wait(4550ms)
+  expect tab.count(css(".ripples")) == 1 and tab.count(css(".fallen, .held, .callout")) == 0
+  wait(100ms)
+  expect tab.count(css(".ripples")) == 0 and tab.count(css(".fallen")) == 1
+  expect tab.texts(css(".callout")) == ["0.50 s early"]
+  wait(4s)
+  expect tab.is_visible("Release") and tab.count(css(".ring")) == 1
+  expect tab.count(css(".trail circle")) == 1
+}
+
+test "Stop ends a take, and Release begins again from the top" {
+  tab = open_tab("/")
+  center_the_ducat(tab, 720)
+  tab.click("Release")
+  wait(4s)
+  tab.click("Stop")
+  tab.click("Release")
+  wait(4s)
+  expect tab.count(css(".fallen")) == 0
+  wait(1200ms)
+  expect tab.texts(css(".callout")) == ["On the beat!"]
+}
+
+test "changing a coin stops the take, but selecting one doesn't" {
+  tab = open_tab("/")
+  tab.click("Release")
+  wait(1s)
+  tab.click("Select the Ducat")
+  expect tab.is_visible("Stop")
+  tab.click("More spin")
+  expect tab.is_visible("Release")
+}
+
+test "opening another piece clears the drum, and there's nothing to release" {
+  tab = open_tab("/")
+  tab.click("Release")
+  wait(1s)
+  expect tab.count(css(".trail")) == 1
+  open_piece(tab, 2)
+  expect tab.count(css(".trail, .coin")) == 0 and tab.is_disabled("Release")
+}
+
+test "a take keeps time while its tab is hidden" {
+  tab = open_tab("/")
+  center_the_ducat(tab, 720)
+  tab.click("Release")
+  wait(1s)
+  tab.hide()
+  wait(4200ms)
+  tab.show()
+  wait(50ms)
+  expect tab.count(css(".fallen")) == 1
+}

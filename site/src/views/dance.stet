@@ -1,0 +1,144 @@
+// A performance as it looks on the drumhead at one tick.
+import ../rules/coin { Coin, upright }
+import ../rules/matching { Ending }
+import ../rules/performance { Performance }
+import ../rules/score
+import ../rules/take { Take, TimedKnock }
+import ./camera
+import ./coins
+import ./words
+
+// A coin is held this high, and takes this many ticks to fall.
+const hand_height_mm = 26.0
+const fall_ticks = 40
+
+// How many ticks each flourish lasts.
+const spark_ticks = 60
+const splash_ticks = 120
+const callout_ticks = 320
+
+const ticks_per_trail_point = 12
+
+pub view Dance(performance: Frozen<Performance>, tick: Int) {
+  live run = performance.run
+  live now = @run.coins_at(tick).list()
+  live poses = List.filled_by(
+    @now.size,
+    i => camera.pose_of(@now[i], lift_mm: lift(@run.tosses[i].landing - tick)),
+  )
+  live back_to_front = List
+    .filled_by(@now.size, i => Int(i))
+    .sorted_by(i => (not @now[i].is_flat(), @now[i].position.y))
+
+  for coin in @now key coin.kind {
+    if coin.is_spinning() and tick >= 0 { <Ripples coin={coin} tick={tick}/> }
+  }
+  for ending in performance.endings key ending.coin {
+    if 0 <= tick - ending.tick < splash_ticks {
+      <Splash coin={@now[ending.coin]} age={F64(tick - ending.tick) / F64(splash_ticks)}/>
+    }
+  }
+  for i, pose in @poses key i { <coins.Shadow pose={pose}/> }
+  for i in @back_to_front {
+    <coins.Solid
+      kind={@now[i].kind}
+      pose={@poses[i]}
+      class.held={@run.tosses[i].landing - tick > fall_ticks}
+      class.fallen={@now[i].is_flat()}
+    />
+  }
+  for i, timed in @run.knocks key i {
+    if 0 <= tick - timed.tick < spark_ticks { <Spark timed={timed} tick={tick}/> }
+  }
+  for ending in performance.endings key ending.coin {
+    if 0 <= tick - ending.tick < callout_ticks {
+      <Callout coin={@now[ending.coin]} ending={ending} age={F64(tick - ending.tick) / F64(callout_ticks)}/>
+    }
+  }
+}
+
+fn lift(ticks_to_landing: Int) -> F64 {
+  fallen = 1.0 - F64(ticks_to_landing.clamp(0, fall_ticks)) / F64(fall_ticks)
+  hand_height_mm * (1.0 - fallen * fallen)
+}
+
+// The head shivers round a coin, more strongly as its rattle builds.
+view Ripples(coin: Coin, tick: Int) {
+  live strength = 1.0 - (F64(coin.tilt()) / F64(upright)).sqrt()
+
+  <g class="ripples {coin.kind.name}" transform={camera.lying_at(camera.point_of(coin.position))}>
+    for wave in 0..3 {
+      spread = F64((tick + wave * 25) % 75) / 75.0
+      <circle
+        r={F64(coin.kind.radius_mm) + spread * 16.0 * @strength}
+        opacity={@strength * (1.0 - spread) * 0.7}
+      />
+    }
+  </g>
+}
+
+// `age` runs from 0 to 1.
+view Splash(coin: Coin, age: F64) {
+  <circle
+    class="splash {coin.kind.name}"
+    transform={camera.lying_at(camera.point_of(coin.position))}
+    r={F64(coin.kind.radius_mm) + 32.0 * age.sqrt()}
+    opacity={1.0 - age}
+  />
+}
+
+view Spark(timed: TimedKnock, tick: Int) {
+  live age = F64(tick - timed.tick) / F64(spark_ticks)
+  live point = camera.point_of(timed.knock.place)
+
+  <g class="spark" transform="translate({@point.x} {@point.y - 8.0})" opacity={1.0 - @age}>
+    for ray in 0..8 {
+      <path d="M {6.0 + 30.0 * @age} 0 h 12" transform="rotate({ray * 45 + 20})"/>
+    }
+  </g>
+}
+
+view Callout(coin: Coin, ending: Ending, age: F64) {
+  live point = camera.point_of(coin.position)
+
+  <text
+    class="callout"
+    class.perfect={score.points_of(ending) == 100}
+    x={@point.x}
+    y={@point.y - 42.0 - 30.0 * age} opacity={min(4.0 * (1.0 - age), 1.0)}
+  >
+    {words.verdict(ending)}
+  </text>
+}
+
+// Where each coin has been, and where it was knocked. These stay after the take, to plan the next
+// by.
+pub view Trails(performance: Frozen<Performance>, tick: Int) {
+  for i, coin in performance.run.coins_at(tick) key i {
+    <g class="trail {coin.kind.name}">
+      <polyline points={trail(performance.run, i, tick)}/>
+      if coin.is_flat() {
+        <circle
+          transform={camera.lying_at(camera.point_of(coin.position))}
+          r={coin.kind.radius_mm}
+        />
+      }
+    </g>
+  }
+  for i, timed in performance.run.knocks key i {
+    if timed.tick <= tick {
+      point = camera.point_of(timed.knock.place)
+      <path class="scuff" d="M {point.x - 5.0} {point.y - 4.0} l 10 8 m 0 -8 l -10 8"/>
+    }
+  }
+}
+
+fn trail(run: Take, coin: Int, tick: Int) -> Text {
+  var points = ""
+  for past in run.tosses[coin].landing..min(tick, run.endings[coin]) by ticks_per_trail_point {
+    point = camera.point_of(run.coins_at(past)[coin].position)
+    points.add("{point.x.to_fixed(1)},{point.y.to_fixed(1)} ")
+  }
+
+  points
+}
