@@ -1,5 +1,6 @@
 import widgets/tabs
 import widgets/tooltips
+import ./views/sheet { Sheet }
 import ./views/coins
 import ./views/desk { Desk }
 import ./views/drum { Drum }
@@ -17,7 +18,10 @@ view Page() {
       <tabs.Panel id="program" class="floor">
         <div class="spotlight"><Drum/></div>
         <Desk/>
-        <section class="paper light" aria-label="The score"><Podium/></section>
+        <section class="paper light" aria-label="The score">
+          <Podium/>
+          <Sheet/>
+        </section>
       </tabs.Panel>
     </main>
     <tooltips.Tooltips/>

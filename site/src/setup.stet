@@ -9,6 +9,7 @@ pub var plan = Plan.opening(:first_spin)
 var picked: Kind? = none
 
 pub live piece = @plan.piece
+pub live targets = pieces.targets(@piece)
 
 // If the coin that was picked has left the drum, the newest one stands in.
 pub live selected: Toss? =

@@ -3,6 +3,7 @@ import ./rules/meter { ms_per_tick, tick_of }
 import ./rules/performance { Performance }
 import ./rules/pieces
 import ./rules/plan { Plan }
+import ./rules/score { Points }
 
 // The coins are held up for a moment before the first beat, and the last chord is left to ring.
 const first_tick = -120
@@ -12,6 +13,14 @@ pub var latest: Frozen<Performance>? = none
 pub var tick = 0
 
 pub live is_playing = keep_time.running
+
+// The score is known once the last coin is down.
+pub live points: Points? = if @latest is some(performance)
+    and @tick >= performance.run.last_tick() {
+  performance.points()
+} else {
+  none
+}
 
 pub fn release(plan: Plan) {
   if plan.tosses.is_empty() { return }

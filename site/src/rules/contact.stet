@@ -13,6 +13,8 @@ const upright_kick = 60_000
 // changed the speed between them.
 pub data Knock { first: Int, second: Int, place: Vector, speed: Int }
 
+pub fn Knock.involves(self, coin: Int) -> Bool { @first == coin or @second == coin }
+
 // Two coins that both lie flat have no motion to lose, and don't count.
 pub fn are_touching(a: Coin, b: Coin) -> Bool {
   reach = radius_of(a.kind) + radius_of(b.kind)

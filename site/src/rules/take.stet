@@ -114,7 +114,11 @@ pub fn Take.coins_at(self, tick: Int) -> [Coin] { @frames[tick.clamp(0, @frames.
 // The tick at which the last coin falls.
 pub fn Take.last_tick(self) -> Int { @frames.size - 1 }
 
-// How many blows a coin has taken by this tick.
-pub fn Take.knock_count(self, coin: Int, tick: Int) -> Int {
-  @knocks.count(timed => timed.tick <= tick and [timed.knock.first, timed.knock.second].has(coin))
+// The ticks at which a coin has been knocked so far. A blow to one that's already down doesn't
+// count.
+pub fn Take.knocks_on(self, coin: Int, now: Int) -> List<Int> {
+  until = min(now, @endings[coin])
+  @knocks
+    .filter(timed => timed.tick <= until and timed.knock.involves(coin))
+    .map(timed => timed.tick)
 }

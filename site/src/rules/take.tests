@@ -21,8 +21,13 @@ test "a coin that lands later ends later by as much" {
 test "coins wander into each other, and the knock brings the light one down early" {
   (light, heavy) = (toss_at(:heller, 25, spin: 1000), toss_at(:thaler, -25, spin: 500))
   together = Take([light, heavy])
-  expect together.knock_count(0, 0) == 0 and together.knock_count(0, together.last_tick()) > 0
+  expect together.knocks_on(0, 0).is_empty() and not together.knocks_on(0, 9999).is_empty()
   expect together.endings[0] < Take([light]).endings[0] - 50
+}
+
+test "a coin that's dropped on a fallen one is knocked, and the fallen one isn't" {
+  run = Take([toss_at(:ducat, 0), toss_at(:heller, 10, landing: 900)])
+  expect run.knocks_on(0, 9999).is_empty() and run.knocks_on(1, 901) == [901]
 }
 
 test "six coins dropped in one heap all come to rest" {

@@ -50,10 +50,15 @@ pub view Dance(performance: Frozen<Performance>, tick: Int) {
   for i, timed in @run.knocks key i {
     if 0 <= tick - timed.tick < spark_ticks { <Spark timed={timed} tick={tick}/> }
   }
-  for ending in performance.endings key ending.coin {
-    if 0 <= tick - ending.tick < callout_ticks {
-      <Callout coin={@now[ending.coin]} ending={ending} age={F64(tick - ending.tick) / F64(callout_ticks)}/>
-    }
+
+  // Only the newest ending is called out, since two would be written over each other.
+  if performance.endings.last_where(ending => ending.tick <= tick) is some(ending)
+      and tick - ending.tick < callout_ticks {
+    <Callout
+      coin={@now[ending.coin]}
+      ending={ending}
+      age={F64(tick - ending.tick) / F64(callout_ticks)}
+    />
   }
 }
 
@@ -105,7 +110,8 @@ view Callout(coin: Coin, ending: Ending, age: F64) {
     class="callout"
     class.perfect={score.points_of(ending) == 100}
     x={@point.x}
-    y={@point.y - 42.0 - 30.0 * age} opacity={min(4.0 * (1.0 - age), 1.0)}
+    y={@point.y - 42.0 - 30.0 * age}
+    opacity={min(4.0 * (1.0 - age), 1.0)}
   >
     {words.verdict(ending)}
   </text>

@@ -1,7 +1,9 @@
-// The buttons that start and stop a performance.
+// The buttons that start and stop a performance, and what the audience made of it.
 import icons { Icon }
+import ../rules/score { Points }
 import ../setup
 import ../stage
+import ./stars { Stars }
 
 pub view Podium() {
   <div class="podium">
@@ -16,5 +18,44 @@ pub view Podium() {
         <Icon name={icons.play}/>"Release"
       }
     </button>
+    <p class="notice" role="status">
+      if stage.points is some(points) { <Result points={points}/> } else { {advice()} }
+    </p>
+    if stage.points is some(points)
+        and score.stars(points) > 0
+        and setup.piece.next() is some(next) {
+      <button class="next" on.click={setup.open(next)}>
+        "Next piece"<Icon name={icons.arrow_right}/>
+      </button>
+    }
   </div>
+}
+
+view Result(points: Points) {
+  live is_stale = stage.latest is some(performance) and performance.run.tosses != setup.plan.tosses
+
+  <span class="reception">
+    if @is_stale { "Before your changes:" } else { {reception(points)} }
+  </span>
+  <strong>{Int(points).with_noun("point")}</strong>
+  <Stars points={points}/>
+}
+
+table reception(points: Points) -> Str {
+  100     => "Bravissimo! They're on their feet."
+  95..=99 => "Bravo! Only the critics noticed."
+  80..=94 => "Warm applause."
+  60..=79 => "Polite applause."
+  else    => "Somebody coughs."
+}
+
+fn advice() -> Text {
+  if stage.is_playing { return "Listen…" }
+  missing = setup.targets.size - setup.plan.tosses.size
+  if missing > 0 { return "Each bell needs a coin, so add {missing} more." }
+  if missing < 0 {
+    return "There are more coins than bells, so put {-missing} back."
+  }
+
+  "Make each coin fall silent on a bell."
 }

@@ -1,0 +1,31 @@
+.lane {
+  display: grid;
+  grid-template-columns: var(--names) minmax(0, 1fr) var(--verdicts);
+  align-items: center;
+  height: var(--lane);
+  margin: 0;
+  border-top: 1px solid #2a1d1218;
+}
+.lane.selected { background: color-mix(in srgb, var(--metal) 16%, transparent); }
+.name { display: flex; align-items: center; justify-content: start; gap: 0.45rem; height: 100%; min-height: 0; padding: 0 0.4rem; color: var(--tarnish); font-weight: 600; }
+
+.staff { width: 100%; height: calc(var(--lane) - 1px); }
+.staff path { fill: none; vector-effect: non-scaling-stroke; }
+.leeway { fill: color-mix(in srgb, var(--metal) 70%, var(--tarnish)); opacity: 0.25; }
+.hairpin { stroke: var(--tarnish); stroke-width: 1.25; }
+.rattle { fill: color-mix(in srgb, var(--metal) 55%, var(--tarnish)); }
+.knock { stroke: #c2261b; stroke-width: 7; stroke-linecap: round; }
+.knock-halo { stroke: #fff6e6; stroke-width: 10; stroke-linecap: round; }
+.miss { stroke: #2a1d12; stroke-width: 2; stroke-dasharray: 2 3; }
+.ending { stroke: var(--tarnish); stroke-width: 3; }
+
+.verdict { display: flex; align-items: baseline; gap: 0.5rem; margin: 0; padding: 0 0.4rem 0 0.9rem; font-variant-numeric: tabular-nums; white-space: nowrap; }
+.verdict small { color: #a3231a; }
+.verdict b { margin-left: auto; }
+.verdict.perfect { color: #1f6350; font-weight: 600; }
+
+@media (max-width: 52rem) {
+  .name { padding: 0 0.2rem; }
+  .name span, .verdict small, .verdict b { display: none; }
+  .verdict { padding: 0 0 0 0.4rem; font-size: 0.85rem; }
+}

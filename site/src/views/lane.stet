@@ -1,0 +1,88 @@
+// One coin's line of the score. Its plan is a crescendo's hairpin, and the rattle that was really
+// heard is inked in over that.
+import ../rules/coin { lifetime_alone, upright, usual_lifetime }
+import ../rules/matching { Ending }
+import ../rules/meter { tick_of }
+import ../rules/performance { Performance }
+import ../rules/score
+import ../rules/take { Take }
+import ../rules/toss { Toss }
+import ../setup
+import ../stage
+import ./coins { Token }
+import ./words
+
+const ticks_per_stroke = 10
+
+// The drawing is `span` ticks wide, and runs from -10 at the top to 10 at the bottom.
+pub view Lane(toss: Toss, span: Int) {
+  live place = stage.latest?.place_of(toss.kind)
+
+  <li class="lane {toss.kind.name}" class.selected={setup.is_selected(toss.kind)}>
+    <button
+      class="plain name"
+      aria-label="{toss.kind.label}'s lane"
+      on.click={setup.pick(toss.kind)}
+    >
+      <Token kind={toss.kind}/>
+      <span>{toss.kind.label}</span>
+    </button>
+    <svg class="staff" viewBox="0 -10 {span} 20" preserveAspectRatio="none" aria-hidden="true">
+      <Hairpin toss={toss}/>
+      if stage.latest is some(performance) and @place is some(coin) {
+        <Heard performance={performance} coin={coin}/>
+      }
+    </svg>
+    if stage.latest is some(performance)
+        and @place is some(coin)
+        and performance.ending_by(coin, stage.tick) is some(ending) {
+      <Verdict ending={ending} knocks={performance.run.knocks_on(coin, stage.tick).size}/>
+    }
+  </li>
+}
+
+// The pale band is where the coin can end, by where it goes on the head, if nothing knocks it.
+view Hairpin(toss: Toss) {
+  live range = lifetime_alone(toss)
+  live end = toss.landing + usual_lifetime(toss)
+
+  <rect class="leeway" x={toss.landing + @range.0} y="-7" width={@range.1 - @range.0} height="14"/>
+  <path class="hairpin" d="M {@end} -7 L {toss.landing} 0 L {@end} 7"/>
+}
+
+view Heard(performance: Frozen<Performance>, coin: Int) {
+  <polygon class="rattle" points={outline(performance.run, coin, stage.tick)}/>
+  for i, tick in performance.run.knocks_on(coin, stage.tick) key i {
+    <path class="knock-halo" d="M {tick} 0 h 0"/>
+    <path class="knock" d="M {tick} 0 h 0"/>
+  }
+  if performance.ending_by(coin, stage.tick) is some(ending) {
+    if ending.beat is some(beat) { <path class="miss" d="M {ending.tick} 0 H {tick_of(beat)}"/> }
+    <path class="ending" d="M {ending.tick} -9 v 18"/>
+  }
+}
+
+// A rattle's shape so far, which swells as the coin leans over.
+fn outline(run: Take, coin: Int, now: Int) -> Text {
+  (first, last) = (run.tosses[coin].landing, min(now, run.endings[coin]))
+  if last < first { return "" }
+  ticks = List.filled_by(
+    (last - first).ceil_div(ticks_per_stroke) + 1,
+    i => min(first + i * ticks_per_stroke, last),
+  )
+  above = ticks.map(tick => "{tick},{(-swell(run, coin, tick)).to_fixed(1)}")
+  below = ticks.reversed().map(tick => "{tick},{swell(run, coin, tick).to_fixed(1)}")
+  (above + below).join(" ")
+}
+
+fn swell(run: Take, coin: Int, tick: Int) -> F64 {
+  8.0 - 7.5 * (F64(run.coins_at(tick)[coin].tilt()) / F64(upright)).pow(0.35)
+}
+
+view Verdict(ending: Ending, knocks: Int) {
+  <p class="verdict" class.perfect={score.points_of(ending) == 100}>
+    <span class="miss-by">{words.verdict(ending)}</span>
+    if knocks > 0 { <small>{knocks.with_noun("knock")}</small> }
+    <b>"{score.points_of(ending)}"</b>
+  </p>
+}

@@ -1,0 +1,29 @@
+.sheet { --names: 7.25rem; --verdicts: 14.5rem; --lane: 1.95rem; position: relative; padding-top: 1.6rem; }
+.sheet ol { position: relative; margin: 0; padding: 0; list-style: none; }
+.unfilled { display: flex; align-items: center; height: var(--lane); margin: 0; padding-left: 0.4rem; border-top: 1px solid #2a1d1218; color: #76634a; font-style: italic; }
+
+.ruler { position: absolute; inset: 0 var(--verdicts) 0 var(--names); border-right: 3px double #2a1d1288; }
+.ruler > div { position: absolute; top: 1.6rem; bottom: 0; }
+.window { background: #2a1d120e; }
+.beat { border-left: 1px solid #2a1d121c; }
+.ruler > .downbeat { top: 0.3rem; padding-left: 0.25rem; border-color: #2a1d1266; color: #76634a; font: italic 0.85rem/1 var(--font-heading); }
+.ruler > .playhead { z-index: 1; top: 0; border-left: 2px solid #2a1d12; }
+
+.target { margin-left: -1px; border-left: 2px solid #8d1a28; color: #8d1a28; }
+.target :global(svg) {
+  position: absolute;
+  top: -1.6rem;
+  left: calc(-0.7rem - 1px);
+  width: 1.4rem;
+  height: 1.4rem;
+  background: #f5ecd5;
+  transform-origin: top;
+  transition: scale 0.12s, rotate 0.12s;
+}
+.target.claimed :global(svg) { fill: #8d1a2855; }
+.target.perfect :global(svg) { fill: #f4b81f; }
+.target.ringing :global(svg) { scale: 1.3; rotate: 14deg; }
+
+@media (max-width: 52rem) {
+  .sheet { --names: 1.9rem; --verdicts: 5.5rem; --lane: 2.3rem; }
+}

@@ -1,0 +1,80 @@
+import test_tabs { BrowserTab, css, open_tab, role, wait }
+import ../helpers { center_the_ducat, open_piece }
+
+with test_tabs
+
+fn drawn(tab: BrowserTab, selector: Str) -> Text { tab.attribute(css(selector), "d") else "" }
+
+test "the bells stand on the piece's target beats" {
+  tab = open_tab("/")
+  open_piece(tab, 2)
+  expect tab.count(css(".target")) == 2 and tab.count(css(".unfilled")) == 2
+
+  // Beats 6 and 9, of 15.
+  expect (tab.attribute(role(:img, "Bell on bar 3, beat 1"), "style") else "").contains("left: 40%")
+  expect (tab.attribute(role(:img, "Bell on bar 4, beat 1"), "style") else "").contains("left: 60%")
+}
+
+test "a hairpin runs from the landing to the expected ending" {
+  tab = open_tab("/")
+  open_piece(tab, 2)
+  tab.click("Add the Heller")
+  tab.type("Lands on", "1")
+
+  // 3 s is 600 ticks, which is 500 in the slack middle and 800 at the hoop.
+  expect drawn(tab, ".hairpin") == "M 750 -7 L 150 0 L 750 7"
+  expect tab.attribute(css(".leeway"), "x") == "650"
+    and tab.attribute(css(".leeway"), "width") == "300"
+}
+
+test "an ending is marked when it's heard, with its miss and its points" {
+  tab = open_tab("/")
+  center_the_ducat(tab, 680)
+  tab.click("Release")
+  wait(4800ms)
+  expect tab.count(css(".verdict, .ending, .claimed")) == 0
+  expect tab.texts(css(".notice")) == ["Listen…"]
+  wait(100ms)
+  expect drawn(tab, ".ending") == "M 850 -9 v 18" and drawn(tab, ".miss") == "M 850 0 H 900"
+  expect (tab.attribute(css(".rattle"), "points") else "").contains(" 850,-8.0 850,8.0 ")
+  expect tab.texts(css(".verdict > *")) == ["0.25 s early", "71"]
+  expect tab.count(css(".target.claimed")) == 1 and tab.count(css(".target.perfect")) == 0
+  expect tab.texts(css(".reception, .notice strong")) == ["Polite applause.", "71 points"]
+  expect tab.is_visible(role(:img, "1 star"))
+
+  tab.click("More spin")
+  expect tab.texts(css(".reception, .notice strong")) == ["Before your changes:", "71 points"]
+}
+
+test "a perfect take earns three stars, and leads on to the next piece" {
+  tab = open_tab("/")
+  center_the_ducat(tab, 720)
+  tab.click("Release")
+  wait(5200ms)
+  expect tab.count(css(".target.perfect")) == 1 and tab.is_visible(role(:img, "3 stars"))
+  tab.click("Next piece")
+  expect tab.texts(css(".notice")) == ["Each bell needs a coin, so add 2 more."]
+}
+
+test "the first coin to fall takes the only bell, and the spare one halves the score" {
+  tab = open_tab("/")
+  center_the_ducat(tab, 720)
+  tab.click("Add the Florin")
+  tab.type("Spin", "1000")
+  for _ in 0..6 { tab.press_in("Florin's landing spot", "left") }
+  expect tab.texts(css(".notice")) == ["There are more coins than bells, so put 1 back."]
+  tab.set_frame_rate(4)
+  tab.click("Release")
+  wait(15s)
+  expect tab.texts(css(".miss-by")) == ["On the beat!", "No beat left"]
+  expect tab.texts(css(".notice strong")) == ["50 points"] and not tab.is_visible("Next piece")
+}
+
+test "a take that's stopped before its last coin is down has no score" {
+  tab = open_tab("/")
+  tab.click("Release")
+  wait(2s)
+  tab.click("Stop")
+  wait(10s)
+  expect tab.texts(css(".notice")) == ["Make each coin fall silent on a bell."]
+}
