@@ -1,0 +1,101 @@
+// A coin's rattle. It has no rhythm of its own: the rim strikes the head each time that the
+// simulated wobble has gone half way round, and each strike rings the coin, the head and the
+// snares.
+import ../rules/coin { Coin, drum_radius, full_turn, upright }
+import ../rules/mint { Kind }
+import ../rules/take { Take }
+import ./resonator { Hiss, Partial, Resonator, Stereo }
+
+const strikes_per_turn = 2
+
+// The ratios are those of a free disk, and of a circular membrane.
+pub const metal_partials = [
+  Partial { ratio: 1.0, gain: 0.5, seconds: 0.045 },
+  Partial { ratio: 1.73, gain: 0.3, seconds: 0.035 },
+  Partial { ratio: 2.33, gain: 0.25, seconds: 0.03 },
+  Partial { ratio: 3.91, gain: 0.12, seconds: 0.02 },
+]
+
+pub const head_partials = [
+  Partial { ratio: 1.0, gain: 0.7, seconds: 0.022 },
+  Partial { ratio: 1.59, gain: 0.5, seconds: 0.016 },
+  Partial { ratio: 2.92, gain: 0.4, seconds: 0.008 },
+]
+
+pub const head_hz = 196.0
+
+// A smaller coin rings higher.
+pub fn pitch_of(kind: Kind) -> F64 { 36_000.0 / F64(kind.radius_mm) }
+
+pub fn pan_of(x: Int) -> F64 { 0.9 * F64(x) / F64(drum_radius) }
+
+// As much of a coin as its sound needs, which is far less to send to the audio thread. `strikes` is
+// how many the rim has made, counting the part of the next one.
+data Sample { strikes: F64, force: F64, pan: F64 }
+
+// There's a sample for each tick from the coin's landing to its ending, including both.
+pub type Wobble { kind: Kind, landing: Int, samples: List<Sample> }
+
+pub fn Wobble.of(run: Take, coin: Int) -> Wobble {
+  toss = run.tosses[coin]
+  samples = List.filled_by(
+    run.endings[coin] - toss.landing + 1,
+    i => sample_of(run.frames[toss.landing + i][coin]),
+  )
+  Wobble { kind: toss.kind, landing: toss.landing, samples }
+}
+
+// A coin on edge only ticks. As it leans over, more of its rim meets the head.
+fn sample_of(coin: Coin) -> Sample {
+  lean = 1.0 - (F64(coin.tilt()) / F64(upright)).sqrt()
+  Sample {
+    strikes: F64(coin.phase.abs() * strikes_per_turn) / F64(full_turn),
+    force: (0.04 + 0.13 * lean) * (0.7 + F64(coin.kind.radius_mm) / 50.0),
+    pan: pan_of(coin.position.x),
+  }
+}
+
+pub type Rattle {
+  wobble: Wobble,
+  resonators: List<Resonator>,
+  snares: Hiss,
+  pub readonly strikes: Int = 0,
+}
+
+pub fn Rattle.new(take wobble: Wobble, rate: F64) -> Rattle {
+  metal = metal_partials.map(partial => Resonator(pitch_of(wobble.kind), partial, rate))
+  head = head_partials.map(partial => Resonator(head_hz, partial, rate))
+  snares = Hiss(0.012, rate, seed: Size(Int(wobble.kind)))
+  Rattle { wobble, resonators: metal + head, snares }
+}
+
+// Adds the next sample, which falls `fraction` of the way through `tick`.
+pub fn Rattle.play(edit self, tick: Int, fraction: F64, edit out: Stereo) {
+  // The rattle adds nothing before the coin lands, or once it has ended.
+  claim if tick < @wobble.landing or tick >= @wobble.landing + @wobble.samples.size - 1 {
+    identical(out, old out)
+  }
+
+  at = tick - @wobble.landing
+  if at < 0 or at >= @wobble.samples.size - 1 { return }
+  (now, next) = (@wobble.samples[at], @wobble.samples[at + 1])
+  strikes = (now.strikes + (next.strikes - now.strikes) * fraction).floor().to_int_clamped()
+  if strikes != @strikes {
+    @strikes = strikes
+
+    // No coin is quite true, so one side of its rim hits harder.
+    @strike(if strikes % 2 == 0 { now.force } else { 0.7 * now.force })
+  }
+
+  var sample = @snares.next()
+  for edit resonator in @resonators { sample += resonator.next() }
+
+  // The last tick fades, since a sound that's simply cut would click.
+  is_last = at == @wobble.samples.size - 2
+  out.add(if is_last { sample * (1.0 - fraction) } else { sample }, now.pan)
+}
+
+fn Rattle.strike(edit self, force: F64) {
+  for edit resonator in @resonators { resonator.strike(force) }
+  @snares.strike(0.8 * force)
+}

@@ -1,0 +1,58 @@
+import ../rules/toss { Spot, Toss }
+
+const samples_per_tick = 100
+
+// What a rattle did in one tick.
+data Heard { peak: F64, strikes: Int }
+
+fn listen(run: Take, coin: Int) -> List<Heard> {
+  var rattle = Rattle(Wobble.of(run, coin), F64(samples_per_tick * 200))
+  var heard = List<Heard>()
+  for tick in 0..run.last_tick() + 50 {
+    before = rattle.strikes
+    var peak = 0.0
+    for step in 0..samples_per_tick {
+      var out = Stereo {}
+      rattle.play(tick, F64(step) / F64(samples_per_tick), edit out)
+      peak = max(peak, out.left.abs() + out.right.abs())
+    }
+
+    heard.push(Heard { peak, strikes: rattle.strikes - before })
+  }
+
+  heard
+}
+
+// It lands at tick 100, and ends at tick 1100.
+const lone_ducat = Toss {
+  kind: :ducat,
+  spin: 800,
+  spot: Spot { x: 0, y: 0 },
+  turning: :counter,
+  landing: 100,
+}
+
+test "a rattle gets faster and louder, second by second" {
+  seconds = listen(Take([lone_ducat]), 0)[100..1100].chunks(200).map(second => Heard {
+    peak: second.sum(heard => heard.peak),
+    strikes: second.sum(heard => heard.strikes),
+  })
+
+  // It strikes 7.48 / √tilt times a second, as the tilt falls evenly from 0.8.
+  expect seconds.map(second => second.strikes) == [8, 10, 12, 16, 35]
+  for i in 1..5 { expect seconds[i].peak > seconds[i - 1].peak }
+}
+
+test "a rattle sounds in every tick from its first strike to its ending, and then never again" {
+  bully = Toss { kind: :thaler, spin: 1000, spot: Spot { x: 50, y: 0 } }
+  run = Take([lone_ducat, bully])
+  expect run.endings[0] < 1050
+  for coin, toss in run.tosses {
+    heard = listen(run, coin)
+    first = heard.find_where(tick => tick.peak > 0.0) else panic("the coin made no sound")
+    expect toss.landing <= first < toss.landing + 40
+    for tick in first..heard.size {
+      expect (heard[tick].peak > 0.0) == (tick < run.endings[coin])
+    }
+  }
+}
