@@ -1,0 +1,37 @@
+import ../rules/house
+import ../rules/pieces { Piece }
+import ../rules/toss { Spot, Toss }
+import ./instruments { Instrument }
+
+fn ticks_of(instrument: Instrument, performance: Performance) -> List<Int> {
+  notes_of(performance).filter(note => note.instrument == instrument).map(note => note.tick)
+}
+
+fn lone_ducat(spin: Int) -> Performance {
+  Performance(:first_spin, [6], [Toss { kind: :ducat, spin, spot: Spot { x: 0, y: 0 } }])
+}
+
+test "a bell rings on every target, and on no other beat" {
+  for piece in Piece.all {
+    targets = pieces.targets(piece)
+    expect ticks_of(:bell, Performance(piece, targets, house.solution(piece)))
+      == targets.map(beat => beat * 150)
+  }
+}
+
+test "the bass plays each bar's root on its downbeat" {
+  bass = notes_of(lone_ducat(720)).filter(note => note.instrument == :bass)
+  expect bass.map(note => (note.tick, note.hz.round()))
+    == [(0, 131.0), (450, 98.0), (900, 131.0), (1350, 131.0)]
+}
+
+test "a coin slaps the head as it lands and as it falls, and only one on the beat gets a cymbal" {
+  expect ticks_of(:slap, lone_ducat(680)) == [0, 850]
+  expect ticks_of(:cymbal, lone_ducat(680)).is_empty()
+  expect ticks_of(:cymbal, lone_ducat(720)) == [900]
+}
+
+test "the band plays on for a coin that outlasts the tune" {
+  thaler = Toss { kind: :thaler, spin: 1000, spot: Spot { x: 0, y: 0 } }
+  expect ticks_of(:bass, Performance(:first_spin, [6], [thaler])) == [0, 450, 900, 1350, 1800, 2250]
+}

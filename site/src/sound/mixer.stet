@@ -1,0 +1,61 @@
+// Turns a performance into samples. This runs on the browser's audio thread.
+import ../rules/meter { ticks_per_second }
+import ../rules/performance { Performance }
+import ./band
+import ./instruments { Note, Voice }
+import ./rattle { Rattle, Wobble }
+import ./resonator { Stereo }
+
+// All that there is to play.
+pub data Parts { notes: List<Note> = [], wobbles: List<Wobble> = [] }
+
+pub fn Parts.of(performance: Performance) -> Parts {
+  wobbles = List.filled_by(performance.run.tosses.size, coin => Wobble.of(performance.run, coin))
+  Parts { notes: band.notes_of(performance), wobbles }
+}
+
+// `now` is in ticks. `upcoming` has the next note last.
+pub type Mixer {
+  rate: F64,
+  now: F64 = 0.0,
+  upcoming: List<Note> = [],
+  voices: List<Voice> = [],
+  rattles: List<Rattle> = [],
+}
+
+pub fn Mixer.new(rate: F64) -> Mixer { Mixer { rate } }
+
+pub fn Mixer.seek(edit self, tick: F64) { @now = tick }
+
+// Goes on from the same moment with other parts. Notes that have been struck are left to ring.
+pub fn Mixer.load(edit self, parts: Parts) {
+  @upcoming = parts.notes.filter(note => F64(note.tick) >= @now).reversed()
+  @rattles = parts.wobbles.map(wobble => Rattle(wobble, @rate))
+}
+
+// The block's samples are for the left and the right in turn.
+pub fn Mixer.fill(edit self, edit block: [F32]) {
+  for at in 0..block.size / 2 {
+    out = @next()
+    block[2 * at] = limited(out.left)
+    block[2 * at + 1] = limited(out.right)
+  }
+
+  @voices.retain(voice => not voice.is_over())
+}
+
+fn Mixer.next(edit self) -> Stereo {
+  tick = @now.floor().to_int_clamped()
+  while not @upcoming.is_empty() and @upcoming[@upcoming.size - 1].tick <= tick {
+    if @upcoming.pop() is some(note) { @voices.push(Voice(note, @rate)) }
+  }
+
+  var out = Stereo {}
+  for edit voice in @voices { voice.play(edit out) }
+  for edit rattle in @rattles { rattle.play(tick, @now - F64(tick), edit out) }
+  @now += F64(ticks_per_second) / @rate
+  out
+}
+
+// Rounds off the peaks, so that six coins at once can't clip.
+fn limited(sample: F64) -> F32 { F32(sample / (1.0 + sample * sample).sqrt()) }
