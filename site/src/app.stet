@@ -1,5 +1,6 @@
 import widgets/tabs
 import widgets/tooltips
+import ./views/tools { Tools }
 import ./views/sheet { Sheet }
 import ./views/coins
 import ./views/desk { Desk }
@@ -13,6 +14,7 @@ view Page() {
     <header class="marquee">
       <h1>"Coins on a Snare"</h1>
       <Program/>
+      <Tools/>
     </header>
     <main>
       <tabs.Panel id="program" class="floor">

@@ -1,4 +1,11 @@
-import test_tabs { BrowserTab, css, role }
+import test_tabs { BrowserTab, css, open_tab, role }
+
+// A page that makes sound has to run in Chromium, which is far slower than the simulated browser.
+pub fn open_muted() -> BrowserTab {
+  tab = open_tab("/")
+  tab.click("Mute")
+  tab
+}
 
 pub fn drumhead() -> Text { role(:group, "The drumhead") }
 

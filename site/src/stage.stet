@@ -4,6 +4,7 @@ import ./rules/performance { Performance }
 import ./rules/pieces
 import ./rules/plan { Plan }
 import ./rules/score { Points }
+import ./speaker
 
 // The coins are held up for a moment before the first beat, and the last chord is left to ring.
 const first_tick = -120
@@ -11,6 +12,9 @@ const bow_ticks = 100
 
 pub var latest: Frozen<Performance>? = none
 pub var tick = 0
+
+// In milliseconds, on the clock of the page's frames.
+pub var first_beat_at: F64? = none
 
 pub live is_playing = keep_time.running
 
@@ -41,11 +45,13 @@ pub fn clear() {
 action keep_time() {
   restart if running
 
+  speaker.wake()
   @tick = first_tick
-  first_beat_at = await Window.next_frame() - F64(first_tick * ms_per_tick)
+  start = await Window.next_frame() - F64(first_tick * ms_per_tick)
+  @first_beat_at = start
   while @tick < last_tick() {
     now = await Window.next_frame()
-    @tick = min(((now - first_beat_at) / F64(ms_per_tick)).floor().to_int_clamped(), last_tick())
+    @tick = min(((now - start) / F64(ms_per_tick)).floor().to_int_clamped(), last_tick())
   }
 }
 

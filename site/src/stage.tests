@@ -1,11 +1,11 @@
-import test_tabs { css, open_tab, wait }
-import ./helpers { center_the_ducat, open_piece }
+import test_tabs { css, wait }
+import ./helpers { center_the_ducat, open_muted, open_piece }
 
 with test_tabs
 
 // The first beat comes 0.6 s after Release.
 test "a coin is held, spins, falls on time, and then goes back to its spot" {
-  tab = open_tab("/")
+  tab = open_muted()
   center_the_ducat(tab, 640)
   tab.click("Release")
   expect tab.count(css(".coin.held")) == 1
@@ -20,7 +20,7 @@ test "a coin is held, spins, falls on time, and then goes back to its spot" {
 }
 
 test "Stop ends a take, and Release begins again from the top" {
-  tab = open_tab("/")
+  tab = open_muted()
   center_the_ducat(tab, 720)
   tab.click("Release")
   wait(4s)
@@ -33,7 +33,7 @@ test "Stop ends a take, and Release begins again from the top" {
 }
 
 test "changing a coin stops the take, but selecting one doesn't" {
-  tab = open_tab("/")
+  tab = open_muted()
   tab.click("Release")
   wait(1s)
   tab.click("Select the Ducat")
@@ -43,7 +43,7 @@ test "changing a coin stops the take, but selecting one doesn't" {
 }
 
 test "opening another piece clears the drum, and there's nothing to release" {
-  tab = open_tab("/")
+  tab = open_muted()
   tab.click("Release")
   wait(1s)
   expect tab.count(css(".trail")) == 1
@@ -52,7 +52,7 @@ test "opening another piece clears the drum, and there's nothing to release" {
 }
 
 test "a take keeps time while its tab is hidden" {
-  tab = open_tab("/")
+  tab = open_muted()
   center_the_ducat(tab, 720)
   tab.click("Release")
   wait(1s)

@@ -50,7 +50,7 @@ fn sample_of(coin: Coin) -> Sample {
   lean = 1.0 - (F64(coin.tilt()) / F64(upright)).sqrt()
   Sample {
     strikes: F64(coin.phase.abs() * strikes_per_turn) / F64(full_turn),
-    force: (0.04 + 0.13 * lean) * (0.7 + F64(coin.kind.radius_mm) / 50.0),
+    force: (0.05 + 0.17 * lean) * (0.7 + F64(coin.kind.radius_mm) / 50.0),
     pan: pan_of(coin.position.x),
   }
 }

@@ -1,12 +1,12 @@
-import test_tabs { BrowserTab, css, open_tab, role, wait }
-import ../helpers { center_the_ducat, open_piece }
+import test_tabs { BrowserTab, css, role, wait }
+import ../helpers { center_the_ducat, open_muted, open_piece }
 
 with test_tabs
 
 fn drawn(tab: BrowserTab, selector: Str) -> Text { tab.attribute(css(selector), "d") else "" }
 
 test "the bells stand on the piece's target beats" {
-  tab = open_tab("/")
+  tab = open_muted()
   open_piece(tab, 2)
   expect tab.count(css(".target")) == 2 and tab.count(css(".unfilled")) == 2
 
@@ -16,7 +16,7 @@ test "the bells stand on the piece's target beats" {
 }
 
 test "a hairpin runs from the landing to the expected ending" {
-  tab = open_tab("/")
+  tab = open_muted()
   open_piece(tab, 2)
   tab.click("Add the Heller")
   tab.type("Lands on", "1")
@@ -28,7 +28,7 @@ test "a hairpin runs from the landing to the expected ending" {
 }
 
 test "an ending is marked when it's heard, with its miss and its points" {
-  tab = open_tab("/")
+  tab = open_muted()
   center_the_ducat(tab, 680)
   tab.click("Release")
   wait(4800ms)
@@ -47,7 +47,7 @@ test "an ending is marked when it's heard, with its miss and its points" {
 }
 
 test "a perfect take earns three stars, and leads on to the next piece" {
-  tab = open_tab("/")
+  tab = open_muted()
   center_the_ducat(tab, 720)
   tab.click("Release")
   wait(5200ms)
@@ -57,7 +57,7 @@ test "a perfect take earns three stars, and leads on to the next piece" {
 }
 
 test "the first coin to fall takes the only bell, and the spare one halves the score" {
-  tab = open_tab("/")
+  tab = open_muted()
   center_the_ducat(tab, 720)
   tab.click("Add the Florin")
   tab.type("Spin", "1000")
@@ -71,7 +71,7 @@ test "the first coin to fall takes the only bell, and the spare one halves the s
 }
 
 test "a take that's stopped before its last coin is down has no score" {
-  tab = open_tab("/")
+  tab = open_muted()
   tab.click("Release")
   wait(2s)
   tab.click("Stop")

@@ -1,0 +1,49 @@
+// Plays the stage's performance through Web Audio. The stage keeps the time, so the game goes on
+// just the same in a browser that has no sound.
+import browser
+import sound
+import ./rules/meter { ms_per_tick }
+import ./sound/mixer { Mixer, Parts }
+import ./stage
+
+// This is long enough for the last chord to fade.
+const ring_out = 4s
+
+var audio: AudioContext? = none
+pub var is_muted = false
+
+// A browser allows sound only in answer to a click or a key, so a handler has to call this.
+pub fn wake() {
+  if @is_muted or @audio is not none { return }
+  if window.supports("AudioContext") { @audio = AudioContext() }
+}
+
+pub fn toggle_mute() {
+  @is_muted = not @is_muted
+  wake()
+}
+
+task play {
+  run while not @is_muted
+  restart on stage.first_beat_at
+
+  context = @audio else return
+  first_beat_at = stage.first_beat_at else return
+  if not stage.is_playing { return }
+  await context.resume() catch _ { return }
+  rate = context.sample_rate
+  var (node, mixer) =
+    await sound.keep(context, () => Mixer(F64(rate)), Mixer.fill, channels: 2) else return
+  node.connect(context.destination)
+
+  // Sound takes a while to reach the ear, so the mixer runs that far ahead of the picture.
+  delay_ms = 1000.0 * (context.base_latency + context.output_latency)
+  tick = (window.performance.now() + delay_ms - first_beat_at) / F64(ms_per_tick)
+  await mixer.run((edit it) => it.seek(tick))
+
+  parts = Parts.of(stage.latest else return)
+  await mixer.run((edit it) => it.load(parts))
+  await until not stage.is_playing
+  await mixer.run((edit it) => it.load(Parts {}))
+  await sleep(ring_out)
+}
