@@ -30,7 +30,10 @@
 .marquee h1 { margin: 0; color: var(--gold); font-size: 1.5rem; font-style: italic; font-weight: 500; white-space: nowrap; }
 
 .program { margin-inline: auto; border: 0; }
-.program .numeral { font: 1.1rem var(--font-heading); }
+.program [role="tablist"], .program[role="tablist"] { gap: 0.15rem; }
+.program [role="tab"] { height: auto; padding: 0.1rem 0.5rem 0.3rem; }
+.billing { display: grid; justify-items: center; font-size: 0.72rem; }
+.billing .numeral { font: 1.15rem/1.3 var(--font-heading); }
 
 .hall > main { display: grid; justify-items: center; }
 .floor {

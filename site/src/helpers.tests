@@ -1,4 +1,4 @@
-import test_tabs { BrowserTab, css, open_tab, role }
+import test_tabs { BrowserTab, becomes_true, css, open_tab, role }
 
 // A page that makes sound has to run in Chromium, which is far slower than the simulated browser.
 pub fn open_muted() -> BrowserTab {
@@ -30,4 +30,11 @@ pub fn center_the_ducat(tab: BrowserTab, spin: Int) {
   for _ in 0..15 { tab.press("right") }
   for _ in 0..2 { tab.press("up") }
   tab.type("Spin", "{spin}")
+}
+
+// Releases the coins, and waits until the band has finished.
+pub fn play_through(tab: BrowserTab) {
+  tab.set_frame_rate(4)
+  tab.click("Release")
+  expect becomes_true(30s, () => tab.is_visible("Release"))
 }

@@ -1,11 +1,12 @@
 // What the player is arranging: the piece, its coins, and the coin that the controls are for.
+import ./progress
 import ./rules/mint { Kind }
 import ./rules/pieces { Piece }
 import ./rules/plan { Plan }
 import ./rules/toss { Toss }
 import ./stage
 
-pub var plan = Plan.opening(:first_spin)
+pub var plan = progress.plan_for(progress.last_piece())
 var picked: Kind? = none
 
 pub live piece = @plan.piece
@@ -20,7 +21,8 @@ pub fn is_selected(kind: Kind) -> Bool { @selected?.kind == some(kind) }
 pub fn open(next: Piece) {
   if next == @piece { return }
   stage.clear()
-  @plan = Plan.opening(next)
+  @plan = progress.plan_for(next)
+  progress.save_plan(@plan)
   @picked = none
 }
 
@@ -37,6 +39,10 @@ pub fn adjust(toss: Toss) {
 
 pub fn put_back(kind: Kind) { revise((edit it) => it.remove(kind)) }
 
+pub fn restore(best: progress.Best) {
+  revise((edit it) => it = Plan.for_piece(it.piece, best.tosses))
+}
+
 // A take that's playing no longer matches a plan that has changed, so it stops.
 fn revise(change: pure fn(edit Plan)) {
   var revised = copy @plan
@@ -44,4 +50,5 @@ fn revise(change: pure fn(edit Plan)) {
   if revised == @plan { return }
   stage.stop()
   @plan = revised
+  progress.save_plan(revised)
 }

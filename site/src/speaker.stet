@@ -2,6 +2,7 @@
 // just the same in a browser that has no sound.
 import browser
 import sound
+import ./progress
 import ./rules/meter { ms_per_tick }
 import ./sound/mixer { Mixer, Parts }
 import ./stage
@@ -10,7 +11,7 @@ import ./stage
 const ring_out = 4s
 
 var audio: AudioContext? = none
-pub var is_muted = false
+pub var is_muted = progress.was_muted()
 
 // A browser allows sound only in answer to a click or a key, so a handler has to call this.
 pub fn wake() {
@@ -20,6 +21,7 @@ pub fn wake() {
 
 pub fn toggle_mute() {
   @is_muted = not @is_muted
+  progress.save_muted(@is_muted)
   wake()
 }
 

@@ -1,4 +1,5 @@
 // The performance that's playing, or the last one, and how far it has got.
+import ./progress { Best }
 import ./rules/meter { ms_per_tick, tick_of }
 import ./rules/performance { Performance }
 import ./rules/pieces
@@ -50,8 +51,17 @@ action keep_time() {
   start = await Window.next_frame() - F64(first_tick * ms_per_tick)
   @first_beat_at = start
   while @tick < last_tick() {
+    was_scored = @points is not none
     now = await Window.next_frame()
     @tick = min(((now - start) / F64(ms_per_tick)).floor().to_int_clamped(), last_tick())
+    if not was_scored { record_score() }
+  }
+}
+
+// This doesn't wait for the last chord, since the player may move on before that.
+fn record_score() {
+  if @latest is some(performance) and @points is some(points) {
+    progress.record(performance.piece, Best { points, tosses: performance.run.tosses })
   }
 }
 

@@ -1,3 +1,5 @@
+import json { Json }
+
 // The six coins, from the smallest to the largest. `full_spin_ms` is about how long each rattles
 // when it's spun as hard as it can be.
 pub table Kind | label: Str | radius_mm: Int | grams: Int | full_spin_ms: Int {
@@ -8,3 +10,5 @@ pub table Kind | label: Str | radius_mm: Int | grams: Int | full_spin_ms: Int {
   florin       | "Florin"   | 18             | 18         | 10_500
   thaler       | "Thaler"   | 21             | 28         | 12_000
 }
+
+pub Kind is Json

@@ -1,4 +1,5 @@
 // The evening's program.
+import json { Json }
 import ./meter { Beat }
 import ./mint { Kind }
 
@@ -12,6 +13,8 @@ pub table Piece | title: Str         | bars: Int | last_cue: Beat {
   crowded_floor | "A Crowded Floor"  | 7         | 8
   grand_waltz   | "Grand Waltz"      | 8         | 11
 }
+
+pub Piece is Json
 
 // The beats on which a coin should fall silent.
 pub table targets(piece: Piece) -> List<Beat> {

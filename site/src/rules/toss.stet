@@ -1,4 +1,5 @@
 // What the player chooses for one coin.
+import json { Json }
 import ./meter
 import ./mint { Kind }
 
@@ -44,6 +45,10 @@ pub data Toss {
   turning: Turning = :clockwise,
   landing: Landing = 0,
 }
+
+pub Toss is Json
+pub Spot is Json
+pub Turning is Json
 
 test "a point beyond the reach is drawn back to its edge" (x: i16, y: i16) {
   distance_squared = Spot.toward(x, y).distance_squared(Spot { x: 0, y: 0 })

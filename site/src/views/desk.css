@@ -1,6 +1,8 @@
 .desk { display: flex; flex-direction: column; gap: 0.75rem; align-self: center; min-width: 0; }
-.desk h2 { margin: 0; font-size: 1.6rem; font-weight: 500; }
-.desk hgroup p { margin: 0.15rem 0 0; color: var(--faint); line-height: 1.4; }
+.billboard { display: flex; flex-wrap: wrap; align-items: center; gap: 0.15rem 0.4rem; }
+.billboard h2 { margin: 0 auto 0 0; font: 500 1.7rem/2rem var(--font-heading); }
+.billboard p { width: 100%; margin: 0; color: var(--faint); line-height: 1.4; }
+.record { color: var(--gold); font-size: 0.95rem; }
 
 .purse { --token-size: 3.1rem; display: flex; gap: 0.15rem; }
 .purse button {
@@ -26,7 +28,7 @@
 .vacant { display: grid; place-items: center; min-height: 13rem; padding: 2rem; border-style: dashed; color: var(--faint); text-align: center; }
 .settings { display: grid; gap: 0.55rem; }
 .settings header { display: flex; align-items: baseline; gap: 0.6rem; }
-.settings h3 { margin: 0; color: var(--metal); font-size: 1.2rem; font-weight: 500; }
+.settings h3 { margin: 0; color: var(--metal); font: 500 1.3rem var(--font-heading); }
 .settings small { margin-right: auto; color: var(--faint); }
 .segmented { display: flex; width: 100%; }
 .segmented button { flex: auto; }
@@ -34,4 +36,4 @@
 .dial { display: grid; grid-template-columns: auto 1fr; align-items: baseline; gap: 0.15rem; }
 .reading { color: var(--faint); font-variant-numeric: tabular-nums; text-align: right; }
 .slider { display: flex; grid-column: 1 / -1; align-items: center; gap: 0.5rem; }
-.slider input { flex: 1; min-width: 0; accent-color: var(--metal); }
+.slider input { flex: 1; min-width: 0; --primary: var(--metal); accent-color: var(--metal); }

@@ -1,5 +1,6 @@
 // The controls beside the drum: the purse, and the settings of the selected coin.
 import icons { Icon }
+import ../progress
 import ../rules/coin { usual_lifetime }
 import ../rules/meter { tick_of, ticks_per_beat }
 import ../rules/pieces
@@ -10,10 +11,11 @@ import ./words
 
 pub view Desk() {
   <aside class="desk" aria-label="Your coins">
-    <hgroup>
+    <header class="billboard">
       <h2>{setup.piece.title}</h2>
+      if progress.best_of(setup.piece) is some(best) { <Record best={best}/> }
       <p>{pieces.hint(setup.piece)}</p>
-    </hgroup>
+    </header>
     <Purse/>
     if setup.selected is some(toss) {
       <Settings toss={toss}/>
@@ -21,6 +23,20 @@ pub view Desk() {
       <p class="vacant">"Pick a coin from the purse. The bigger it is, the longer it spins."</p>
     }
   </aside>
+}
+
+view Record(best: progress.Best) {
+  <small class="record">"Best {best.points}"</small>
+  if best.tosses != setup.plan.tosses {
+    <button
+      class="ghost icon small"
+      aria-label="Go back to my best"
+      data-tip="Go back to my best"
+      on.click={setup.restore(best)}
+    >
+      <Icon name={icons.undo_2}/>
+    </button>
+  }
 }
 
 view Purse() {

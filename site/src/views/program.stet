@@ -1,7 +1,9 @@
 // The row of pieces to choose from.
 import widgets/tabs
+import ../progress
 import ../rules/pieces { Piece }
 import ../setup
+import ./stars { Stars }
 
 pub view Program() {
   <tabs.Tabs
@@ -13,8 +15,11 @@ pub view Program() {
     on.select={setup.open(value)}
   >
     view label(piece) {
-      <span class="numeral" data-tip={piece.title}>"{Int(piece) + 1}"</span>
-      <span class="sr-only">". {piece.title}"</span>
+      <span class="billing" data-tip={piece.title}>
+        <span class="numeral">"{Int(piece) + 1}"</span>
+        <span class="sr-only">{piece.title}</span>
+        <Stars points={progress.best_of(piece)?.points else 0}/>
+      </span>
     }
   </tabs.Tabs>
 }

@@ -1,0 +1,50 @@
+// What the browser remembers between visits.
+import json { Json }
+import storage
+import ./rules/pieces { Piece }
+import ./rules/plan { Plan }
+import ./rules/score { Points }
+import ./rules/toss { Toss }
+
+pub data Best { points: Points, tosses: List<Toss> }
+pub Best is Json
+
+// The maps' keys are the pieces' names.
+data Progress {
+  piece: Piece = :first_spin,
+  plans: Map<Text, List<Toss>> = Map(),
+  bests: Map<Text, Best> = Map(),
+  is_muted: Bool = false,
+}
+
+Progress is Json
+
+live saved = storage.slot("coins-on-a-snare", Progress {})
+
+pub fn last_piece() -> Piece { @saved.value.piece }
+
+pub fn plan_for(piece: Piece) -> Plan {
+  Plan.for_piece(piece, @saved.value.plans.get(piece.name) else return Plan.opening(piece))
+}
+
+pub fn save_plan(plan: Plan) {
+  @saved.change(it => {
+    it.piece = plan.piece
+    it.plans[plan.piece.name] = plan.tosses
+  })
+}
+
+pub fn best_of(piece: Piece) -> Best? { @saved.value.bests.get(piece.name) }
+
+// Of two takes with the same score, the newer is kept.
+pub fn record(piece: Piece, attempt: Best) {
+  @saved.change(it => {
+    if attempt.points >= (it.bests.get(piece.name)?.points else 1) {
+      it.bests[piece.name] = attempt
+    }
+  })
+}
+
+pub fn was_muted() -> Bool { @saved.value.is_muted }
+
+pub fn save_muted(is_muted: Bool) { @saved.change(it => it.is_muted = is_muted) }

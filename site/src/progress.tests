@@ -1,0 +1,72 @@
+import test_tabs { css, open_blank_tab, open_tab, wait }
+import ./helpers { center_the_ducat, open_muted, open_piece, play_through, spot_of }
+
+with test_tabs
+
+test "each piece keeps its coins, through a change of piece and a reload" {
+  tab = open_muted()
+  center_the_ducat(tab, 720)
+  open_piece(tab, 4)
+  tab.click("Add the Thaler")
+  tab.reload()
+  expect tab.texts(css(".desk h2, h3")) == ["Cutting In", "Thaler"]
+  expect tab.attribute("Mute", "aria-pressed") == "true"
+  open_piece(tab, 1)
+  expect tab.value("Spin") == "720" and spot_of(tab, "Ducat") == "0 mm right and 0 mm forward"
+}
+
+test "a worse take doesn't replace the best, whose coins can be brought back" {
+  tab = open_muted()
+  center_the_ducat(tab, 700)
+  play_through(tab)
+  expect tab.texts(css(".record")) == ["Best 89"] and not tab.is_visible("Go back to my best")
+  tab.type("Spin", "680")
+  play_through(tab)
+  tab.reload()
+  expect tab.texts(css(".record")) == ["Best 89"]
+  expect tab.count(css("[role=tab] .earned")) == 2
+  expect tab.count(css("[role=tab][aria-selected=true] .earned")) == 2
+  tab.click("Go back to my best")
+  expect tab.value("Spin") == "700"
+}
+
+test "a score counts once the last coin is down, and not before" {
+  tab = open_muted()
+  center_the_ducat(tab, 720)
+  tab.click("Release")
+  wait(5s)
+  tab.click("Stop")
+  expect not tab.is_visible(css(".record"))
+  tab.click("Release")
+  wait(5200ms)
+  tab.click("Stop")
+  expect tab.texts(css(".record")) == ["Best 100"]
+}
+
+test "two tabs that play at once keep the better score" {
+  first = open_muted()
+  center_the_ducat(first, 720)
+  second = open_tab("/")
+  second.type("Spin", "760")
+  first.click("Release")
+  second.click("Release")
+  wait(6s)
+  expect second.texts(css(".notice strong")) == ["71 points"]
+  expect first.texts(css(".record")) == ["Best 100"]
+    and second.texts(css(".record")) == ["Best 100"]
+}
+
+test "saved text that can't be read gives a fresh start" {
+  tab = open_blank_tab()
+  tab.store(:local, "coins-on-a-snare", `{"plans":{"first_spin":[{"kind":"ducat","spin":-4}]}}`)
+  tab.visit("/")
+  expect tab.value("Spin") == "500"
+}
+
+test "the game can be played when nothing can be saved" {
+  tab = open_muted()
+  tab.set_storage_full(true)
+  center_the_ducat(tab, 720)
+  play_through(tab)
+  expect tab.texts(css(".notice strong")) == ["100 points"]
+}
