@@ -1,23 +1,36 @@
 // The performance that's playing, or the last one, and how far it has got.
 import ./progress { Best }
+import ./rules/house
 import ./rules/meter { ms_per_tick, tick_of }
 import ./rules/performance { Performance }
-import ./rules/pieces
+import ./rules/pieces { Piece }
 import ./rules/plan { Plan }
 import ./rules/score { Points }
+import ./rules/toss { Toss }
 import ./speaker
 
 // The coins are held up for a moment before the first beat, and the last chord is left to ring.
-const first_tick = -120
+const pause_ticks = 120
 const bow_ticks = 100
 
-pub var latest: Frozen<Performance>? = none
+// In a demonstration, the house plays its own coins.
+pub type Manner = on_cue | demonstration
+
+pub var manner = Manner.on_cue
+
+// The plan that the performance is of.
+pub var played = Plan.opening(:first_spin)
+var worked_out: Frozen<Performance>? = none
 pub var tick = 0
 
 // In milliseconds, on the clock of the page's frames.
 pub var first_beat_at: F64? = none
 
 pub live is_playing = keep_time.running
+pub live is_demonstrating = @is_playing and @manner == :demonstration
+
+// A demonstration isn't left on show, where it would pass for the player's own take.
+pub live latest = if @manner == :demonstration and not @is_playing { none } else { @worked_out }
 
 // The score is known once the last coin is down.
 pub live points: Points? = if @latest is some(performance)
@@ -27,10 +40,23 @@ pub live points: Points? = if @latest is some(performance)
   none
 }
 
-pub fn release(plan: Plan) {
+pub fn release(plan: Plan) { begin(plan, :on_cue) }
+
+pub fn demonstrate(piece: Piece) {
+  begin(Plan.for_piece(piece, house.solution(piece)), :demonstration)
+}
+
+fn begin(plan: Plan, how: Manner) {
   if plan.tosses.is_empty() { return }
-  @latest = Frozen.of(Performance(plan.piece, pieces.targets(plan.piece), plan.tosses))
-  keep_time()
+  speaker.wake()
+  @manner = how
+  @played = plan
+  work_out(plan.tosses)
+  keep_time(-pause_ticks)
+}
+
+fn work_out(tosses: [Toss]) {
+  @worked_out = Frozen.of(Performance(@played.piece, pieces.targets(@played.piece), tosses))
 }
 
 // What has been heard so far stays on show.
@@ -38,31 +64,34 @@ pub fn stop() { keep_time.stop() }
 
 pub fn clear() {
   stop()
-  @latest = none
+  @worked_out = none
 }
 
 // The tick comes from the clock and not from counting frames, so that a slow screen or a hidden tab
 // can't drift away from the sound.
-action keep_time() {
+action keep_time(first_tick: Int) {
   restart if running
 
-  speaker.wake()
   @tick = first_tick
   start = await Window.next_frame() - F64(first_tick * ms_per_tick)
   @first_beat_at = start
   while @tick < last_tick() {
-    was_scored = @points is not none
     now = await Window.next_frame()
-    @tick = min(((now - start) / F64(ms_per_tick)).floor().to_int_clamped(), last_tick())
+    was_scored = @points is not none
+    @tick = min(ticks_in(now - start), last_tick())
     if not was_scored { record_score() }
   }
 }
 
-// This doesn't wait for the last chord, since the player may move on before that.
-fn record_score() {
-  if @latest is some(performance) and @points is some(points) {
-    progress.record(performance.piece, Best { points, tosses: performance.run.tosses })
-  }
-}
+fn ticks_in(ms: F64) -> Int { (ms / F64(ms_per_tick)).floor().to_int_clamped() }
 
 fn last_tick() -> Int { tick_of(@latest?.final_beat() else 0) + bow_ticks }
+
+// This doesn't wait for the last chord, since the player may move on before that.
+fn record_score() {
+  earned = @points else return
+  match @manner {
+    :on_cue => progress.record(@played.piece, Best { points: earned, tosses: @played.tosses })
+    :demonstration => return
+  }
+}

@@ -62,3 +62,16 @@ test "a take keeps time while its tab is hidden" {
   wait(50ms)
   expect tab.count(css(".fallen")) == 1
 }
+
+test "a demonstration plays the house's coins, and leaves no score or change behind" {
+  tab = open_muted()
+  tab.set_frame_rate(4)
+  tab.click("Show me")
+  wait(6s)
+  expect tab.count(css(".coin.kreuzer")) == 1 and tab.count(css(".coin.ducat")) == 0
+  expect tab.texts(css(".name span, .miss-by")) == ["Kreuzer", "On the beat!"]
+  expect tab.texts(css(".notice")) == ["This is how the house plays it."]
+  wait(3s)
+  expect tab.texts(css(".name span, .miss-by")) == ["Ducat"]
+  expect tab.count(css(".trail, .claimed, .earned")) == 0
+}

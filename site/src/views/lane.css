@@ -9,6 +9,8 @@
 .lane.selected { background: color-mix(in srgb, var(--metal) 16%, transparent); }
 .name { display: flex; align-items: center; justify-content: start; gap: 0.45rem; height: 100%; min-height: 0; padding: 0 0.4rem; color: var(--tarnish); font-weight: 600; }
 
+.name:disabled { opacity: 1; }
+
 .staff { width: 100%; height: calc(var(--lane) - 1px); }
 .staff path { fill: none; vector-effect: non-scaling-stroke; }
 .leeway { fill: color-mix(in srgb, var(--metal) 70%, var(--tarnish)); opacity: 0.25; }

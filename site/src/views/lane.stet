@@ -22,6 +22,7 @@ pub view Lane(toss: Toss, span: Int) {
     <button
       class="plain name"
       aria-label="{toss.kind.label}'s lane"
+      disabled={stage.is_demonstrating}
       on.click={setup.pick(toss.kind)}
     >
       <Token kind={toss.kind}/>

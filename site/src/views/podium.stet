@@ -6,6 +6,8 @@ import ../stage
 import ./stars { Stars }
 
 pub view Podium() {
+  live points = if stage.is_demonstrating { none } else { stage.points }
+
   <div class="podium">
     <button
       class="primary"
@@ -18,12 +20,17 @@ pub view Podium() {
         <Icon name={icons.play}/>"Release"
       }
     </button>
+    <button
+      class="ghost"
+      disabled={stage.is_demonstrating}
+      on.click={stage.demonstrate(setup.piece)}
+    >
+      <Icon name={icons.eye}/>"Show me"
+    </button>
     <p class="notice" role="status">
-      if stage.points is some(points) { <Result points={points}/> } else { {advice()} }
+      if @points is some(points) { <Result points={points}/> } else { {advice()} }
     </p>
-    if stage.points is some(points)
-        and score.stars(points) > 0
-        and setup.piece.next() is some(next) {
+    if @points is some(points) and score.stars(points) > 0 and setup.piece.next() is some(next) {
       <button class="next" on.click={setup.open(next)}>
         "Next piece"<Icon name={icons.arrow_right}/>
       </button>
@@ -32,7 +39,7 @@ pub view Podium() {
 }
 
 view Result(points: Points) {
-  live is_stale = stage.latest is some(performance) and performance.run.tosses != setup.plan.tosses
+  live is_stale = stage.played != setup.plan
 
   <span class="reception">
     if @is_stale { "Before your changes:" } else { {reception(points)} }
@@ -50,6 +57,7 @@ table reception(points: Points) -> Str {
 }
 
 fn advice() -> Text {
+  if stage.is_demonstrating { return "This is how the house plays it." }
   if stage.is_playing { return "Listen…" }
   missing = setup.targets.size - setup.plan.tosses.size
   if missing > 0 { return "Each bell needs a coin, so add {missing} more." }

@@ -9,7 +9,7 @@ import ./words
 
 pub view Sheet() {
   live beats = setup.piece.beats()
-  live tosses = setup.plan.tosses
+  live tosses = if stage.is_demonstrating { stage.played.tosses } else { setup.plan.tosses }
 
   <div class="sheet">
     <div class="ruler">
