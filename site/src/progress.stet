@@ -14,6 +14,7 @@ data Progress {
   piece: Piece = :first_spin,
   plans: Map<Text, List<Toss>> = Map(),
   bests: Map<Text, Best> = Map(),
+  bests_by_hand: Map<Text, Points> = Map(),
   is_muted: Bool = false,
 }
 
@@ -43,6 +44,19 @@ pub fn record(piece: Piece, attempt: Best) {
       it.bests[piece.name] = attempt
     }
   })
+}
+
+pub fn best_by_hand(piece: Piece) -> Points { @saved.value.bests_by_hand.get(piece.name) else 0 }
+
+pub fn record_by_hand(piece: Piece, points: Points) {
+  @saved.change(
+    it => it.bests_by_hand[piece.name] = max(points, it.bests_by_hand.get(piece.name) else 0)
+  )
+}
+
+// Stars go by the best score, however it was played.
+pub fn top_points(piece: Piece) -> Points {
+  max(best_of(piece)?.points else 0, best_by_hand(piece))
 }
 
 pub fn was_muted() -> Bool { @saved.value.is_muted }

@@ -43,9 +43,12 @@ task play {
   tick = (window.performance.now() + delay_ms - first_beat_at) / F64(ms_per_tick)
   await mixer.run((edit it) => it.seek(tick))
 
-  parts = Parts.of(stage.latest else return)
-  await mixer.run((edit it) => it.load(parts))
-  await until not stage.is_playing
+  while stage.is_playing {
+    (parts, revision) = (Parts.of(stage.latest else return), stage.revision)
+    await mixer.run((edit it) => it.load(parts))
+    await until not stage.is_playing or stage.revision != revision
+  }
+
   await mixer.run((edit it) => it.load(Parts {}))
   await sleep(ring_out)
 }

@@ -1,7 +1,8 @@
 // The performance that's playing, or the last one, and how far it has got.
 import ./progress { Best }
+import ./rules/hand { Hand }
 import ./rules/house
-import ./rules/meter { ms_per_tick, tick_of }
+import ./rules/meter { beats_per_bar, ms_per_tick, tick_of }
 import ./rules/performance { Performance }
 import ./rules/pieces { Piece }
 import ./rules/plan { Plan }
@@ -14,7 +15,7 @@ const pause_ticks = 120
 const bow_ticks = 100
 
 // In a demonstration, the house plays its own coins.
-pub type Manner = on_cue | demonstration
+pub type Manner = on_cue | by_hand | demonstration
 
 pub var manner = Manner.on_cue
 
@@ -22,12 +23,18 @@ pub var manner = Manner.on_cue
 pub var played = Plan.opening(:first_spin)
 var worked_out: Frozen<Performance>? = none
 pub var tick = 0
+var hand = Hand(Plan.opening(:first_spin))
+
+// This counts the times that the performance has been worked out, so that the sound can follow.
+pub var revision = 0
 
 // In milliseconds, on the clock of the page's frames.
 pub var first_beat_at: F64? = none
 
 pub live is_playing = keep_time.running
 pub live is_demonstrating = @is_playing and @manner == :demonstration
+pub live is_by_hand = @is_playing and @manner == :by_hand
+pub live next_cue = if @is_by_hand { @hand.next_cue(@tick) } else { none }
 
 // A demonstration isn't left on show, where it would pass for the player's own take.
 pub live latest = if @manner == :demonstration and not @is_playing { none } else { @worked_out }
@@ -42,6 +49,16 @@ pub live points: Points? = if @latest is some(performance)
 
 pub fn release(plan: Plan) { begin(plan, :on_cue) }
 
+pub fn play_by_hand(plan: Plan) { begin(plan, :by_hand) }
+
+// `time_stamp` is that of the press, which is more exact than the latest frame.
+pub fn let_go(time_stamp: F64) {
+  start = @first_beat_at else return
+  if @is_by_hand and @hand.let_go(max(ticks_in(time_stamp - start), @tick)) {
+    work_out(@hand.tosses)
+  }
+}
+
 pub fn demonstrate(piece: Piece) {
   begin(Plan.for_piece(piece, house.solution(piece)), :demonstration)
 }
@@ -51,12 +68,21 @@ fn begin(plan: Plan, how: Manner) {
   speaker.wake()
   @manner = how
   @played = plan
-  work_out(plan.tosses)
-  keep_time(-pause_ticks)
+  if how == :by_hand {
+    @hand = Hand(plan)
+    work_out(@hand.tosses)
+
+    // The band counts in for a bar.
+    keep_time(-pause_ticks - tick_of(beats_per_bar))
+  } else {
+    work_out(plan.tosses)
+    keep_time(-pause_ticks)
+  }
 }
 
 fn work_out(tosses: [Toss]) {
   @worked_out = Frozen.of(Performance(@played.piece, pieces.targets(@played.piece), tosses))
+  @revision += 1
 }
 
 // What has been heard so far stays on show.
@@ -73,6 +99,7 @@ action keep_time(first_tick: Int) {
   restart if running
 
   @tick = first_tick
+  @first_beat_at = none
   start = await Window.next_frame() - F64(first_tick * ms_per_tick)
   @first_beat_at = start
   while @tick < last_tick() {
@@ -92,6 +119,7 @@ fn record_score() {
   earned = @points else return
   match @manner {
     :on_cue => progress.record(@played.piece, Best { points: earned, tosses: @played.tosses })
+    :by_hand => progress.record_by_hand(@played.piece, earned)
     :demonstration => return
   }
 }

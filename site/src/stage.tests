@@ -1,5 +1,5 @@
-import test_tabs { css, wait }
-import ./helpers { center_the_ducat, open_muted, open_piece }
+import test_tabs { BrowserTab, css, wait }
+import ./helpers { center_the_ducat, drumhead, open_muted, open_piece }
 
 with test_tabs
 
@@ -74,4 +74,43 @@ test "a demonstration plays the house's coins, and leaves no score or change beh
   wait(3s)
   expect tab.texts(css(".name span, .miss-by")) == ["Ducat"]
   expect tab.count(css(".trail, .claimed, .earned")) == 0
+}
+
+// By hand, the first beat comes 2.85 s after the start. This ducat lasts 4.25 s, so it has to be
+// let go 0.25 s after that.
+fn start_by_hand() -> BrowserTab {
+  tab = open_muted()
+  center_the_ducat(tab, 680)
+  tab.click("By hand")
+  tab
+}
+
+test "by hand, a coin lands when it's let go, and the score is kept apart" {
+  tab = start_by_hand()
+  wait(1500ms)
+  tab.click("Let go")
+  expect tab.texts(css(".count, .notice")) == ["2", "Let go on bar 1, beat 1."]
+  wait(1610ms)
+  expect tab.count(css(".coin.held")) == 1
+  tab.click("Let go")
+  expect tab.count(css(".coin.held")) == 0
+  wait(200ms)
+  tab.click("Let go")
+  wait(5s)
+  expect tab.texts(css(".miss-by")) == ["On the beat!"]
+  expect tab.texts(css(".record")) == ["By hand 100"] and tab.count(css("[role=tab] .earned")) == 3
+  expect tab.texts(css(".reception")) == ["Bravissimo! They're on their feet."]
+}
+
+test "a coin that's never let go slips a beat after the last cue" {
+  tab = start_by_hand()
+  wait(9s)
+  expect tab.texts(css(".miss-by")) == ["0.50 s late"]
+}
+
+test "the drumhead and the Enter key both let a coin go" {
+  tab = start_by_hand()
+  wait(3s)
+  if each(true, false) { tab.press("enter") } else { tab.click(drumhead()) }
+  expect tab.texts(css(".notice")) == ["Listen…"]
 }

@@ -14,14 +14,20 @@ const lowest_guitar = 55
 
 // In the order that they're played.
 pub fn notes_of(performance: Performance) -> List<Note> {
-  var notes = waltz(performance)
-  for toss in performance.run.tosses {
-    notes.push(Note { tick: toss.landing, instrument: :slap, hz: head_hz, gain: 0.15 })
-  }
-
+  var notes = count_in() + waltz(performance)
   for timed in performance.run.knocks { notes.append(clinks(performance.run, timed)) }
   for ending in performance.endings { notes.append(fall(performance.run, ending)) }
   notes.sorted_by(note => note.tick)
+}
+
+// This comes before the first beat, so it's heard only by a player who starts a bar early.
+fn count_in() -> List<Note> {
+  List.filled_by(beats_per_bar, i => Note {
+    tick: tick_of(i - beats_per_bar),
+    instrument: :slap,
+    hz: 900.0,
+    gain: 0.25,
+  })
 }
 
 // If the coins outlast the tune, the band vamps on its last bar.

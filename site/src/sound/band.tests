@@ -25,8 +25,8 @@ test "the bass plays each bar's root on its downbeat" {
     == [(0, 131.0), (450, 98.0), (900, 131.0), (1350, 131.0)]
 }
 
-test "a coin slaps the head as it lands and as it falls, and only one on the beat gets a cymbal" {
-  expect ticks_of(:slap, lone_ducat(680)) == [0, 850]
+test "after three taps to count in, a coin slaps the head as it falls, and gets a cymbal if it's on the beat" {
+  expect ticks_of(:slap, lone_ducat(680)) == [-450, -300, -150, 850]
   expect ticks_of(:cymbal, lone_ducat(680)).is_empty()
   expect ticks_of(:cymbal, lone_ducat(720)) == [900]
 }

@@ -30,7 +30,14 @@ pub fn Mixer.seek(edit self, tick: F64) { @now = tick }
 // Goes on from the same moment with other parts. Notes that have been struck are left to ring.
 pub fn Mixer.load(edit self, parts: Parts) {
   @upcoming = parts.notes.filter(note => F64(note.tick) >= @now).reversed()
-  @rattles = parts.wobbles.map(wobble => Rattle(wobble, @rate))
+  @rattles.truncate(parts.wobbles.size)
+  for i, wobble in parts.wobbles {
+    if i < @rattles.size {
+      @rattles[i].follow(wobble)
+    } else {
+      @rattles.push(Rattle(wobble, @rate))
+    }
+  }
 }
 
 // The block's samples are for the left and the right in turn.

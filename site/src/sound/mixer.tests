@@ -18,10 +18,12 @@ fn peaks(edit mixer: Mixer, ticks: Size) -> List<F32> {
 fn mixer_at(tick: F64) -> Mixer {
   var mixer = Mixer(F64(rate))
   mixer.seek(tick)
-  mixer.load(
-    Parts.of(Performance(:grand_waltz, pieces.targets(:grand_waltz), house.solution(:grand_waltz)))
-  )
+  mixer.load(grand_waltz())
   mixer
+}
+
+fn grand_waltz() -> Parts {
+  Parts.of(Performance(:grand_waltz, pieces.targets(:grand_waltz), house.solution(:grand_waltz)))
 }
 
 test "a performance begins on its first beat, is well heard, never clips, and dies away" {
@@ -44,4 +46,11 @@ test "loading no parts stops the rattles and the band" {
   expect peaks(edit mixer, 40).any(peak => peak > 0.0)
   mixer.load(Parts {})
   expect peaks(edit mixer, 400).all(peak => peak == 0.0)
+}
+
+test "loading the same parts again makes no break in the sound" {
+  var steady = mixer_at(400.0), reloaded = mixer_at(400.0)
+  expect peaks(edit steady, 55) == peaks(edit reloaded, 55)
+  reloaded.load(grand_waltz())
+  expect peaks(edit steady, 200) == peaks(edit reloaded, 200)
 }

@@ -8,6 +8,9 @@ import ./resonator { Hiss, Partial, Resonator, Stereo }
 
 const strikes_per_turn = 2
 
+// The first strike is the coin's landing.
+const landing_force = 0.3
+
 // The ratios are those of a free disk, and of a circular membrane.
 pub const metal_partials = [
   Partial { ratio: 1.0, gain: 0.5, seconds: 0.045 },
@@ -59,7 +62,7 @@ pub type Rattle {
   wobble: Wobble,
   resonators: List<Resonator>,
   snares: Hiss,
-  pub readonly strikes: Int = 0,
+  pub readonly strikes: Int = -1,
 }
 
 pub fn Rattle.new(take wobble: Wobble, rate: F64) -> Rattle {
@@ -68,6 +71,9 @@ pub fn Rattle.new(take wobble: Wobble, rate: F64) -> Rattle {
   snares = Hiss(0.012, rate, seed: Size(Int(wobble.kind)))
   Rattle { wobble, resonators: metal + head, snares }
 }
+
+// Goes on with another version of its wobble, without a break in the sound.
+pub fn Rattle.follow(edit self, take wobble: Wobble) { @wobble = wobble }
 
 // Adds the next sample, which falls `fraction` of the way through `tick`.
 pub fn Rattle.play(edit self, tick: Int, fraction: F64, edit out: Stereo) {
@@ -80,11 +86,11 @@ pub fn Rattle.play(edit self, tick: Int, fraction: F64, edit out: Stereo) {
   if at < 0 or at >= @wobble.samples.size - 1 { return }
   (now, next) = (@wobble.samples[at], @wobble.samples[at + 1])
   strikes = (now.strikes + (next.strikes - now.strikes) * fraction).floor().to_int_clamped()
-  if strikes != @strikes {
-    @strikes = strikes
-
+  if strikes > @strikes {
     // No coin is quite true, so one side of its rim hits harder.
-    @strike(if strikes % 2 == 0 { now.force } else { 0.7 * now.force })
+    force = if strikes % 2 == 0 { now.force } else { 0.7 * now.force }
+    @strike(if @strikes < 0 { landing_force } else { force })
+    @strikes = strikes
   }
 
   var sample = @snares.next()

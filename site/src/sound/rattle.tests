@@ -33,26 +33,25 @@ const lone_ducat = Toss {
 }
 
 test "a rattle gets faster and louder, second by second" {
+  // Each second's loudness leaves out its first tenth, where the first has the thump of the
+  // landing.
   seconds = listen(Take([lone_ducat]), 0)[100..1100].chunks(200).map(second => Heard {
-    peak: second.sum(heard => heard.peak),
+    peak: second[20..].sum(heard => heard.peak),
     strikes: second.sum(heard => heard.strikes),
   })
 
-  // It strikes 7.48 / √tilt times a second, as the tilt falls evenly from 0.8.
-  expect seconds.map(second => second.strikes) == [8, 10, 12, 16, 35]
+  // After its landing, it strikes 7.48 / √tilt times a second, as the tilt falls evenly from 0.8.
+  expect seconds.map(second => second.strikes) == [1 + 8, 10, 12, 16, 35]
   for i in 1..5 { expect seconds[i].peak > seconds[i - 1].peak }
 }
 
-test "a rattle sounds in every tick from its first strike to its ending, and then never again" {
+test "a rattle sounds in every tick from its landing to its ending, and at no other time" {
   bully = Toss { kind: :thaler, spin: 1000, spot: Spot { x: 50, y: 0 } }
   run = Take([lone_ducat, bully])
   expect run.endings[0] < 1050
   for coin, toss in run.tosses {
-    heard = listen(run, coin)
-    first = heard.find_where(tick => tick.peak > 0.0) else panic("the coin made no sound")
-    expect toss.landing <= first < toss.landing + 40
-    for tick in first..heard.size {
-      expect (heard[tick].peak > 0.0) == (tick < run.endings[coin])
+    for tick, heard in listen(run, coin) {
+      expect (heard.peak > 0.0) == (toss.landing <= tick < run.endings[coin])
     }
   }
 }

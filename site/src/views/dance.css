@@ -18,6 +18,7 @@
   text-anchor: middle;
 }
 .callout.perfect { fill: var(--gold); font-size: 34px; }
+.callout.count { font-size: 96px; }
 
 @media (prefers-reduced-motion: reduce) {
   .ripples, .splash, .spark { display: none; }

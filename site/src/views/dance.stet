@@ -1,6 +1,7 @@
 // A performance as it looks on the drumhead at one tick.
 import ../rules/coin { Coin, upright }
 import ../rules/matching { Ending }
+import ../rules/meter { beats_per_bar, tick_of, ticks_per_beat }
 import ../rules/performance { Performance }
 import ../rules/score
 import ../rules/take { Take, TimedKnock }
@@ -19,7 +20,7 @@ const callout_ticks = 320
 
 const ticks_per_trail_point = 12
 
-pub view Dance(performance: Frozen<Performance>, tick: Int) {
+pub view Dance(performance: Frozen<Performance>, tick: Int, is_counted_in: Bool) {
   live run = performance.run
   live now = @run.coins_at(tick).list()
   live poses = List.filled_by(
@@ -49,6 +50,12 @@ pub view Dance(performance: Frozen<Performance>, tick: Int) {
   }
   for i, timed in @run.knocks key i {
     if 0 <= tick - timed.tick < spark_ticks { <Spark timed={timed} tick={tick}/> }
+  }
+
+  if is_counted_in and -tick_of(beats_per_bar) <= tick < 0 {
+    <text class="callout count" x={camera.center.x} y={camera.center.y + 30.0}>
+      "{tick.floor_div(ticks_per_beat) + beats_per_bar + 1}"
+    </text>
   }
 
   // Only the newest ending is called out, since two would be written over each other.

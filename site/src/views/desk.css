@@ -2,7 +2,7 @@
 .billboard { display: flex; flex-wrap: wrap; align-items: center; gap: 0.15rem 0.4rem; }
 .billboard h2 { margin: 0 auto 0 0; font: 500 1.7rem/2rem var(--font-heading); }
 .billboard p { width: 100%; margin: 0; color: var(--faint); line-height: 1.4; }
-.record { color: var(--gold); font-size: 0.95rem; }
+.record { display: flex; align-items: center; gap: 0.15rem; margin-left: 0.3rem; color: var(--gold); font-size: 0.95rem; }
 
 .purse { --token-size: 3.1rem; display: flex; gap: 0.15rem; }
 .purse button {

@@ -13,6 +13,13 @@ pub view Desk() {
   <aside class="desk" aria-label="Your coins">
     <header class="billboard">
       <h2>{setup.piece.title}</h2>
+      if progress.best_by_hand(setup.piece) > 0 {
+        <small class="record" data-tip="Your best by hand">
+          <Icon name={icons.hand}/>
+          <span class="sr-only">"By hand "</span>
+          "{progress.best_by_hand(setup.piece)}"
+        </small>
+      }
       if progress.best_of(setup.piece) is some(best) { <Record best={best}/> }
       <p>{pieces.hint(setup.piece)}</p>
     </header>

@@ -17,7 +17,8 @@ pub view Drum() {
 
   // A press on a coin takes hold of it, and a press elsewhere on the head brings the selected one.
   fn press(event: PointerEvent) {
-    if event.button != 0 or stage.is_playing { return }
+    if event.button != 0 { return }
+    if stage.is_playing { return stage.let_go(event.time_stamp) }
     point = point_under(event)
     if toss_under(point) is some(toss) {
       setup.pick(toss.kind)
@@ -58,7 +59,9 @@ pub view Drum() {
     >
       if stage.latest is some(performance) {
         <Trails performance={performance} tick={stage.tick}/>
-        if stage.is_playing { <Dance performance={performance} tick={stage.tick}/> }
+        if stage.is_playing {
+          <Dance performance={performance} tick={stage.tick} is_counted_in={stage.is_by_hand}/>
+        }
       }
       if not stage.is_playing { <Arrangement/> }
     </svg>

@@ -1,5 +1,7 @@
 .podium { display: flex; flex-wrap: wrap; align-items: center; gap: 0.5rem; }
 .primary { min-width: 8rem; background: #8d1a28; color: #fff6e6; font-size: 1.05rem; font-weight: 600; }
+.by-hand { min-width: 7.25rem; background: #2a1d1214; touch-action: manipulation; }
+.by-hand.armed { background: #f4b81f; font-weight: 600; }
 .next { background: #2a1d12; color: #fff6e6; }
 
 .notice { --star: #d99a06; display: flex; align-items: center; gap: 0.7rem; margin: 0 0 0 auto; color: #5c4a33; font: italic 1.1rem var(--font-heading); }

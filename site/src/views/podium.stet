@@ -1,9 +1,11 @@
 // The buttons that start and stop a performance, and what the audience made of it.
 import icons { Icon }
+import ../rules/meter { ticks_per_beat }
 import ../rules/score { Points }
 import ../setup
 import ../stage
 import ./stars { Stars }
+import ./words
 
 pub view Podium() {
   live points = if stage.is_demonstrating { none } else { stage.points }
@@ -20,6 +22,7 @@ pub view Podium() {
         <Icon name={icons.play}/>"Release"
       }
     </button>
+    <HandButton/>
     <button
       class="ghost"
       disabled={stage.is_demonstrating}
@@ -36,6 +39,30 @@ pub view Podium() {
       </button>
     }
   </div>
+}
+
+// This stays the same button while it's played with, so that it keeps the focus.
+view HandButton() {
+  // A click comes only as the finger lifts, which is too late for music, so a pointer acts as it's
+  // pressed. A click with no count is from the keyboard or a screen reader.
+  fn click(event: PointerEvent) {
+    if not stage.is_by_hand {
+      stage.play_by_hand(setup.plan)
+    } else if event.click_count == 0 {
+      stage.let_go(event.time_stamp)
+    }
+  }
+
+  <button
+    class="by-hand"
+    class.armed={stage.next_cue is not none}
+    disabled={setup.plan.tosses.is_empty()}
+    on.pointerdown={stage.let_go(event.time_stamp)}
+    on.click={click(event)}
+  >
+    <Icon name={icons.hand}/>
+    if stage.is_by_hand { "Let go" } else { "By hand" }
+  </button>
 }
 
 view Result(points: Points) {
@@ -58,6 +85,7 @@ table reception(points: Points) -> Str {
 
 fn advice() -> Text {
   if stage.is_demonstrating { return "This is how the house plays it." }
+  if stage.next_cue is some(cue) { return "Let go on {words.beat_name(cue / ticks_per_beat)}." }
   if stage.is_playing { return "Listen…" }
   missing = setup.targets.size - setup.plan.tosses.size
   if missing > 0 { return "Each bell needs a coin, so add {missing} more." }

@@ -18,7 +18,7 @@ pub view Program() {
       <span class="billing" data-tip={piece.title}>
         <span class="numeral">"{Int(piece) + 1}"</span>
         <span class="sr-only">{piece.title}</span>
-        <Stars points={progress.best_of(piece)?.points else 0}/>
+        <Stars points={progress.top_points(piece)}/>
       </span>
     }
   </tabs.Tabs>
