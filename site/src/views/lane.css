@@ -11,8 +11,8 @@
 
 .name:disabled { opacity: 1; }
 
-.staff { width: 100%; height: calc(var(--lane) - 1px); }
-.staff path { fill: none; vector-effect: non-scaling-stroke; }
+path { fill: none; vector-effect: non-scaling-stroke; }
+.handles { stroke: var(--tarnish); stroke-width: 5; stroke-linecap: round; }
 .leeway { fill: color-mix(in srgb, var(--metal) 70%, var(--tarnish)); opacity: 0.25; }
 .hairpin { stroke: var(--tarnish); stroke-width: 1.25; }
 .rattle { fill: color-mix(in srgb, var(--metal) 55%, var(--tarnish)); }

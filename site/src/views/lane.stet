@@ -10,11 +10,12 @@ import ../rules/toss { Toss }
 import ../setup
 import ../stage
 import ./coins { Token }
+import ./staff { Staff }
 import ./words
 
 const ticks_per_stroke = 10
 
-// The drawing is `span` ticks wide, and runs from -10 at the top to 10 at the bottom.
+// The lane is `span` ticks long.
 pub view Lane(toss: Toss, span: Int) {
   live place = stage.latest?.place_of(toss.kind)
 
@@ -28,12 +29,12 @@ pub view Lane(toss: Toss, span: Int) {
       <Token kind={toss.kind}/>
       <span>{toss.kind.label}</span>
     </button>
-    <svg class="staff" viewBox="0 -10 {span} 20" preserveAspectRatio="none" aria-hidden="true">
+    <Staff toss={toss} span={span}>
       <Hairpin toss={toss}/>
       if stage.latest is some(performance) and @place is some(coin) {
         <Heard performance={performance} coin={coin}/>
       }
-    </svg>
+    </Staff>
     if stage.latest is some(performance)
         and @place is some(coin)
         and performance.ending_by(coin, stage.tick) is some(ending) {
@@ -49,6 +50,7 @@ view Hairpin(toss: Toss) {
 
   <rect class="leeway" x={toss.landing + @range.0} y="-7" width={@range.1 - @range.0} height="14"/>
   <path class="hairpin" d="M {@end} -7 L {toss.landing} 0 L {@end} 7"/>
+  <path class="handles" d="M {toss.landing} 0 h 0 M {@end} -7 h 0 m 0 14 h 0"/>
 }
 
 view Heard(performance: Frozen<Performance>, coin: Int) {

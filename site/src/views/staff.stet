@@ -1,0 +1,63 @@
+// The part of a lane that's drawn on, where a hairpin can be dragged: its point to another beat, or
+// its open end to change the spin.
+import ../rules/coin { usual_lifetime }
+import ../rules/meter { ms_per_tick, tick_of, ticks_per_beat }
+import ../rules/toss { Toss, least_spin, most_spin, spin_step }
+import ../setup
+import ../stage
+
+// `toss` is as it was when the pointer went down at tick `from`.
+data Grip { pointer: Int, from: F64, toss: Toss, is_sliding: Bool }
+
+// The drawing is `span` ticks wide, and runs from -10 at the top to 10 at the bottom.
+pub view Staff(toss: Toss, span: Int, children: view()) {
+  var grip: Grip? = none
+
+  fn tick_under(event: PointerEvent) -> F64 { event.x / event.width * F64(span) }
+
+  fn press(event: PointerEvent) {
+    if event.button != 0 or stage.is_playing { return }
+    from = tick_under(event)
+    is_sliding = setup.piece.last_cue > 0 and from < F64(toss.landing + usual_lifetime(toss) / 2)
+    @grip = Grip { pointer: event.id, from, toss, is_sliding }
+    setup.pick(toss.kind)
+  }
+
+  fn drag(event: PointerEvent) {
+    held = @grip else return
+    if held.pointer != event.id or stage.is_playing { return }
+    ticks = tick_under(event) - held.from
+    setup.adjust(if held.is_sliding { slid(held.toss, ticks) } else { stretched(held.toss, ticks) })
+  }
+
+  fn let_go(event: PointerEvent) {
+    if @grip?.pointer == some(event.id) { @grip = none }
+  }
+
+  // A finger that turns out to be scrolling the page shouldn't have changed the coin.
+  fn cancel(event: PointerEvent) {
+    if @grip is some(held) and held.pointer == event.id { setup.adjust(held.toss) }
+    let_go(event)
+  }
+
+  <div
+    class="staff"
+    on.pointerdown={press(event)}
+    on.pointermove={drag(event)}
+    on.pointerup={let_go(event)}
+    on.pointercancel={cancel(event)}
+  >
+    <svg viewBox="0 -10 {span} 20" preserveAspectRatio="none" aria-hidden="true">children()</svg>
+  </div>
+}
+
+fn slid(toss: Toss, ticks: F64) -> Toss {
+  beat = ((F64(toss.landing) + ticks) / F64(ticks_per_beat)).round()
+  Toss { ..toss, landing: tick_of(beat.to_int_clamped(0, setup.piece.last_cue)) }
+}
+
+fn stretched(toss: Toss, ticks: F64) -> Toss {
+  extra_spin = ticks * F64(ms_per_tick * most_spin) / F64(toss.kind.full_spin_ms)
+  steps = (extra_spin / F64(spin_step)).round().to_int_clamped(-most_spin, most_spin)
+  Toss { ..toss, spin: (toss.spin + steps * spin_step).clamp(least_spin, most_spin) }
+}
