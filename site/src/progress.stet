@@ -1,6 +1,7 @@
 // What the browser remembers between visits.
 import json { Json }
 import storage
+import ./rules/meter { Beat }
 import ./rules/pieces { Piece }
 import ./rules/plan { Plan }
 import ./rules/score { Points }
@@ -15,6 +16,7 @@ data Progress {
   plans: Map<Text, List<Toss>> = Map(),
   bests: Map<Text, Best> = Map(),
   bests_by_hand: Map<Text, Points> = Map(),
+  encore_targets: List<Beat>? = none,
   is_muted: Bool = false,
 }
 
@@ -25,13 +27,17 @@ live saved = storage.slot("coins-on-a-snare", Progress {})
 pub fn last_piece() -> Piece { @saved.value.piece }
 
 pub fn plan_for(piece: Piece) -> Plan {
-  Plan.for_piece(piece, @saved.value.plans.get(piece.name) else return Plan.opening(piece))
+  tosses = @saved.value.plans.get(piece.name) else return Plan.opening(piece)
+  var plan = Plan.for_piece(piece, tosses)
+  if @saved.value.encore_targets is some(targets) { plan.set_targets(targets) }
+  plan
 }
 
 pub fn save_plan(plan: Plan) {
   @saved.change(it => {
     it.piece = plan.piece
     it.plans[plan.piece.name] = plan.tosses
+    if plan.piece == :encore { it.encore_targets = plan.targets }
   })
 }
 

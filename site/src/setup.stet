@@ -1,5 +1,6 @@
 // What the player is arranging: the piece, its coins, and the coin that the controls are for.
 import ./progress
+import ./rules/meter { Beat }
 import ./rules/mint { Kind }
 import ./rules/pieces { Piece }
 import ./rules/plan { Plan }
@@ -10,7 +11,9 @@ pub var plan = progress.plan_for(progress.last_piece())
 var picked: Kind? = none
 
 pub live piece = @plan.piece
-pub live targets = pieces.targets(@piece)
+
+// The score shows the house's plan while that's being demonstrated.
+pub live shown = if stage.is_demonstrating { stage.played } else { @plan }
 
 // If the coin that was picked has left the drum, the newest one stands in.
 pub live selected: Toss? =
@@ -38,6 +41,8 @@ pub fn adjust(toss: Toss) {
 }
 
 pub fn put_back(kind: Kind) { revise((edit it) => it.remove(kind)) }
+
+pub fn toggle_target(beat: Beat) { revise((edit it) => it.toggle_target(beat)) }
 
 pub fn restore(best: progress.Best) {
   revise((edit it) => it = Plan.for_piece(it.piece, best.tosses))

@@ -81,7 +81,7 @@ fn begin(plan: Plan, how: Manner) {
 }
 
 fn work_out(tosses: [Toss]) {
-  @worked_out = Frozen.of(Performance(@played.piece, pieces.targets(@played.piece), tosses))
+  @worked_out = Frozen.of(Performance(@played.piece, @played.targets, tosses))
   @revision += 1
 }
 
@@ -117,6 +117,9 @@ fn last_tick() -> Int { tick_of(@latest?.final_beat() else 0) + bow_ticks }
 // This doesn't wait for the last chord, since the player may move on before that.
 fn record_score() {
   earned = @points else return
+
+  // The encore's beats are the player's own, so its scores can't be compared.
+  if @played.piece == :encore { return }
   match @manner {
     :on_cue => progress.record(@played.piece, Best { points: earned, tosses: @played.tosses })
     :by_hand => progress.record_by_hand(@played.piece, earned)

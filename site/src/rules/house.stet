@@ -50,5 +50,13 @@ pub fn solution(piece: Piece) -> List<Toss> {
       coin(:florin, 655, -74, 5, :clockwise, 11),
       coin(:thaler, 605, 32, 38, :counter, 11),
     ]
+    :encore => [
+      coin(:heller, 775, 57, -34, :clockwise, 1),
+      coin(:kreuzer, 760, 64, 48, :clockwise, 3),
+      coin(:ducat, 535, -46, -25, :clockwise, 7),
+      coin(:groschen, 515, 12, -76, :counter, 10),
+      coin(:florin, 795, -58, 26, :clockwise, 10),
+      coin(:thaler, 390, -27, 98, :clockwise, 16),
+    ]
   }
 }

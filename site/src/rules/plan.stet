@@ -1,5 +1,5 @@
-// The coins that the player has set up for a piece.
-import ./meter { tick_of }
+// The coins that the player has set up for a piece, and the beats that they're aimed at.
+import ./meter { Beat, tick_of }
 import ./mint { Kind }
 import ./pieces { Piece }
 import ./toss { Spot, Toss }
@@ -16,12 +16,17 @@ const roomy_spots = [
   Spot { x: 35, y: -70 },
 ]
 
-pub type Plan { pub readonly piece: Piece, pub readonly tosses: List<Toss> }
+pub type Plan {
+  pub readonly piece: Piece,
+  pub readonly targets: List<Beat>,
+  pub readonly tosses: List<Toss>,
+}
   // There's only one of each coin, so its kind is also its name.
   claim every later in 0..@tosses.size {
     every earlier in 0..later { @tosses[earlier].kind != @tosses[later].kind }
   }
   claim every toss in @tosses { is_allowed(@piece, toss) }
+  claim @piece == :encore or @targets == pieces.targets(@piece)
 
 fn is_allowed(piece: Piece, toss: Toss) -> Bool {
   pieces.purse(piece).has(toss.kind) and toss.landing <= tick_of(piece.last_cue)
@@ -29,7 +34,7 @@ fn is_allowed(piece: Piece, toss: Toss) -> Bool {
 
 // Tosses may come from storage, so this leaves out any that the piece doesn't allow.
 pub fn Plan.for_piece(piece: Piece, tosses: [Toss]) -> Plan {
-  var plan = Plan { piece, tosses: [] }
+  var plan = Plan { piece, targets: pieces.targets(piece), tosses: [] }
   for toss in tosses { plan.put(toss) }
   plan
 }
@@ -61,6 +66,16 @@ pub fn Plan.add(edit self, kind: Kind) {
 }
 
 pub fn Plan.remove(edit self, kind: Kind) { @tosses.retain(toss => toss.kind != kind) }
+
+// Only the encore's targets can be changed, and it can't have more than there are coins.
+pub fn Plan.set_targets(edit self, beats: [Beat]) {
+  if @piece == :encore and beats.size <= Kind.all.size { @targets = beats.sorted() }
+}
+
+pub fn Plan.toggle_target(edit self, beat: Beat) {
+  others = @targets.filter(target => target != beat)
+  @set_targets(if @targets.has(beat) { others } else { others + [beat] })
+}
 
 fn Plan.roomiest_spot(self) -> Spot {
   roomy_spots.min_by(spot => -(@tosses.map(toss => toss.spot.distance_squared(spot)).min() else 0))

@@ -31,3 +31,11 @@ test "a toss that's later than the piece allows is left out" {
   expect Plan.for_piece(:partners, [toss]).tosses == [toss]
   expect Plan.for_piece(:partners, [Toss { ..toss, landing: 301 }]).tosses.is_empty()
 }
+
+test "only the encore's targets can be changed, and it holds six" {
+  var fixed = Plan.opening(:partners), encore = Plan.opening(:encore)
+  fixed.toggle_target(6)
+  expect fixed.targets == [6, 9]
+  for beat in [Beat(4), 9, 7] { encore.toggle_target(beat) }
+  expect encore.targets == [6, 7, 12, 15, 18, 21]
+}

@@ -11,6 +11,7 @@ table written(piece: Piece) -> Str {
   :long_goodbye  => "Em B4 E5 G5 | Am A5 - E5 | D7 F#5 - A5 | G G5 F#5 E5 | B7 F#5 - D#5 | Em E5 - - | Em - - -"
   :crowded_floor => "C G4 C5 E5 | Am A5 - E5 | F F5 - A5 | Dm D5 F5 A5 | G7 G5 - B5 | C C6 - - | C - - -"
   :grand_waltz   => "D D5 F#5 A5 | Bm B5 - F#5 | G G5 - B5 | D A5 - F#5 | Em E5 G5 B5 | A7 A5 B5 C#6 | D D6 - - | D - - -"
+  :encore        => "G D5 G5 B5 | Em B5 - G5 | C E5 G5 C6 | G B5 - G5 | Am A5 C6 A5 | Em G5 - E5 | D7 F#5 A5 D5 | G G5 - -"
 }
 
 // Pitches are MIDI's, in which 60 is middle C. A chord's are its root and then the others, from 0

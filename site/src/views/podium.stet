@@ -87,7 +87,8 @@ fn advice() -> Text {
   if stage.is_demonstrating { return "This is how the house plays it." }
   if stage.next_cue is some(cue) { return "Let go on {words.beat_name(cue / ticks_per_beat)}." }
   if stage.is_playing { return "Listen…" }
-  missing = setup.targets.size - setup.plan.tosses.size
+  if setup.plan.targets.is_empty() { return "Hang a bell for a coin to aim at." }
+  missing = setup.plan.targets.size - setup.plan.tosses.size
   if missing > 0 { return "Each bell needs a coin, so add {missing} more." }
   if missing < 0 {
     return "There are more coins than bells, so put {-missing} back."

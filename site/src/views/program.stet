@@ -16,9 +16,13 @@ pub view Program() {
   >
     view label(piece) {
       <span class="billing" data-tip={piece.title}>
-        <span class="numeral">"{Int(piece) + 1}"</span>
-        <span class="sr-only">{piece.title}</span>
-        <Stars points={progress.top_points(piece)}/>
+        if piece == :encore {
+          <span class="numeral">{piece.title}</span>
+        } else {
+          <span class="numeral">"{Int(piece) + 1}"</span>
+          <span class="sr-only">{piece.title}</span>
+          <Stars points={progress.top_points(piece)}/>
+        }
       </span>
     }
   </tabs.Tabs>

@@ -24,6 +24,10 @@
 .target.perfect :global(svg) { fill: #f4b81f; }
 .target.ringing :global(svg) { scale: 1.3; rotate: 14deg; }
 
+.hook { position: absolute; top: -0.15rem; height: 1.75rem; min-height: 0; padding: 0; border-radius: 0.4rem; translate: -50%; }
+.hook:enabled:hover { background: #8d1a2822; }
+.hook[aria-pressed="false"]:enabled::after { content: ""; position: absolute; top: 0.6rem; left: calc(50% - 0.25rem); width: 0.5rem; height: 0.5rem; border: 1.5px solid #8d1a28; border-radius: 50%; background: #f5ecd5; }
+
 @media (max-width: 52rem) {
   .sheet { --names: 1.9rem; --verdicts: 5.5rem; --lane: 2.3rem; }
 }

@@ -1,6 +1,7 @@
 // The score: time runs across, with a bell over each target beat and a lane for each coin.
 import icons { Icon }
 import ../rules/meter { Beat, beats_per_bar, tick_of }
+import ../rules/mint { Kind }
 import ../rules/score
 import ../setup
 import ../stage
@@ -9,7 +10,8 @@ import ./words
 
 pub view Sheet() {
   live beats = setup.piece.beats()
-  live tosses = if stage.is_demonstrating { stage.played.tosses } else { setup.plan.tosses }
+  live tosses = setup.shown.tosses
+  live targets = setup.shown.targets
 
   <div class="sheet">
     <div class="ruler">
@@ -21,19 +23,20 @@ pub view Sheet() {
           style.left="{percent(tick_of(beat), @beats)}%"
           aria-hidden="true"
         >
-          if beat % beats_per_bar == 0 and not setup.targets.has(beat) {
+          if beat % beats_per_bar == 0 and not @targets.has(Beat(beat)) {
             "{beat / beats_per_bar + 1}"
           }
         </div>
       }
-      for beat in setup.targets { <Target beat={beat} beats={@beats}/> }
+      for beat in @targets { <Target beat={beat} beats={@beats}/> }
+      if setup.piece == :encore and not stage.is_demonstrating { <Hooks beats={@beats}/> }
       if stage.is_playing {
         <div class="playhead" style.left="{percent(stage.tick, @beats)}%"></div>
       }
     </div>
     <ol aria-label="Coins on the drum">
       for toss in @tosses key toss.kind { <Lane toss={toss} span={tick_of(@beats)}/> }
-      for _ in @tosses.size..setup.targets.size {
+      for _ in @tosses.size..@targets.size {
         <li class="unfilled">"Add a coin"</li>
       }
     </ol>
@@ -43,6 +46,24 @@ pub view Sheet() {
 // How far across the sheet a tick is.
 fn percent(tick: Int, beats: Int) -> F64 {
   (100.0 * F64(tick) / F64(tick_of(beats))).clamp(0.0, 100.0)
+}
+
+// No coin can fall silent in under two beats without help, so the first hook is on the third.
+view Hooks(beats: Int) {
+  live targets = setup.plan.targets
+
+  for beat in 2..beats {
+    is_hung = @targets.has(Beat(beat))
+    <button
+      class="plain hook"
+      style.left="{percent(tick_of(beat), beats)}%"
+      style.width="{percent(tick_of(1), beats)}%"
+      aria-label="Hang a bell on {words.beat_name(beat)}"
+      aria-pressed={is_hung}
+      disabled={not is_hung and @targets.size >= Kind.all.size}
+      on.click={setup.toggle_target(beat)}
+    ></button>
+  }
 }
 
 view Target(beat: Beat, beats: Int) {

@@ -1,5 +1,5 @@
 import test_tabs { BrowserTab, css, role, wait }
-import ../helpers { center_the_ducat, open_muted, open_piece }
+import ../helpers { center_the_ducat, open_muted, open_piece, play_through }
 
 with test_tabs
 
@@ -77,4 +77,20 @@ test "a take that's stopped before its last coin is down has no score" {
   tab.click("Stop")
   wait(10s)
   expect tab.texts(css(".notice")) == ["Make each coin fall silent on a bell."]
+}
+
+test "the encore's bells are the player's to hang, and are kept, but its scores aren't" {
+  tab = open_muted()
+  open_piece(tab, 9)
+  expect tab.is_disabled("Hang a bell on bar 2, beat 3")
+  for bar in 3..=8 { tab.click("Hang a bell on bar {bar}, beat 1") }
+  expect tab.texts(css(".notice")) == ["Hang a bell for a coin to aim at."]
+  tab.click("Hang a bell on bar 2, beat 3")
+  tab.click("Add the Ducat")
+  tab.reload()
+  expect tab.count(css(".target")) == 1 and tab.is_visible(role(:img, "Bell on bar 2, beat 3"))
+
+  center_the_ducat(tab, 600)
+  play_through(tab)
+  expect tab.texts(css(".notice strong")) == ["100 points"] and tab.count(css(".record")) == 0
 }
