@@ -2,6 +2,7 @@ import widgets/tabs
 import widgets/tooltips
 import ./views/tools { Tools }
 import ./views/sheet { Sheet }
+import ./keys
 import ./views/coins
 import ./views/desk { Desk }
 import ./views/drum { Drum }
@@ -9,7 +10,7 @@ import ./views/podium { Podium }
 import ./views/program { Program }
 
 view Page() {
-  <div class="hall dark">
+  <div class="hall dark" on.keydown={keys.press(event)}>
     <coins.Sheen/>
     <header class="marquee">
       <h1>"Coins on a Snare"</h1>

@@ -1,0 +1,30 @@
+// The page's keyboard shortcuts.
+import widgets/shortcuts { Command }
+import ./setup
+import ./speaker
+import ./stage
+
+pub type Action = release | play_by_hand | stop | mute
+
+pub const commands = [
+  Command { id: Action.release, label: "Release the coins, or let the next one go", keys: "space" },
+  Command { id: Action.play_by_hand, label: "Play by hand", keys: "h" },
+  Command { id: Action.stop, label: "Stop", keys: "escape" },
+  Command { id: Action.mute, label: "Mute", keys: "m" },
+]
+
+var listener = shortcuts.Listener()
+
+pub fn press(event: KeyEvent) {
+  chosen = @listener.press(event, commands) else return
+
+  // A key that's held down would otherwise let go of every coin at once.
+  if event.repeat { return }
+  match chosen {
+    :release if stage.is_by_hand => stage.let_go(event.time_stamp)
+    :release => stage.release(setup.plan)
+    :play_by_hand => stage.play_by_hand(setup.plan)
+    :stop => stage.stop()
+    :mute => speaker.toggle_mute()
+  }
+}

@@ -1,0 +1,34 @@
+// How to play.
+import widgets/dialog
+import widgets/shortcuts
+import ../keys
+import ../rules/score { on_beat_ms, star_points }
+import ./words
+
+pub view Help(on.close) {
+  <dialog.Dialog class="help" aria-label="How to play" on.close={on.close()}>
+    <h2 tabindex="-1" autofocus>"How to play"</h2>
+    <p>
+      "A spinning coin whirs faster and faster, and then stops dead. "
+      "Make each one stop just as a bell rings in the waltz."
+    </p>
+    <p>
+      "Pick coins from the purse, set their spin, and drag them to where they should land. "
+      "They drift toward the sagging middle, where they tire sooner, and every knock cuts them shorter still. "
+      "The same throw always goes the same way, so listen, adjust and try again. "
+      "Once you have it, try letting them go by hand."
+    </p>
+    <h3>"Reading the score"</h3>
+    <p>
+      "Each coin's hairpin opens from its landing to about where it will end, and you can drag either end. "
+      "Left alone, it ends within the pale band. After a take, the real rattle is inked in, with a red dot for each knock."
+    </p>
+    <p>
+      "As a coin falls, it takes the nearest bell that's still free. "
+      "It earns 100 points within {words.seconds(on_beat_ms)}, and nothing a whole beat away. "
+      "An average of {star_points[0]}, {star_points[1]} or {star_points[2]} earns one, two or three stars."
+    </p>
+    <shortcuts.Sheet commands={keys.commands}/>
+    <footer><button class="primary" on.click={on.close()}>"Back to the drum"</button></footer>
+  </dialog.Dialog>
+}
