@@ -20,7 +20,7 @@
 
 .hall {
   display: grid;
-  grid-template-rows: auto 1fr;
+  grid-template: auto 1fr / minmax(0, 1fr);
   min-height: 100dvh;
   background: radial-gradient(60rem 34rem at 38% 30%, #4a2a20, #221213 55%, #120b0c);
   color: #f3e9d8;
@@ -31,13 +31,12 @@
 
 .tools { display: flex; gap: 0.25rem; }
 
-.program { margin-inline: auto; border: 0; }
-.program [role="tablist"], .program[role="tablist"] { gap: 0.15rem; }
+.program { gap: 0.15rem; margin-inline: auto; }
 .program [role="tab"] { height: auto; padding: 0.1rem 0.5rem 0.3rem; }
 .billing { display: grid; justify-items: center; font-size: 0.72rem; }
 .billing .numeral { font: 1.15rem/1.3 var(--font-heading); }
 
-.hall > main { display: grid; justify-items: center; }
+.hall > main { display: grid; grid-template-columns: minmax(0, 1fr); justify-items: center; }
 .floor {
   display: grid;
   grid-template: 1fr auto / minmax(0, 1fr) 24rem;
@@ -46,15 +45,31 @@
   margin: 0;
   padding: 0 1.25rem 1rem;
 }
-.spotlight { container-type: size; display: grid; place-items: center; min-height: 22rem; }
+.spotlight { container-type: size; display: grid; place-items: center; min-height: 18rem; }
 
 .paper {
   position: relative;
   display: grid;
   grid-column: 1 / -1;
+  grid-template-columns: minmax(0, 1fr);
   gap: 0.5rem;
   padding: 0.7rem 1rem;
   border-radius: 0.75rem;
   background: linear-gradient(#f8f0dc, #efe3c6);
   color: #2a1d12;
+}
+
+@media (max-width: 52rem) {
+  .hall { background: radial-gradient(30rem 22rem at 50% 20rem, #4a2a20, #221213 60%, #120b0c); }
+  .marquee { flex-wrap: wrap; justify-content: space-between; gap: 0; padding: 0.4rem 0.6rem; }
+  .program { order: 1; justify-content: space-between; gap: 0; width: 100%; }
+  .program [role="tab"] { padding-inline: 0.1rem; }
+  .floor { display: flex; flex-direction: column; padding: 0.25rem 0.6rem 1rem; }
+  .spotlight { height: min(77vw, 50dvh); min-height: 0; }
+  .paper { padding: 0.6rem; }
+}
+
+/* A small laptop should still show the drum and the whole score together. */
+@media (min-width: 52rem) and (max-height: 47rem) {
+  :root { --font-size: 13.5px; --spacing: 3.5px; font-size: 82.5%; }
 }

@@ -1,6 +1,31 @@
 import test_tabs { css, open_tab }
+import ./helpers { open_muted, open_piece, play_through }
 
-test "the first piece opens with a coin on the drum" with test_tabs {
+with test_tabs
+
+test "the first piece opens with a coin on the drum" {
   tab = open_tab("/")
   expect tab.count(css(".coin")) == 1 and tab.count(css(".coin.ducat")) == 1
+}
+
+test "the fullest piece fits a phone, with its result" {
+  set_time_limit(2m)
+  tab = open_muted()
+  tab.resize(360, 740)
+  open_piece(tab, 8)
+  for coin in ["Heller", "Kreuzer", "Ducat", "Groschen", "Florin", "Thaler"] {
+    tab.click("Add the {coin}")
+  }
+
+  play_through(tab)
+  expect tab.count(css(".verdict")) == 6
+  expect not tab.overflows_horizontally(css("html, .program, .purse"))
+}
+
+test "nothing that's pressed at random breaks the page" {
+  set_time_limit(3m)
+  tab = open_tab("/")
+  tab.set_frame_rate(5)
+  tab.run_random_steps(80)
+  expect tab.is_visible("Coins on a Snare")
 }

@@ -52,7 +52,7 @@ pub view Solid(kind: Kind, pose: Pose, ...g) {
     }
     <g class="face" transform={pose.face.transform()}>
       <Face kind={kind}/>
-      <circle r="1" fill="#000" opacity={(0.35 - 0.45 * pose.light).clamp(0.0, 0.5)}/>
+      <circle r="1" fill="#000" opacity={(0.24 - 0.45 * pose.light).clamp(0.0, 0.5)}/>
       <circle r="1" fill="#fff" opacity={((pose.light - 0.88) * 4.0).clamp(0.0, 0.5)}/>
     </g>
   </g>

@@ -1,4 +1,4 @@
-.desk { display: flex; flex-direction: column; gap: 0.75rem; align-self: center; min-width: 0; }
+.desk { display: flex; flex-direction: column; gap: 0.75rem; min-width: 0; padding-top: clamp(0rem, 25dvh - 10.5rem, 9rem); }
 .billboard { display: flex; flex-wrap: wrap; align-items: center; gap: 0.15rem 0.4rem; }
 .billboard h2 { margin: 0 auto 0 0; font: 500 1.7rem/2rem var(--font-heading); }
 .billboard p { width: 100%; margin: 0; color: var(--faint); line-height: 1.4; }
@@ -37,3 +37,12 @@
 .reading { color: var(--faint); font-variant-numeric: tabular-nums; text-align: right; }
 .slider { display: flex; grid-column: 1 / -1; align-items: center; gap: 0.5rem; }
 .slider input { flex: 1; min-width: 0; --primary: var(--metal); accent-color: var(--metal); }
+
+/* On a phone, the title goes above the drum, and the controls go below the score. */
+@media (max-width: 52rem) {
+  .desk { display: contents; }
+  .billboard { order: -1; }
+  .purse, .settings, .vacant { order: 1; }
+  .purse { justify-content: center; }
+  .vacant { min-height: 0; }
+}

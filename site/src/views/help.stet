@@ -21,6 +21,7 @@ pub view Help(on.close) {
     <h3>"Reading the score"</h3>
     <p>
       "Each coin's hairpin opens from its landing to about where it will end, and you can drag either end. "
+      "It has to land within the shaded opening bars. "
       "Left alone, it ends within the pale band. After a take, the real rattle is inked in, with a red dot for each knock."
     </p>
     <p>

@@ -29,5 +29,5 @@ path { fill: none; vector-effect: non-scaling-stroke; }
 @media (max-width: 52rem) {
   .name { padding: 0 0.2rem; }
   .name span, .verdict small, .verdict b { display: none; }
-  .verdict { padding: 0 0 0 0.4rem; font-size: 0.85rem; }
+  .verdict { padding: 0 0 0 0.35rem; font-size: 0.8rem; line-height: 1.1; white-space: normal; }
 }

@@ -21,6 +21,7 @@ pub view Lane(toss: Toss, span: Int) {
 
   <li class="lane {toss.kind.name}" class.selected={setup.is_selected(toss.kind)}>
     <button
+      id="lane-{toss.kind.name}"
       class="plain name"
       aria-label="{toss.kind.label}'s lane"
       disabled={stage.is_demonstrating}

@@ -23,11 +23,7 @@ pub view Podium() {
       }
     </button>
     <HandButton/>
-    <button
-      class="ghost"
-      disabled={stage.is_demonstrating}
-      on.click={stage.demonstrate(setup.piece)}
-    >
+    <button class="ghost" on.click={stage.demonstrate(setup.piece)}>
       <Icon name={icons.eye}/>"Show me"
     </button>
     <p class="notice" role="status">
@@ -35,7 +31,7 @@ pub view Podium() {
     </p>
     if @points is some(points) and score.stars(points) > 0 and setup.piece.next() is some(next) {
       <button class="next" on.click={setup.open(next)}>
-        "Next piece"<Icon name={icons.arrow_right}/>
+        <span>"Next piece"</span><Icon name={icons.arrow_right}/>
       </button>
     }
   </div>

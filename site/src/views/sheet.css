@@ -1,6 +1,8 @@
 .sheet { --names: 7.25rem; --verdicts: 14.5rem; --lane: 1.95rem; position: relative; padding-top: 1.6rem; }
 .sheet ol { position: relative; margin: 0; padding: 0; list-style: none; }
-.unfilled { display: flex; align-items: center; height: var(--lane); margin: 0; padding-left: 0.4rem; border-top: 1px solid #2a1d1218; color: #76634a; font-style: italic; }
+.sheet.roomy { --lane: 2.6rem; }
+.unfilled { height: var(--lane); margin: 0; border-top: 1px solid #2a1d1218; }
+.unfilled button { display: flex; align-items: center; justify-content: start; gap: 0.5rem; height: 100%; min-height: 0; padding: 0 0.5rem; color: #76634a; font-style: italic; }
 
 .ruler { position: absolute; inset: 0 var(--verdicts) 0 var(--names); border-right: 3px double #2a1d1288; }
 .ruler > div { position: absolute; top: 1.6rem; bottom: 0; }
@@ -29,5 +31,6 @@
 .hook[aria-pressed="false"]:enabled::after { content: ""; position: absolute; top: 0.6rem; left: calc(50% - 0.25rem); width: 0.5rem; height: 0.5rem; border: 1.5px solid #8d1a28; border-radius: 50%; background: #f5ecd5; }
 
 @media (max-width: 52rem) {
-  .sheet { --names: 1.9rem; --verdicts: 5.5rem; --lane: 2.3rem; }
+  .sheet, .sheet.roomy { --names: 1.9rem; --verdicts: 3rem; --lane: 2.2rem; }
+  .target :global(svg) { top: -1.25rem; left: calc(-0.45rem - 1px); width: 0.9rem; height: 1.1rem; }
 }

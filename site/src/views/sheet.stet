@@ -2,6 +2,7 @@
 import icons { Icon }
 import ../rules/meter { Beat, beats_per_bar, tick_of }
 import ../rules/mint { Kind }
+import ../rules/pieces
 import ../rules/score
 import ../setup
 import ../stage
@@ -13,7 +14,7 @@ pub view Sheet() {
   live tosses = setup.shown.tosses
   live targets = setup.shown.targets
 
-  <div class="sheet">
+  <div class="sheet" class.roomy={setup.piece.bars <= 5}>
     <div class="ruler">
       <div class="window" style.width="{percent(tick_of(setup.piece.last_cue), @beats)}%"></div>
       for beat in 0..@beats {
@@ -23,7 +24,8 @@ pub view Sheet() {
           style.left="{percent(tick_of(beat), @beats)}%"
           aria-hidden="true"
         >
-          if beat % beats_per_bar == 0 and not @targets.has(Beat(beat)) {
+          // A bar's number gives way to a bell that would cover it.
+          if beat % beats_per_bar == 0 and not @targets.any(bell => 0 <= bell - beat <= 1) {
             "{beat / beats_per_bar + 1}"
           }
         </div>
@@ -37,10 +39,24 @@ pub view Sheet() {
     <ol aria-label="Coins on the drum">
       for toss in @tosses key toss.kind { <Lane toss={toss} span={tick_of(@beats)}/> }
       for _ in @tosses.size..@targets.size {
-        <li class="unfilled">"Add a coin"</li>
+        <Unfilled/>
       }
     </ol>
   </div>
+}
+
+// A lane for a coin that the piece still needs.
+view Unfilled() {
+  fn add_smallest() {
+    kind =
+      pieces.purse(setup.piece).first_where(kind => setup.plan.toss_of(kind) is none) else return
+    Window.focus("lane-{kind.name}")
+    setup.pick(kind)
+  }
+
+  <li class="unfilled">
+    <button class="plain" on.click={add_smallest()}><Icon name={icons.plus}/>"Add a coin"</button>
+  </li>
 }
 
 // How far across the sheet a tick is.
@@ -48,7 +64,7 @@ fn percent(tick: Int, beats: Int) -> F64 {
   (100.0 * F64(tick) / F64(tick_of(beats))).clamp(0.0, 100.0)
 }
 
-// No coin can fall silent in under two beats without help, so the first hook is on the third.
+// No coin falls by itself as soon as the second beat, so the first hook is on the third.
 view Hooks(beats: Int) {
   live targets = setup.plan.targets
 

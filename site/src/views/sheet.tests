@@ -94,3 +94,12 @@ test "the encore's bells are the player's to hang, and are kept, but its scores 
   play_through(tab)
   expect tab.texts(css(".notice strong")) == ["100 points"] and tab.count(css(".record")) == 0
 }
+
+test "an empty lane adds the smallest coin that's left" {
+  tab = open_muted()
+  open_piece(tab, 2)
+  tab.click("Add the Heller")
+  tab.click("Add a coin")
+  expect tab.texts(css(".name span")) == ["Heller", "Kreuzer"] and tab.is_focused("Kreuzer's lane")
+  expect not tab.is_visible("Add a coin")
+}
