@@ -69,7 +69,7 @@ pub fn Plan.remove(edit self, kind: Kind) { @tosses.retain(toss => toss.kind != 
 
 // Only the encore's targets can be changed, and it can't have more than there are coins.
 pub fn Plan.set_targets(edit self, beats: [Beat]) {
-  if @piece == :encore and beats.size <= Kind.all.size { @targets = beats.sorted() }
+  if @piece == :encore and beats.size <= Kind.all.size { @targets = Set.of(beats).keys().sorted() }
 }
 
 pub fn Plan.toggle_target(edit self, beat: Beat) {

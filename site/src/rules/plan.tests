@@ -38,4 +38,6 @@ test "only the encore's targets can be changed, and it holds six" {
   expect fixed.targets == [6, 9]
   for beat in [Beat(4), 9, 7] { encore.toggle_target(beat) }
   expect encore.targets == [6, 7, 12, 15, 18, 21]
+  encore.set_targets([9, 4, 9])
+  expect encore.targets == [4, 9]
 }

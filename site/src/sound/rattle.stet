@@ -40,6 +40,9 @@ data Sample { strikes: F64, force: F64, pan: F64 }
 pub type Wobble { kind: Kind, landing: Int, samples: List<Sample> }
 
 pub fn Wobble.of(run: Take, coin: Int) -> Wobble {
+  claim result.landing == run.tosses[coin].landing
+  claim result.landing + result.samples.size - 1 == run.endings[coin]
+
   toss = run.tosses[coin]
   samples = List.filled_by(
     run.endings[coin] - toss.landing + 1,

@@ -26,6 +26,8 @@
 .target.perfect :global(svg) { fill: #f4b81f; }
 .target.ringing :global(svg) { scale: 1.3; rotate: 14deg; }
 
+/* If the sheet grew with each bell, the hooks would move out from under the pointer. */
+.sheet.editable ol { min-height: calc(6 * var(--lane)); }
 .hook { position: absolute; top: -0.15rem; height: 1.75rem; min-height: 0; padding: 0; border-radius: 0.4rem; translate: -50%; }
 .hook:enabled:hover { background: #8d1a2822; }
 .hook[aria-pressed="false"]:enabled::after { content: ""; position: absolute; top: 0.6rem; left: calc(50% - 0.25rem); width: 0.5rem; height: 0.5rem; border: 1.5px solid #8d1a28; border-radius: 50%; background: #f5ecd5; }

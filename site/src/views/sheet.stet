@@ -14,7 +14,7 @@ pub view Sheet() {
   live tosses = setup.shown.tosses
   live targets = setup.shown.targets
 
-  <div class="sheet" class.roomy={setup.piece.bars <= 5}>
+  <div class="sheet" class.roomy={setup.piece.bars <= 5} class.editable={setup.piece == :encore}>
     <div class="ruler">
       <div class="window" style.width="{percent(tick_of(setup.piece.last_cue), @beats)}%"></div>
       for beat in 0..@beats {
