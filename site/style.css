@@ -49,6 +49,7 @@
 
 .paper {
   position: relative;
+  will-change: transform;
   display: grid;
   grid-column: 1 / -1;
   grid-template-columns: minmax(0, 1fr);
