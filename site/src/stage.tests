@@ -100,6 +100,11 @@ test "by hand, a coin lands when it's let go, and the score is kept apart" {
   expect tab.texts(css(".miss-by")) == ["On the beat!"]
   expect tab.texts(css(".record")) == ["By hand 100"] and tab.count(css("[role=tab] .earned")) == 3
   expect tab.texts(css(".reception")) == ["Bravissimo! They're on their feet."]
+
+  // A worse try by hand doesn't replace it.
+  tab.press("h")
+  wait(9s)
+  expect tab.texts(css(".record, .notice strong")) == ["By hand 100", "35 points"]
 }
 
 test "a coin that's never let go slips a beat after the last cue" {

@@ -35,3 +35,11 @@ test "the band plays on for a coin that outlasts the tune" {
   thaler = Toss { kind: :thaler, spin: 1000, spot: Spot { x: 0, y: 0 } }
   expect ticks_of(:bass, Performance(:first_spin, [6], [thaler])) == [0, 450, 900, 1350, 1800, 2250]
 }
+
+test "a knock rings both coins, each at its own pitch" {
+  heller = Toss { kind: :heller, spin: 500, spot: Spot { x: 0, y: 0 } }
+  florin = Toss { kind: :florin, spin: 500, spot: Spot { x: 28, y: 0 } }
+  rung = notes_of(Performance(:partners, [6, 9], [heller, florin]))
+    .filter(note => note.instrument == :clink)
+  expect rung[..2].map(note => (note.tick, note.hz)) == [(1, 3600.0), (1, 2000.0)]
+}

@@ -55,3 +55,10 @@ test "a rattle sounds in every tick from its landing to its ending, and at no ot
     }
   }
 }
+
+test "a coin on the left of the drum is louder in the left ear" {
+  run = Take([Toss { kind: :ducat, spin: 500, spot: Spot { x: -90, y: 0 } }])
+  var rattle = Rattle(Wobble.of(run, 0), 20_000.0), out = Stereo {}
+  rattle.play(0, 0.0, edit out)
+  expect out.left.abs() > 2.0 * out.right.abs()
+}

@@ -1,7 +1,7 @@
 // Turns places on the drum into places in its picture, which is seen from above and in front.
 import math { pi, tau }
 import ../rules/coin { Coin, drum_radius, full_turn, upright }
-import ../rules/toss { Spot }
+import ../rules/toss { Spot, Toss }
 import ../rules/vector { Vector }
 
 pub const width = 720.0
@@ -109,4 +109,14 @@ fn dot(a: Point3, b: Point3) -> F64 { a.x * b.x + a.y * b.y + a.z * b.z }
 
 test "a spot's point leads back to the spot" (spot: Spot) {
   expect spot_at(point_of_spot(spot)) == spot
+}
+
+test "a coin stands tall at full spin, and lies flat once it has fallen" {
+  var coin = Coin(Toss { kind: :heller, spin: 1000, spot: Spot { x: 0, y: 0 } })
+
+  // On edge, its middle is nearly its radius of 10 mm above the head.
+  expect (center.y - pose_of(coin).face.middle.y).is_near(10.0 * units_per_mm * rise, 2.0)
+  while not coin.is_flat() { coin.advance() }
+  face = pose_of(coin).face
+  expect face.across.x.is_near(24.0, 0.001) and face.down.y.is_near(24.0 * squash, 0.001)
 }

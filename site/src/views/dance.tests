@@ -55,7 +55,7 @@ test "the playhead keeps time, and each verdict counts its coin's knocks" {
   tab.click("Release")
 
   // Three beats of the piece's fifteen have passed.
-  wait(2870ms)
+  wait(2890ms)
   style = tab.attribute(css(".playhead"), "style") else ""
   expect style.contains("left: 20")
   tab.click("Stop")

@@ -1,4 +1,4 @@
-import test_tabs { open_tab }
+import test_tabs { css, open_tab }
 import ../helpers { drumhead, point_at_mm, spot_of }
 
 with test_tabs
@@ -45,4 +45,14 @@ test "the arrow keys move a coin by 5 mm, or by 1 mm with Shift" {
   tab.press_in("Ducat's landing spot", "right")
   tab.press("shift+up")
   expect spot_of(tab, "Ducat") == "70 mm left and 9 mm forward"
+}
+
+test "the arrow at the front of a ring points left for a coin that turns clockwise" {
+  tab = open_tab("/")
+
+  // The arrow is drawn pointing right, and a ducat's ring is 18 mm out.
+  front = css(".ring path:first-of-type")
+  expect tab.attribute(front, "transform") == "rotate(0) translate(0 18) scale(-1 1)"
+  tab.click("Counterclockwise")
+  expect tab.attribute(front, "transform") == "rotate(0) translate(0 18) scale(1 1)"
 }

@@ -13,6 +13,9 @@ test "the bells stand on the piece's target beats" {
   // Beats 6 and 9, of 15.
   expect (tab.attribute(role(:img, "Bell on bar 3, beat 1"), "style") else "").contains("left: 40%")
   expect (tab.attribute(role(:img, "Bell on bar 4, beat 1"), "style") else "").contains("left: 60%")
+
+  // Coins can land until beat 2.
+  expect (tab.attribute(css(".window"), "style") else "").contains("width: 13.3")
 }
 
 test "a hairpin runs from the landing to the expected ending" {
