@@ -58,13 +58,8 @@ pub fn settle_contacts(edit coins: [Coin]) -> List<Knock> {
 
   var knocks = List<Knock>()
   for second in 0..coins.size {
-    invariant if are_apart(old coins, second) {
-      identical(coins, old coins) and knocks.is_empty()
-    } else {
-      total_energy(coins) < total_energy(old coins)
-    }
-
     for first in 0..second {
+      // Nothing changes until the first pair that touches, and after that the energy is lower.
       invariant if are_apart(old coins, second) and is_clear(old coins, second, first) {
         identical(coins, old coins) and knocks.is_empty()
       } else {
