@@ -27,7 +27,14 @@
 }
 
 .marquee { display: flex; align-items: center; gap: 0.5rem 1.5rem; padding: 0.6rem 1.25rem; }
-.marquee h1 { margin: 0; color: var(--gold); font-size: 1.5rem; font-style: italic; font-weight: 500; white-space: nowrap; }
+.marquee h1 {
+  margin: 0;
+  color: var(--gold);
+  font-size: 1.5rem;
+  font-style: italic;
+  font-weight: 500;
+  white-space: nowrap;
+}
 
 .tools { display: flex; gap: 0.25rem; }
 

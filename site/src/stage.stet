@@ -17,7 +17,7 @@ const bow_ticks = 100
 // In a demonstration, the house plays its own coins.
 pub type Manner = on_cue | by_hand | demonstration
 
-pub var manner = Manner.on_cue
+var manner = Manner.on_cue
 
 // The plan that the performance is of.
 pub var played = Plan.opening(:first_spin)

@@ -1,6 +1,10 @@
 .held { opacity: 0.45; }
 .ripples { fill: none; stroke: var(--tarnish); stroke-width: 0.5; }
-.splash { fill: color-mix(in srgb, var(--metal) 45%, transparent); stroke: var(--tarnish); stroke-width: 0.8; }
+.splash {
+  fill: color-mix(in srgb, var(--metal) 45%, transparent);
+  stroke: var(--tarnish);
+  stroke-width: 0.8;
+}
 .spark { stroke: #c2261b; stroke-width: 3; stroke-linecap: round; }
 
 .trail { fill: none; stroke: var(--tarnish); opacity: 0.55; }

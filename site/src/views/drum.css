@@ -1,6 +1,13 @@
 /* The pointer's place is worked out from this box, so it has to have the picture's proportions. */
 .drum { position: relative; width: min(100cqw, 100cqh * 720 / 590); user-select: none; }
-.head { will-change: transform; position: relative; display: block; width: 100%; overflow: visible; touch-action: none; }
+.head {
+  will-change: transform;
+  position: relative;
+  display: block;
+  width: 100%;
+  overflow: visible;
+  touch-action: none;
+}
 .movable { cursor: grab; }
 
 .ring { outline: none; opacity: 0.55; }

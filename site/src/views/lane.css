@@ -7,7 +7,17 @@
   border-top: 1px solid #2a1d1218;
 }
 .lane.selected { background: color-mix(in srgb, var(--metal) 16%, transparent); }
-.name { display: flex; align-items: center; justify-content: start; gap: 0.45rem; height: 100%; min-height: 0; padding: 0 0.4rem; color: var(--tarnish); font-weight: 600; }
+.name {
+  display: flex;
+  align-items: center;
+  justify-content: start;
+  gap: 0.45rem;
+  height: 100%;
+  min-height: 0;
+  padding: 0 0.4rem;
+  color: var(--tarnish);
+  font-weight: 600;
+}
 
 .name:disabled { opacity: 1; }
 
@@ -21,7 +31,15 @@ path { fill: none; vector-effect: non-scaling-stroke; }
 .miss { stroke: #2a1d12; stroke-width: 2; stroke-dasharray: 2 3; }
 .ending { stroke: var(--tarnish); stroke-width: 3; }
 
-.verdict { display: flex; align-items: baseline; gap: 0.5rem; margin: 0; padding: 0 0.4rem 0 0.9rem; font-variant-numeric: tabular-nums; white-space: nowrap; }
+.verdict {
+  display: flex;
+  align-items: baseline;
+  gap: 0.5rem;
+  margin: 0;
+  padding: 0 0.4rem 0 0.9rem;
+  font-variant-numeric: tabular-nums;
+  white-space: nowrap;
+}
 .verdict small { color: #a3231a; }
 .verdict b { margin-left: auto; }
 .verdict.perfect { color: #1f6350; font-weight: 600; }

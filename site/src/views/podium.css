@@ -1,10 +1,24 @@
 .podium { display: flex; flex-wrap: wrap; align-items: center; gap: 0.5rem; }
-.primary { min-width: 8rem; background: #8d1a28; color: #fff6e6; font-size: 1.05rem; font-weight: 600; }
+.primary {
+  min-width: 8rem;
+  background: #8d1a28;
+  color: #fff6e6;
+  font-size: 1.05rem;
+  font-weight: 600;
+}
 .by-hand { min-width: 7.25rem; background: #2a1d1214; touch-action: manipulation; }
 .by-hand.armed { background: #f4b81f; font-weight: 600; }
 .next { background: #2a1d12; color: #fff6e6; }
 
-.notice { --star: #d99a06; display: flex; align-items: center; gap: 0.7rem; margin: 0 0 0 auto; color: #5c4a33; font: italic 1.1rem var(--font-heading); }
+.notice {
+  --star: #d99a06;
+  display: flex;
+  align-items: center;
+  gap: 0.7rem;
+  margin: 0 0 0 auto;
+  color: #5c4a33;
+  font: italic 1.1rem var(--font-heading);
+}
 .notice strong { color: #2a1d12; font-size: 1.6rem; font-style: normal; white-space: nowrap; }
 .notice :global(.stars) { font-size: 1.6rem; font-style: normal; }
 
@@ -13,7 +27,15 @@
   .podium > button { padding-inline: 0.6rem; }
   .primary, .by-hand { flex: 1; min-width: 0; }
   .podium::before { content: ""; order: 1; width: 100%; margin-block: -0.25rem; }
-  .notice { flex: 1; order: 2; gap: 0.5rem; min-height: 2.5rem; margin: 0; font-size: 1rem; line-height: 1.15; }
+  .notice {
+    flex: 1;
+    order: 2;
+    gap: 0.5rem;
+    min-height: 2.5rem;
+    margin: 0;
+    font-size: 1rem;
+    line-height: 1.15;
+  }
   .notice strong, .notice :global(.stars) { font-size: 1.25rem; }
   .next { order: 3; }
   .next span { position: absolute; clip-path: inset(50%); }

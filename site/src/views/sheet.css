@@ -1,14 +1,40 @@
-.sheet { --names: 7.25rem; --verdicts: 14.5rem; --lane: 1.95rem; position: relative; padding-top: 1.6rem; }
+.sheet {
+  --names: 7.25rem;
+  --verdicts: 14.5rem;
+  --lane: 1.95rem;
+  position: relative;
+  padding-top: 1.6rem;
+}
 .sheet ol { position: relative; margin: 0; padding: 0; list-style: none; }
 .sheet.roomy { --lane: 2.6rem; }
 .unfilled { height: var(--lane); margin: 0; border-top: 1px solid #2a1d1218; }
-.unfilled button { display: flex; align-items: center; justify-content: start; gap: 0.5rem; height: 100%; min-height: 0; padding: 0 0.5rem; color: #76634a; font-style: italic; }
+.unfilled button {
+  display: flex;
+  align-items: center;
+  justify-content: start;
+  gap: 0.5rem;
+  height: 100%;
+  min-height: 0;
+  padding: 0 0.5rem;
+  color: #76634a;
+  font-style: italic;
+}
 
-.ruler { position: absolute; inset: 0 var(--verdicts) 0 var(--names); border-right: 3px double #2a1d1288; }
+.ruler {
+  position: absolute;
+  inset: 0 var(--verdicts) 0 var(--names);
+  border-right: 3px double #2a1d1288;
+}
 .ruler > div { position: absolute; top: 1.6rem; bottom: 0; }
 .window { background: #2a1d120e; }
 .beat { border-left: 1px solid #2a1d121c; }
-.ruler > .downbeat { top: 0.3rem; padding-left: 0.25rem; border-color: #2a1d1266; color: #76634a; font: italic 0.85rem/1 var(--font-heading); }
+.ruler > .downbeat {
+  top: 0.3rem;
+  padding-left: 0.25rem;
+  border-color: #2a1d1266;
+  color: #76634a;
+  font: italic 0.85rem/1 var(--font-heading);
+}
 .ruler > .playhead { z-index: 1; top: 0; border-left: 2px solid #2a1d12; }
 
 .target { margin-left: -1px; border-left: 2px solid #8d1a28; color: #8d1a28; }
@@ -28,9 +54,27 @@
 
 /* If the sheet grew with each bell, the hooks would move out from under the pointer. */
 .sheet.editable ol { min-height: calc(6 * var(--lane)); }
-.hook { position: absolute; top: -0.15rem; height: 1.75rem; min-height: 0; padding: 0; border-radius: 0.4rem; translate: -50%; }
+.hook {
+  position: absolute;
+  top: -0.15rem;
+  height: 1.75rem;
+  min-height: 0;
+  padding: 0;
+  border-radius: 0.4rem;
+  translate: -50%;
+}
 .hook:enabled:hover { background: #8d1a2822; }
-.hook[aria-pressed="false"]:enabled::after { content: ""; position: absolute; top: 0.6rem; left: calc(50% - 0.25rem); width: 0.5rem; height: 0.5rem; border: 1.5px solid #8d1a28; border-radius: 50%; background: #f5ecd5; }
+.hook[aria-pressed="false"]:enabled::after {
+  content: "";
+  position: absolute;
+  top: 0.6rem;
+  left: calc(50% - 0.25rem);
+  width: 0.5rem;
+  height: 0.5rem;
+  border: 1.5px solid #8d1a28;
+  border-radius: 50%;
+  background: #f5ecd5;
+}
 
 @media (max-width: 52rem) {
   .sheet, .sheet.roomy { --names: 1.9rem; --verdicts: 3rem; --lane: 2.2rem; }
