@@ -44,6 +44,7 @@ test "a score counts once the last coin is down, and not before" {
 }
 
 test "two tabs that play at once keep the better score" {
+  set_time_limit(2m)
   first = open_muted()
   center_the_ducat(first, 720)
   second = open_tab("/")

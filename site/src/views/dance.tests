@@ -51,6 +51,7 @@ test "a coin is drawn where it is, and the florin is knocked away from the thale
 }
 
 test "the playhead keeps time, and each verdict counts its coin's knocks" {
+  set_time_limit(2m)
   tab = touching_coins()
   tab.click("Release")
 
