@@ -17,11 +17,19 @@ pub fn Knock.involves(self, coin: Int) -> Bool { @first == coin or @second == co
 
 // Two coins that both lie flat have no motion to lose, and don't count.
 pub fn are_touching(a: Coin, b: Coin) -> Bool {
+  claim result == (a.wait == 0 and b.wait == 0 and a.wobble + b.wobble > 0 and do_rims_meet(a, b))
+
   reach = radius_of(a.kind) + radius_of(b.kind)
   a.has_landed()
     and b.has_landed()
     and (a.is_spinning() or b.is_spinning())
     and b.position.minus(a.position).length_squared() <= reach * reach
+}
+
+spec fn do_rims_meet(a: Coin, b: Coin) -> Bool {
+  (across, along) = (b.position.x - a.position.x, b.position.y - a.position.y)
+  reach = 1000 * (a.kind.radius_mm + b.kind.radius_mm)
+  across * across + along * along <= reach * reach
 }
 
 pub spec fn total_energy(coins: [Coin]) -> Int { coins.sum(coin => coin.energy()) }
@@ -33,6 +41,28 @@ pub spec fn is_only_slowed(before: Coin, after: Coin) -> Bool {
     and after.position == before.position
     and after.wobble <= before.wobble
     and (before.is_spinning() or identical(after, before))
+}
+
+// A touch costs a spinning coin both wobble and energy. One that lies flat has none to give.
+spec fn has_paid(before: Coin, after: Coin) -> Bool {
+  if before.is_spinning() {
+    after.wobble < before.wobble and after.energy() < before.energy()
+  } else {
+    identical(after, before)
+  }
+}
+
+// The coin at `at` touches another.
+spec fn is_touched(coins: [Coin], at: Int) -> Bool {
+  any other in 0..coins.size { other != at and are_touching(coins[at], coins[other]) }
+}
+
+// Every coin that touches another has paid for it, and the rest are left alone.
+pub spec fn is_settled(before: [Coin], after: [Coin]) -> Bool {
+  after.size == before.size and every i, coin in before {
+    is_only_slowed(coin, after[i])
+      and if is_touched(before, i) { has_paid(coin, after[i]) } else { identical(after[i], coin) }
+  }
 }
 
 // None of the first `count` coins touch each other.
@@ -54,10 +84,13 @@ pub fn settle_contacts(edit coins: [Coin]) -> List<Knock> {
     total_energy(coins) < total_energy(old coins)
   }
 
-  claim every i in 0..coins.size { is_only_slowed(old coins[i], coins[i]) }
+  // That goes for each coin, however many others touch at the same time.
+  claim is_settled(old coins, coins)
 
   var knocks = List<Knock>()
   for second in 0..coins.size {
+    invariant is_settled_until(old coins, coins, 0, second)
+
     for first in 0..second {
       // Nothing changes until the first pair that touches, and after that the energy is lower.
       invariant if are_apart(old coins, second) and is_clear(old coins, second, first) {
@@ -66,7 +99,12 @@ pub fn settle_contacts(edit coins: [Coin]) -> List<Knock> {
         total_energy(coins) < total_energy(old coins)
       }
 
+      invariant is_settled_until(old coins, coins, first, second)
+
       if not are_touching(coins[first], coins[second]) { continue }
+      prove are_touching(old coins[first], old coins[second])
+      prove are_touching(old coins[second], old coins[first])
+      prove is_touched(old coins, first) and is_touched(old coins, second)
       knock = bounce_pair(edit coins, first, second)
       if knock.speed > 0 { knocks.push(knock) }
     }
@@ -75,10 +113,30 @@ pub fn settle_contacts(edit coins: [Coin]) -> List<Knock> {
   knocks
 }
 
+// The pairs that come before `first` and `second` have been settled.
+spec fn is_settled_until(before: [Coin], after: [Coin], first: Int, second: Int) -> Bool {
+  after.size == before.size
+    and (every i, coin in before {
+      is_only_slowed(coin, after[i])
+        and (identical(after[i], coin) or (is_touched(before, i) and has_paid(coin, after[i])))
+    })
+    and every b in 0..before.size {
+      every a in 0..b {
+        if (b < second or (b == second and a < first)) and are_touching(before[a], before[b]) {
+          has_paid(before[a], after[a]) and has_paid(before[b], after[b])
+        }
+      }
+    }
+}
+
 fn bounce_pair(edit coins: [Coin], first: Int, second: Int) -> Knock {
   proved require 0 <= first < second < coins.size and are_touching(coins[first], coins[second])
   claim total_energy(coins) < total_energy(old coins)
   claim every i in 0..coins.size { is_only_slowed(old coins[i], coins[i]) }
+  claim has_paid(old coins[first], coins[first]) and has_paid(old coins[second], coins[second])
+  claim every i in 0..coins.size {
+    i == first or i == second or identical(coins[i], old coins[i])
+  }
 
   (a, b, speed) = collide(coins[first], coins[second])
   coins[first] = a
@@ -91,6 +149,7 @@ fn collide(take a: Coin, take b: Coin) -> (Coin, Coin, Int) {
   proved require are_touching(a, b)
   claim result.0.energy() + result.1.energy() < old a.energy() + old b.energy()
   claim is_only_slowed(old a, result.0) and is_only_slowed(old b, result.1)
+  claim has_paid(old a, result.0) and has_paid(old b, result.1)
 
   toward_b = direction(a.position, b.position)
   speed = blow_speed(a, b, toward_b)
