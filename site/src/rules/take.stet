@@ -1,7 +1,7 @@
 // A take is one whole run of the drum, worked out before it's played. The picture, the sound and
 // the score are all read from it, so they can't disagree.
 import ./coin { Coin, full_wobble }
-import ./contact { Knock, settle_contacts, total_energy }
+import ./contact { Knock, is_settled, settle_contacts, total_energy }
 import ./toss { Toss }
 
 // Each tick takes at least 1 from a coin's wait or its wobble, so no take has this many frames.
@@ -26,6 +26,28 @@ pub type Take {
     }
   }
   claim every tick in 1..@frames.size { runs_down(@frames[tick - 1], @frames[tick]) }
+  claim every i, toss in @tosses { @frames[0][i] == Coin(toss) }
+  claim every tick in 1..@frames.size { is_one_tick_on(@frames[tick - 1], @frames[tick]) }
+
+// A tick settles every contact, and then moves each coin on. It does nothing else.
+spec fn is_one_tick_on(before: [Coin], after: [Coin]) -> Bool {
+  settled = after_contacts(before)
+  is_settled(before, settled)
+    and after.size == settled.size
+    and every i, coin in settled { after[i] == advanced(coin) }
+}
+
+// These two are for claims, which can't make a call that edits.
+fn after_contacts(coins: [Coin]) -> List<Coin> {
+  var settled = coins.list()
+  _ = settle_contacts(edit settled)
+  settled
+}
+
+fn advanced(take coin: Coin) -> Coin {
+  coin.advance()
+  coin
+}
 
 // From one tick to the next, each spinning coin's wobble falls, and the drum gains no energy.
 spec fn runs_down(before: [Coin], after: [Coin]) -> Bool {
@@ -56,6 +78,8 @@ pub fn Take.new(take tosses: List<Toss>) -> Take {
     invariant frames.size > 0 and identical(frames[frames.size - 1], coins)
     invariant endings.size == tosses.size and every frame in frames { frame.size == tosses.size }
     invariant every tick in 1..frames.size { runs_down(frames[tick - 1], frames[tick]) }
+    invariant every i, toss in tosses { frames[0][i] == Coin(toss) }
+    invariant every tick in 1..frames.size { is_one_tick_on(frames[tick - 1], frames[tick]) }
     invariant every i, coin in coins {
       coin.wait == max(tosses[i].landing - (frames.size - 1), 0)
         and (if coin.is_flat() {
@@ -100,6 +124,7 @@ fn put_off(edit endings: [Int], coins: [Coin], tick: Int) {
 
 fn step(edit coins: [Coin]) -> List<Knock> {
   claim runs_down(old coins, coins)
+  claim is_one_tick_on(old coins, coins)
 
   // Contacts come first, so that a coin is heard for at least a tick before it can be knocked down.
   knocks = settle_contacts(edit coins)

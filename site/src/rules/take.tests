@@ -1,6 +1,7 @@
+import random
 import ./meter { ticks_per_second }
 import ./mint { Kind }
-import ./toss { Spot }
+import ./toss { Spot, Turning }
 
 type Handful = List<Toss> where it.size <= 6
 
@@ -44,4 +45,63 @@ test "every coin is down within 16 seconds of landing" (tosses: Handful) {
 test "a coin that's felled as it lands still rattles for a tick" {
   walls = [toss_at(:thaler, -30, spin: 1000), toss_at(:thaler, 30, spin: 1000)]
   expect Take(walls + [toss_at(:heller, 0, spin: 300, landing: 2)]).endings[2] == 3
+}
+
+// Generated handfuls are mostly small, and seldom meet. These six are all spinning at once.
+fn crowded_take(seed: u32) -> Take {
+  var rng = random.new(seed), tosses = List<Toss>()
+  for kind in Kind.all {
+    tosses.push(Toss {
+      kind,
+      spin: 300 + rng.below(300),
+      spot: Spot.toward(rng.below(121) - 60, rng.below(121) - 60),
+      turning: Turning.all[rng.below(2)],
+      landing: rng.below(100),
+    })
+  }
+
+  Take(tosses)
+}
+
+// The furthest that any two rims go into each other, in micrometers. A coin that's dropped on top
+// of another counts only once they've parted.
+fn deepest_overlap(run: Take) -> Int {
+  var deepest = 0
+  for second, toss in run.tosses {
+    for first, other in run.tosses[..second] {
+      reach = 1000 * (toss.kind.radius_mm + other.kind.radius_mm)
+      var have_parted = false
+      for frame in run.frames[max(toss.landing, other.landing)..] {
+        overlap = reach - frame[first].position.minus(frame[second].position).length()
+        if overlap < 0 { have_parted = true }
+        if have_parted { deepest = max(deepest, overlap) }
+      }
+    }
+  }
+
+  deepest
+}
+
+test "in a crowd, no coin sinks 2 mm into another" (seed: u32) {
+  expect deepest_overlap(crowded_take(seed)) < 2000
+}
+
+test "six coins that are all leaning low still bounce off each other" {
+  // Their rims are 1 mm apart, in a row.
+  row = [-77, -54, -27, 4, 39, 79]
+  run = Take(List.filled_by(6, i => toss_at(Kind.all[i], row[i], spin: 390)))
+  first_knock = run.knocks[0].tick
+  expect run.frames[first_knock].all(coin => coin.is_spinning() and coin.tilt() < 400_000)
+  expect deepest_overlap(run) < 2000
+}
+
+test "a take keeps each blow, at the tick that first shows it" (seed: u32) {
+  run = crowded_take(seed)
+  var blows = List<TimedKnock>()
+  for tick in 1..run.frames.size {
+    var coins = run.frames[tick - 1].list()
+    for knock in settle_contacts(edit coins) { blows.push(TimedKnock { tick, knock }) }
+  }
+
+  expect run.knocks == blows
 }
