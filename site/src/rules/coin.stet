@@ -45,9 +45,12 @@ pub type Coin {
   claim @wait >= 0 and 0 <= @wobble <= full_wobble(@kind)
   claim if @wobble == 0 { @wait == 0 and @velocity == Vector {} }
   claim is_on_drum(@kind, @position)
+  claim @phase * @turning.sign >= 0
 
 pub fn Coin.new(toss: Toss) -> Coin {
   claim result.kind == toss.kind and result.wait == toss.landing and result.wobble > 0
+  claim result.position == Vector { x: 1000 * toss.spot.x, y: 1000 * toss.spot.y }
+  claim result.wobble * most_spin == full_wobble(toss.kind) * toss.spin and result.phase == 0
 
   Coin {
     kind: toss.kind,
@@ -66,6 +69,10 @@ pub fn radius_of(kind: Kind) -> Int { kind.radius_mm * 1000 }
 pub fn full_wobble(kind: Kind) -> Int { kind.grams * gravity * radius_of(kind) }
 
 fn is_on_drum(kind: Kind, position: Vector) -> Bool {
+  // The head is 260 mm across, and the whole coin has to be on it.
+  spec room_um = 1000 * (130 - kind.radius_mm)
+  claim result == (position.x * position.x + position.y * position.y <= room_um * room_um)
+
   room = drum_radius - radius_of(kind)
   position.length_squared() <= room * room
 }
@@ -97,7 +104,7 @@ pub fn whirl(kind: Kind, tilt: Int) -> Int {
 // The less wobble a coin has left, the faster it rattles.
 pub proof fn rattle_only_rises(earlier: Coin, later: Coin) {
   require earlier.kind == later.kind and later.wobble <= earlier.wobble
-  claim whirl(later.kind, later.tilt()) >= whirl(earlier.kind, earlier.tilt())
+  claim whirl(later.kind, later.tilt()) >= whirl(earlier.kind, earlier.tilt()) > 0
 }
 
 // Moves the coin on by one tick.
@@ -106,6 +113,11 @@ pub fn Coin.advance(edit self) {
   claim if old @is_spinning() { @wobble < old @wobble and @energy() < old @energy() }
   claim if not old @is_spinning() { @wobble == old @wobble and @energy() == old @energy() }
   claim if old @is_flat() { identical(self, old self) }
+  claim if old @is_spinning() {
+    @phase.abs() == old @phase.abs() + whirl(@kind, old @tilt())
+  } else {
+    @phase == old @phase and @position == old @position
+  }
 
   if @wait > 0 {
     @wait -= 1
@@ -133,6 +145,7 @@ pub fn Coin.take_jolt(edit self, jolt: Vector) {
   proved require @is_spinning()
   claim @energy() < old @energy() and @wobble < old @wobble
   claim @kind == old @kind and @position == old @position and @has_landed()
+  claim @phase == old @phase
 
   shock = full_wobble(@kind) / felling_jolt * jolt.length()
   @move(@position, @velocity.plus(jolt), @drain() + shock)

@@ -39,6 +39,7 @@ pub spec fn is_only_slowed(before: Coin, after: Coin) -> Bool {
   after.kind == before.kind
     and after.wait == before.wait
     and after.position == before.position
+    and after.phase == before.phase
     and after.wobble <= before.wobble
     and (before.is_spinning() or identical(after, before))
 }

@@ -1,6 +1,6 @@
 // A take is one whole run of the drum, worked out before it's played. The picture, the sound and
 // the score are all read from it, so they can't disagree.
-import ./coin { Coin, full_wobble }
+import ./coin { Coin, full_wobble, rattle_only_rises, whirl }
 import ./contact { Knock, is_settled, settle_contacts, total_energy }
 import ./toss { Toss }
 
@@ -49,7 +49,8 @@ fn advanced(take coin: Coin) -> Coin {
   coin
 }
 
-// From one tick to the next, each spinning coin's wobble falls, and the drum gains no energy.
+// From one tick to the next, each spinning coin's wobble falls, the others stay where they are, and
+// the drum gains no energy.
 spec fn runs_down(before: [Coin], after: [Coin]) -> Bool {
   after.size == before.size
     and total_energy(after) <= total_energy(before)
@@ -60,10 +61,36 @@ spec fn follows(before: Coin, after: Coin) -> Bool {
   after.kind == before.kind
     and after.wait == max(before.wait - 1, 0)
     and if before.is_spinning() {
-      after.wobble < before.wobble
+      after.wobble < before.wobble and (after.is_flat() or rolls_with_wobble(before, after))
     } else {
-      after.wobble == before.wobble
+      after.wobble == before.wobble and after.position == before.position
     }
+}
+
+// The rim rolls at a rate between those for the wobble that the coin had, and for what it has left.
+spec fn rolls_with_wobble(before: Coin, after: Coin) -> Bool {
+  roll = after.phase.abs() - before.phase.abs()
+  0 < whirl(before.kind, before.tilt()) <= roll <= whirl(after.kind, after.tilt())
+}
+
+// How far round its rim a coin rolls in a tick, which is what its rattle is made from.
+spec fn Take.roll_in(self, coin: Int, tick: Int) -> Int {
+  require 0 <= coin < @tosses.size and 0 <= tick < @frames.size - 1
+
+  @frames[tick + 1][coin].phase.abs() - @frames[tick][coin].phase.abs()
+}
+
+// A rim never stalls or slows, whatever knocks it. Its last tick is left out, since a blow may fell
+// it before it has rolled at all.
+pub proof fn rattle_never_slows(run: Take, coin: Int, tick: Int) {
+  require 0 <= coin < run.tosses.size
+  require run.tosses[coin].landing <= tick and tick + 2 < run.endings[coin]
+  claim 0 < run.roll_in(coin, tick) <= run.roll_in(coin, tick + 1)
+
+  prove follows(run.frames[tick][coin], run.frames[tick + 1][coin])
+  prove follows(run.frames[tick + 1][coin], run.frames[tick + 2][coin])
+  prove run.frames[tick][coin].is_spinning() and run.frames[tick + 1][coin].is_spinning()
+  prove run.frames[tick + 2][coin].is_spinning()
 }
 
 pub fn Take.new(take tosses: List<Toss>) -> Take {
@@ -128,7 +155,13 @@ fn step(edit coins: [Coin]) -> List<Knock> {
 
   // Contacts come first, so that a coin is heard for at least a tick before it can be knocked down.
   knocks = settle_contacts(edit coins)
+  spec settled = coins.list()
   for edit coin in coins { coin.advance() }
+  prove every i, coin in coins { follows(old coins[i], coin) } by {
+    rattle_only_rises(old coins[i], settled[i])
+    rattle_only_rises(settled[i], coin)
+  }
+
   knocks
 }
 
