@@ -10,6 +10,10 @@ import ./resonator { Stereo }
 pub data Parts { notes: List<Note> = [], wobbles: List<Wobble> = [] }
 
 pub fn Parts.of(performance: Performance) -> Parts {
+  // Each coin has a rattle of its own.
+  claim result.wobbles.size == performance.run.tosses.size
+  claim every coin, wobble in result.wobbles { wobble.is_of(performance.run, coin) }
+
   wobbles = List.filled_by(performance.run.tosses.size, coin => Wobble.of(performance.run, coin))
   Parts { notes: band.notes_of(performance), wobbles }
 }
@@ -23,15 +27,27 @@ pub type Mixer {
   rattles: List<Rattle> = [],
 }
 
+// It has a rattle for each of these wobbles, and no others.
+spec fn Mixer.plays(self, wobbles: [Wobble]) -> Bool {
+  @rattles.size == wobbles.size
+    and every i, wobble in wobbles { identical(@rattles[i].wobble, wobble) }
+}
+
 pub fn Mixer.new(rate: F64) -> Mixer { Mixer { rate } }
 
 pub fn Mixer.seek(edit self, tick: F64) { @now = tick }
 
 // Goes on from the same moment with other parts. Notes that have been struck are left to ring.
 pub fn Mixer.load(edit self, parts: Parts) {
+  claim @plays(parts.wobbles)
+  claim identical(@now, old @now) and identical(@rate, old @rate)
+
   @upcoming = parts.notes.filter(note => F64(note.tick) >= @now).reversed()
   @rattles.truncate(parts.wobbles.size)
   for i, wobble in parts.wobbles {
+    invariant i <= @rattles.size <= parts.wobbles.size
+    invariant every done in 0..i { identical(@rattles[done].wobble, parts.wobbles[done]) }
+
     if i < @rattles.size {
       @rattles[i].follow(wobble)
     } else {
@@ -42,6 +58,8 @@ pub fn Mixer.load(edit self, parts: Parts) {
 
 // The block's samples are for the left and the right in turn.
 pub fn Mixer.fill(edit self, edit block: [F32]) {
+  claim @plays((old @rattles).map(rattle => rattle.wobble))
+
   for at in 0..block.size / 2 {
     out = @next()
     block[2 * at] = limited(out.left)
@@ -52,6 +70,17 @@ pub fn Mixer.fill(edit self, edit block: [F32]) {
 }
 
 fn Mixer.next(edit self) -> Stereo {
+  // A second's samples take 200 ticks, whatever the rate.
+  claim identical(@now, old @now + 200.0 / @rate) and identical(@rate, old @rate)
+  claim @plays((old @rattles).map(rattle => rattle.wobble))
+
+  // Apart from the notes, there's silence unless a coin is spinning at this very tick.
+  spec this_tick = (old @now).floor().to_int_clamped()
+  claim if @voices.is_empty()
+      and every rattle in @rattles { not rattle.wobble.is_sounding(this_tick) } {
+    identical(result, Stereo {})
+  }
+
   tick = @now.floor().to_int_clamped()
   while not @upcoming.is_empty() and @upcoming[@upcoming.size - 1].tick <= tick {
     if @upcoming.pop() is some(note) { @voices.push(Voice(note, @rate)) }

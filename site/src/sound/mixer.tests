@@ -1,5 +1,7 @@
 import ../rules/house
+import ../rules/mint { Kind }
 import ../rules/pieces
+import ../rules/toss { Spot, Toss }
 
 const rate = 16_000
 const samples_per_tick = rate / 200
@@ -53,4 +55,119 @@ test "loading the same parts again makes no break in the sound" {
   expect peaks(edit steady, 55) == peaks(edit reloaded, 55)
   reloaded.load(grand_waltz())
   expect peaks(edit steady, 200) == peaks(edit reloaded, 200)
+}
+
+// Browsers run at the device's rate. At some of these a tick isn't a whole number of samples.
+const device_rates = [8000, 22_050, 44_100, 48_000, 96_000]
+
+// Begins half a sample in, so that no sample falls on the very edge of a tick.
+fn mixer_of(parts: Parts, device_rate: Int, tick: Int = 0) -> Mixer {
+  var mixer = Mixer(F64(device_rate))
+  mixer.seek(F64(tick) + 0.5 / F64(device_rate))
+  mixer.load(parts)
+  mixer
+}
+
+fn rattles_of(tosses: [Toss]) -> Parts {
+  Parts { wobbles: Parts.of(Performance(:encore, [], tosses)).wobbles }
+}
+
+// From when until when each stretch of sound lasts, in ticks, going by the count of samples alone.
+fn stretches(edit mixer: Mixer, device_rate: Int, ticks: Int) -> List<(Int, Int)> {
+  var block = List.filled(2 * 128, F32(0.0)), found = List<(Int, Int)>()
+  for first in 0..ticks * device_rate / 200 by 128 {
+    mixer.fill(edit block)
+    for at, sample in block {
+      if sample == 0.0 { continue }
+      tick = (first + at / 2) * 200 / device_rate
+      if found.last() is some((_, until)) and until >= tick {
+        found[found.size - 1].1 = tick + 1
+      } else {
+        found.push((tick, tick + 1))
+      }
+    }
+  }
+
+  found
+}
+
+fn light_toss(kind: Kind, x: Int, y: Int, landing: Int = 0) -> Toss {
+  Toss { kind, spin: 300, spot: Spot { x, y }, landing }
+}
+
+test "each of six coins is heard from its landing to its ending, at any sample rate" {
+  set_time_limit(2m)
+
+  // Each lands after the one before has fallen.
+  tosses = [
+    light_toss(:ducat, -90, 0, landing: 10),
+    light_toss(:heller, 90, 0, landing: 500),
+    light_toss(:thaler, 45, 80, landing: 900),
+    light_toss(:kreuzer, -45, -80, landing: 1750),
+    light_toss(:florin, -45, 80, landing: 2200),
+    light_toss(:groschen, 45, -80, landing: 2950),
+  ]
+  endings = Performance(:encore, [], tosses).run.endings
+  device_rate = each(device_rates)
+  var mixer = mixer_of(rattles_of(tosses), device_rate)
+  expect stretches(edit mixer, device_rate, 3700)
+    == List.filled_by(6, coin => (Int(tosses[coin].landing), endings[coin]))
+}
+
+test "a note is struck on its tick, at any sample rate" {
+  device_rate = each(device_rates)
+  notes = [1, 900].map(tick => Note { tick, instrument: :slap, hz: 200.0, gain: 0.5 })
+  var mixer = mixer_of(Parts { notes }, device_rate)
+  expect stretches(edit mixer, device_rate, 1000).map(stretch => stretch.0) == [1, 900]
+}
+
+test "the mix is the sum of its six rattles and its note, each as it sounds alone" {
+  set_time_limit(2m)
+  device_rate = each(22_050, 48_000)
+  bell = Note { tick: 1650, instrument: :bell, hz: 880.0, gain: 0.26 }
+  wobbles = rattles_of(Kind.all.map(kind => Toss {
+    kind,
+    spin: 700,
+    spot: Spot { x: 35 * Int(kind) - 90, y: 0 },
+    landing: 1600 + Int(kind),
+  })).wobbles
+
+  var mixer = mixer_of(Parts { notes: [bell], wobbles }, device_rate, tick: 1600)
+  var rattles = wobbles.map(wobble => Rattle(wobble, F64(device_rate)))
+  var voice = Voice(bell, F64(device_rate))
+  for sample in 0..device_rate {
+    time = 1600.0 + (F64(sample) * 200.0 + 0.5) / F64(device_rate)
+    tick = time.floor().to_int_clamped()
+    var sum = Stereo {}
+    if tick >= bell.tick { voice.play(edit sum) }
+    for edit rattle in rattles { rattle.play(tick, time - F64(tick), edit sum) }
+    mixed = mixer.next()
+    expect mixed.left.is_near(sum.left, 1e-6) and mixed.right.is_near(sum.right, 1e-6)
+  }
+}
+
+test "a block has the left ear first" {
+  var mixer = mixer_of(rattles_of([light_toss(:ducat, -90, 0)]), 48_000), block = [F32(0.0); 2]
+  mixer.fill(edit block)
+  expect block[0].abs() > 2.0 * block[1].abs()
+}
+
+test "a coin that's let go is heard from then on, and not from when it would have slipped" {
+  var mixer = mixer_of(rattles_of([light_toss(:ducat, 0, 0, landing: 450)]), rate)
+  expect stretches(edit mixer, rate, 200).is_empty()
+  mixer.load(rattles_of([light_toss(:ducat, 0, 0, landing: 200)]))
+
+  // These ticks count from the letting go. In the middle, this ducat lasts 375.
+  expect stretches(edit mixer, rate, 800) == [(0, 375)]
+}
+
+test "a coin that's let go onto another cuts that one's rattle short" {
+  heller = light_toss(:heller, 0, 0)
+  var mixer = mixer_of(rattles_of([heller, light_toss(:thaler, 0, 0, landing: 450)]), rate)
+  _ = stretches(edit mixer, rate, 200)
+  knocked = rattles_of([heller, light_toss(:thaler, 0, 0, landing: 200)])
+
+  // With the thaler left out of the mix, the heller stops at once. It had 50 ticks left.
+  mixer.load(Parts { wobbles: knocked.wobbles[..1].list() })
+  expect stretches(edit mixer, rate, 800) == [(0, 1)]
 }

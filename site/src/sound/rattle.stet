@@ -39,9 +39,22 @@ data Sample { strikes: F64, force: F64, pan: F64 }
 // There's a sample for each tick from the coin's landing to its ending, including both.
 pub type Wobble { kind: Kind, landing: Int, samples: List<Sample> }
 
+pub spec fn Wobble.is_sounding(self, tick: Int) -> Bool {
+  @landing <= tick < @landing + @samples.size - 1
+}
+
+// It's that coin's wobble in that take, tick for tick.
+pub spec fn Wobble.is_of(self, run: Take, coin: Int) -> Bool {
+  require 0 <= coin < run.tosses.size
+
+  @kind == run.tosses[coin].kind
+    and @landing == run.tosses[coin].landing
+    and @landing + @samples.size - 1 == run.endings[coin]
+    and every i, sample in @samples { identical(sample, sample_of(run.frames[@landing + i][coin])) }
+}
+
 pub fn Wobble.of(run: Take, coin: Int) -> Wobble {
-  claim result.landing == run.tosses[coin].landing
-  claim result.landing + result.samples.size - 1 == run.endings[coin]
+  claim result.is_of(run, coin)
 
   toss = run.tosses[coin]
   samples = List.filled_by(
@@ -62,13 +75,15 @@ fn sample_of(coin: Coin) -> Sample {
 }
 
 pub type Rattle {
-  wobble: Wobble,
+  pub readonly wobble: Wobble,
   resonators: List<Resonator>,
   snares: Hiss,
   pub readonly strikes: Int = -1,
 }
 
 pub fn Rattle.new(take wobble: Wobble, rate: F64) -> Rattle {
+  claim identical(result.wobble, old wobble)
+
   metal = metal_partials.map(partial => Resonator(pitch_of(wobble.kind), partial, rate))
   head = head_partials.map(partial => Resonator(head_hz, partial, rate))
   snares = Hiss(0.012, rate, seed: Size(Int(wobble.kind)))
@@ -76,14 +91,17 @@ pub fn Rattle.new(take wobble: Wobble, rate: F64) -> Rattle {
 }
 
 // Goes on with another version of its wobble, without a break in the sound.
-pub fn Rattle.follow(edit self, take wobble: Wobble) { @wobble = wobble }
+pub fn Rattle.follow(edit self, take wobble: Wobble) {
+  claim identical(self, Rattle { ..old self, wobble: old wobble })
+
+  @wobble = wobble
+}
 
 // Adds the next sample, which falls `fraction` of the way through `tick`.
 pub fn Rattle.play(edit self, tick: Int, fraction: F64, edit out: Stereo) {
   // The rattle adds nothing before the coin lands, or once it has ended.
-  claim if tick < @wobble.landing or tick >= @wobble.landing + @wobble.samples.size - 1 {
-    identical(out, old out)
-  }
+  claim if not @wobble.is_sounding(tick) { identical(out, old out) }
+  claim identical(@wobble, old @wobble)
 
   at = tick - @wobble.landing
   if at < 0 or at >= @wobble.samples.size - 1 { return }
