@@ -18,10 +18,12 @@ pub fn Parts.of(performance: Performance) -> Parts {
   Parts { notes: band.notes_of(performance), wobbles }
 }
 
-// `now` is in ticks. `upcoming` has the next note last.
+// `now` is in ticks, and the notes up to `struck_through` are past. `upcoming` has the next note
+// last.
 pub type Mixer {
   rate: F64,
   now: F64 = 0.0,
+  struck_through: Int = -1,
   upcoming: List<Note> = [],
   voices: List<Voice> = [],
   rattles: List<Rattle> = [],
@@ -35,14 +37,19 @@ spec fn Mixer.plays(self, wobbles: [Wobble]) -> Bool {
 
 pub fn Mixer.new(rate: F64) -> Mixer { Mixer { rate } }
 
-pub fn Mixer.seek(edit self, tick: F64) { @now = tick }
+pub fn Mixer.seek(edit self, tick: F64) {
+  claim identical(@now, tick)
+
+  @now = tick
+  @struck_through = (tick - 1.0).ceil().to_int_clamped()
+}
 
 // Goes on from the same moment with other parts. Notes that have been struck are left to ring.
 pub fn Mixer.load(edit self, parts: Parts) {
   claim @plays(parts.wobbles)
   claim identical(@now, old @now) and identical(@rate, old @rate)
 
-  @upcoming = parts.notes.filter(note => F64(note.tick) >= @now).reversed()
+  @upcoming = parts.notes.filter(note => note.tick > @struck_through).reversed()
   @rattles.truncate(parts.wobbles.size)
   for i, wobble in parts.wobbles {
     invariant i <= @rattles.size <= parts.wobbles.size
@@ -85,6 +92,8 @@ fn Mixer.next(edit self) -> Stereo {
   while not @upcoming.is_empty() and @upcoming[@upcoming.size - 1].tick <= tick {
     if @upcoming.pop() is some(note) { @voices.push(Voice(note, @rate)) }
   }
+
+  @struck_through = tick
 
   var out = Stereo {}
   for edit voice in @voices { voice.play(edit out) }

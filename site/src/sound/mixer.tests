@@ -171,3 +171,16 @@ test "a coin that's let go onto another cuts that one's rattle short" {
   mixer.load(Parts { wobbles: knocked.wobbles[..1].list() })
   expect stretches(edit mixer, rate, 800) == [(0, 1)]
 }
+
+test "a note is struck just once, at whichever sample the parts are loaded again" {
+  parts = Parts { notes: [Note { tick: 1, instrument: :bell, hz: 880.0, gain: 0.26 }] }
+  for reload_at in 0..2 * samples_per_tick {
+    var mixer = mixer_of(parts, rate)
+    for sample in 0..3 * samples_per_tick {
+      if sample == reload_at { mixer.load(parts) }
+      _ = mixer.next()
+    }
+
+    expect (reload_at, mixer.voices.size) == (reload_at, 1)
+  }
+}
