@@ -1,0 +1,98 @@
+// Serves the built site on the loopback address, and drives a Chromium that shows it.
+import { spawn } from "node:child_process"
+import { once } from "node:events"
+import { mkdtemp, readFile, rm } from "node:fs/promises"
+import { createServer } from "node:http"
+import { tmpdir } from "node:os"
+import { extname, join } from "node:path"
+
+const types = { ".html": "text/html", ".js": "text/javascript", ".svg": "image/svg+xml" }
+const names = ["chromium", "chromium-browser", "google-chrome"]
+
+async function serve(folder) {
+  const server = createServer(async (request, response) => {
+    const path = new URL(request.url, "http://127.0.0.1").pathname
+    const file = join(folder, path === "/" ? "index.html" : path)
+    const body = await readFile(file).catch(() => null)
+    response.writeHead(body ? 200 : 404, { "content-type": types[extname(file)] ?? "text/plain" })
+    response.end(body)
+  })
+  await once(server.listen(0, "127.0.0.1"), "listening")
+  return server
+}
+
+// Chromium exits by itself when its pipe closes, so it can't outlive this script.
+async function launch(profile) {
+  const flags = ["--headless", "--remote-debugging-pipe", `--user-data-dir=${profile}`]
+  if (process.env.STET_NO_BROWSER_SANDBOX === "1") flags.push("--no-sandbox")
+  const chosen = process.env.CHROME_PATH ?? process.env.CHROME
+  for (const name of chosen ? [chosen] : names) {
+    const child = spawn(name, flags, { stdio: ["ignore", "ignore", "ignore", "pipe", "pipe"] })
+    if (await once(child, "spawn").then(() => true, () => false)) return child
+  }
+
+  throw new Error("Chromium wasn't found on PATH, or by CHROME_PATH")
+}
+
+// Returns a function that sends a command of the DevTools protocol, and waits for its result.
+function connect(child) {
+  const waiting = new Map()
+  let sent = 0
+  let unread = ""
+  child.stdio[4].setEncoding("utf8").on("data", text => {
+    const messages = (unread + text).split("\0")
+    unread = messages.pop()
+    for (const { id, result, error } of messages.map(message => JSON.parse(message))) {
+      if (error) waiting.get(id)?.reject(new Error(error.message))
+      else waiting.get(id)?.resolve(result)
+    }
+  })
+  child.on("exit", () => waiting.forEach(({ reject }) => reject(new Error("Chromium exited"))))
+
+  return (method, params = {}, sessionId) => new Promise((resolve, reject) => {
+    waiting.set(++sent, { resolve, reject })
+    child.stdio[3].write(JSON.stringify({ id: sent, method, params, sessionId }) + "\0")
+  })
+}
+
+export async function openBrowser(folder) {
+  const profile = await mkdtemp(join(tmpdir(), "coins-"))
+  const child = await launch(profile)
+  const exited = once(child, "exit")
+  const send = connect(child)
+  const server = await serve(folder)
+
+  // The tab runs `prelude` before any of the page's own code.
+  async function openTab(prelude) {
+    const { targetId } = await send("Target.createTarget", { url: "about:blank" })
+    const { sessionId } = await send("Target.attachToTarget", { targetId, flatten: true })
+    const command = (method, params) => send(method, params, sessionId)
+    await command("Page.enable")
+    await command("Page.addScriptToEvaluateOnNewDocument", { source: prelude })
+    await command("Page.navigate", { url: `http://127.0.0.1:${server.address().port}/` })
+
+    return {
+      async evaluate(expression) {
+        const { result, exceptionDetails } =
+          await command("Runtime.evaluate", { expression, awaitPromise: true, returnByValue: true })
+        if (exceptionDetails) throw new Error(exceptionDetails.exception.description)
+        return result.value
+      },
+      async press(key) {
+        for (const type of ["keyDown", "keyUp"]) {
+          await command("Input.dispatchKeyEvent", { type, key })
+        }
+      },
+      close: () => send("Target.closeTarget", { targetId }),
+    }
+  }
+
+  async function close() {
+    server.close()
+    await Promise.race([send("Browser.close").catch(() => {}), exited])
+    await exited
+    await rm(profile, { recursive: true, force: true, maxRetries: 5 })
+  }
+
+  return { openTab, close }
+}

@@ -1,0 +1,135 @@
+#!/usr/bin/env node
+// Listens to the built page, and checks that its rattles start and stop with the coins on screen.
+//
+//     stet build --dev && SITE=site/tmp/site site/test/listen.mjs
+import assert from "node:assert/strict"
+import { readFile } from "node:fs/promises"
+import { after, test } from "node:test"
+import { openBrowser } from "./chromium.mjs"
+
+// This is long, as a wireless headset's is, so that a page that ignored it would be heard late.
+const latencyMs = 120
+
+// A frame is 11 ms and a window is 5, and a coin's last slap takes up to 25 more to die down.
+const toleranceMs = 40
+
+const windowMs = 5
+const studio = await readFile(new URL("studio.js", import.meta.url), "utf8")
+const browser = await openBrowser(process.env.SITE)
+after(() => browser.close())
+
+// In the very middle, a ducat lasts 6.25 ms for each unit of spin. This one misses its bell, so no
+// cymbal covers its ending.
+const loneDucat = { first_spin: [{ kind: "ducat", spin: 400, spot: { x: 0, y: 0 } }] }
+
+// Each step is a key to press, or a number of milliseconds to wait.
+async function record(steps, { plans = loneDucat, rate = 48_000 } = {}) {
+  const seconds = 1 + Math.ceil(steps.filter(Number.isInteger).reduce((a, b) => a + b) / 1000)
+  const saved = { piece: Object.keys(plans)[0], plans }
+  const settings = JSON.stringify({ rate, latencyMs, seconds, saved })
+  const tab = await browser.openTab(`${studio}\ninstallStudio(${settings})`)
+  await tab.evaluate("studio.loaded()")
+  const presses = []
+  let now = await tab.evaluate("studio.wait(50)")
+  for (const step of steps) {
+    if (Number.isInteger(step)) {
+      now = await tab.evaluate(`studio.wait(${step})`)
+    } else {
+      presses.push(now)
+      await tab.press(step)
+    }
+  }
+
+  const { frames, start, samples } = await tab.evaluate("studio.finish()")
+  await tab.close()
+  const at = time => Math.max(Math.round((time - start) * rate / 1000), 0)
+  const spells = runsOf(frames.filter(frame => frame.isSpinning), 20)
+  return {
+    presses,
+    seen: spells.map(spell => [spell[0].time, spell.at(-1).time]),
+    heard: rattlesIn(samples, start, rate),
+    isSilent: (from, to) => samples.slice(at(from), at(to)).every(sample => sample === 0),
+  }
+}
+
+// Splits things that have a time wherever there's a longer gap than this.
+function runsOf(things, gapMs) {
+  const runs = []
+  for (const thing of things) {
+    if (runs.length === 0 || thing.time - runs.at(-1).at(-1).time > gapMs) runs.push([])
+    runs.at(-1).push(thing)
+  }
+
+  return runs
+}
+
+// Each rattle's start, and when it was last near its loudest. The band has no hiss, so taking the
+// differences between samples six times over leaves just the coins and the taps that count in.
+function rattlesIn(samples, start, rate) {
+  let hiss = samples
+  for (let pass = 0; pass < 6; pass++) {
+    hiss = hiss.map((sample, at, all) => (sample - (all[at - 1] ?? 0)) / 2)
+  }
+
+  const width = rate * windowMs / 1000
+  const windows = Array.from({ length: Math.floor(hiss.length / width) }, (_, i) => ({
+    time: start + i * windowMs,
+    level: Math.hypot(...hiss.slice(i * width, (i + 1) * width)) / Math.sqrt(width),
+  }))
+
+  // Even a coin that's on edge strikes more than five times a second.
+  return runsOf(windows.filter(({ level }) => level > 0.005), 200).map(run => {
+    const closing = run.slice(-300 / windowMs)
+    const loudest = Math.max(...closing.map(({ level }) => level))
+    return [run[0].time, closing.findLast(({ level }) => level > 0.7 * loudest).time]
+  })
+}
+
+function assertInStep(heard, expected) {
+  const message = `heard ${JSON.stringify(heard)}, but expected ${JSON.stringify(expected)}`
+  assert.equal(heard.length, expected.length, message)
+  const misses = heard.flat().map((time, i) => Math.abs(time - expected.flat()[i]))
+  assert(misses.every(miss => miss <= toleranceMs), message)
+}
+
+for (const rate of [44_100, 48_000]) {
+  test(`at ${rate} Hz, each coin is heard for as long as it's seen to spin`, async () => {
+    const crowded_floor = [
+      { kind: "heller", spin: 300, spot: { x: -80, y: 0 } },
+      { kind: "ducat", spin: 400, spot: { x: 80, y: 0 }, landing: 450 },
+    ]
+    const { seen, heard } = await record([" ", 6500], { plans: { crowded_floor }, rate })
+    assert.equal(seen.length, 2)
+    assertInStep(heard, seen)
+  })
+}
+
+test("by hand, a coin is heard once it's let go, and ends when it's seen to", async () => {
+  // The first beat comes 2.85 s after H, and the coin would slip 0.75 s after that.
+  const { presses, seen, heard } = await record(["h", 3000, " ", 3500])
+  const taps = [600, 1350, 2100].map(ms => [presses[0] + ms, presses[0] + ms + 10])
+  assertInStep(seen, [[presses[1], presses[1] + 2500]])
+  assertInStep(heard, [...taps, [presses[1] + latencyMs, seen[0][1]]])
+})
+
+test("Mute silences a take, and it comes back in step", async () => {
+  const { presses, seen, heard, isSilent } = await record([" ", 1200, "m", 800, "m", 1700])
+  assert(isSilent(presses[1] + latencyMs + 1, presses[2] + latencyMs))
+  assert.equal(heard.length, 2)
+  assertInStep([heard[0][0], heard[1][1]], seen[0])
+})
+
+test("Stop cuts a rattle off, and it doesn't come back", async () => {
+  const { presses, heard } = await record([" ", 2900, "Escape", 2000])
+  assert.equal(heard.length, 1)
+
+  // Its last strike comes a little before the press can reach the ear.
+  const earlyMs = presses[1] + latencyMs - heard[0][1]
+  assert(0 <= earlyMs && earlyMs < 100, `it ended ${earlyMs} ms early`)
+})
+
+test("a take that begins again is heard once, from the top", async () => {
+  const { presses, seen, heard } = await record([" ", 1500, " ", 3700])
+  assert.equal(seen.length, 2)
+  assertInStep(heard.filter(([, end]) => end > presses[1] + latencyMs), [seen[1]])
+})

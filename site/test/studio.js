@@ -1,0 +1,118 @@
+// Runs in the tab before the page does, and records what the page plays and shows.
+//
+// The page gets a real audio graph and a real audio thread, but they render offline, and its clock
+// moves only as they do. So a recording comes out the same however slow or busy the machine is.
+function installStudio({ rate, latencyMs, seconds, saved }) {
+  const samplesPerFrame = 512
+  const frameMs = 1000 * samplesPerFrame / rate
+
+  // The audio thread's script takes this long to load, as it would over a network.
+  const loadingMs = 150
+
+  const realTimeout = setTimeout.bind(window)
+  const frames = []
+  const timers = new Map()
+  const frameRequests = new Map()
+  const unanswered = new Map()
+  let now = 1000
+  let lastId = 0
+  let context, createdAt, rendering
+
+  localStorage.setItem("coins-on-a-snare", JSON.stringify(saved))
+  performance.now = () => now
+  Object.defineProperty(Event.prototype, "timeStamp", { get: () => now })
+  window.setTimeout = (run, ms = 0) => (timers.set(++lastId, { run, due: now + ms }), lastId)
+  window.clearTimeout = id => timers.delete(id)
+  window.requestAnimationFrame = run => (frameRequests.set(++lastId, run), lastId)
+  window.cancelAnimationFrame = id => frameRequests.delete(id)
+
+  const expectAnswers = (from, more) => unanswered.set(from, (unanswered.get(from) ?? 0) + more)
+
+  window.AudioContext = class extends OfflineAudioContext {
+    baseLatency = latencyMs / 3000
+    outputLatency = 2 * latencyMs / 3000
+
+    constructor() {
+      super(2, seconds * rate, rate)
+      context = this
+      createdAt = now
+      const worklet = this.audioWorklet
+      const addModule = worklet.addModule.bind(worklet)
+      worklet.addModule = async address => {
+        expectAnswers(worklet, 1)
+        await addModule(address).finally(() => expectAnswers(worklet, -1))
+        await new Promise(resolve => setTimeout(resolve, loadingMs))
+      }
+    }
+
+    async resume() {}
+  }
+
+  // The audio thread answers each message, until its node is taken down.
+  window.AudioWorkletNode = class extends AudioWorkletNode {
+    constructor(...options) {
+      super(...options)
+      const post = this.port.postMessage.bind(this.port)
+      this.port.postMessage = (...message) => (expectAnswers(this, 1), post(...message))
+      this.port.addEventListener("message", () => expectAnswers(this, -1))
+    }
+
+    disconnect(...from) {
+      super.disconnect(...from)
+      unanswered.set(this, -Infinity)
+    }
+  }
+
+  // Lets the page and the audio thread finish all that they can do without time passing.
+  async function settle() {
+    const deadline = Date.now() + 60_000
+    do {
+      if (Date.now() > deadline) throw new Error("the audio thread didn't answer")
+      await scheduler.postTask(() => {}, { priority: "background" })
+    } while ([...unanswered.values()].some(count => count > 0))
+  }
+
+  function render() {
+    if (rendering) OfflineAudioContext.prototype.resume.call(context)
+    else rendering = context.startRendering()
+  }
+
+  async function runFrame() {
+    await settle()
+    if (context) {
+      // The browser rounds this time up to a whole block of samples.
+      const paused = context.suspend(context.currentTime + (samplesPerFrame - 1) / rate)
+      render()
+      await paused
+    }
+
+    now += frameMs
+    for (const [id, { run, due }] of [...timers]) if (due <= now && timers.delete(id)) run()
+    for (const [id, run] of [...frameRequests]) if (frameRequests.delete(id)) run(now)
+    await settle()
+    frames.push({ time: now, isSpinning: document.querySelector(".ripples") !== null })
+  }
+
+  window.studio = {
+    // Returns the time afterward.
+    async wait(ms) {
+      for (const until = now + ms; now < until;) await runFrame()
+      return now
+    },
+
+    // `samples` is the two ears mixed, and `start` is the time at which the first is heard.
+    async finish() {
+      if (!context) return { frames, start: now, samples: [] }
+      const length = Math.round(context.currentTime * rate)
+      render()
+      const buffer = await rendering
+      const [left, right] = [0, 1].map(ear => buffer.getChannelData(ear))
+      const samples = Array.from({ length }, (_, at) => left[at] + right[at])
+      return { frames, start: createdAt + latencyMs, samples }
+    },
+
+    async loaded() {
+      while (!document.querySelector(".drum")) await new Promise(done => realTimeout(done, 10))
+    },
+  }
+}
