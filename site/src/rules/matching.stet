@@ -10,11 +10,16 @@ spec fn is_claimed(beat: Beat, endings: [Ending]) -> Bool {
 
 spec fn gap(tick: Int, beat: Beat) -> Int { (tick - beat * ticks_per_beat).abs() }
 
+// Halfway between two beats, an ending takes the earlier, which leaves the later for the next coin.
+spec fn is_preferred(tick: Int, beat: Beat, other: Beat) -> Bool {
+  gap(tick, beat) < gap(tick, other) or (gap(tick, beat) == gap(tick, other) and beat <= other)
+}
+
 // The ending has the nearest target that those before it left, or none if they left none.
 spec fn is_fair(ending: Ending, earlier: [Ending], targets: [Beat]) -> Bool {
   if ending.beat is some(beat) {
     targets.has(beat) and not is_claimed(beat, earlier) and every other in targets {
-      is_claimed(other, earlier) or gap(ending.tick, beat) <= gap(ending.tick, other)
+      is_claimed(other, earlier) or is_preferred(ending.tick, beat, other)
     }
   } else {
     every target in targets { is_claimed(target, earlier) }
@@ -27,6 +32,10 @@ pub fn match_endings(ticks: [Int], targets: [Beat]) -> List<Ending> {
   claim is_permutation(result.map(ending => ending.coin), range_list(0, ticks.size))
   claim every ending in result { ending.tick == ticks[ending.coin] }
   claim every i in 1..result.size { result[i - 1].tick <= result[i].tick }
+  claim every i in 1..result.size {
+    result[i - 1].tick < result[i].tick or result[i - 1].coin < result[i].coin
+  }
+
   claim every i, ending in result { is_fair(ending, result[..i], targets) }
 
   // No beat is claimed twice.
@@ -48,7 +57,6 @@ pub fn match_endings(ticks: [Int], targets: [Beat]) -> List<Ending> {
   endings
 }
 
-// Halfway between two beats, an ending takes the earlier, which leaves the later for the next coin.
 fn nearest_unclaimed(tick: Int, targets: [Beat], earlier: [Ending]) -> Beat? {
   claim is_fair(Ending { coin: 0, tick, beat: result }, earlier, targets)
 

@@ -11,6 +11,13 @@ pub const star_points = [60, 80, 95]
 
 // How long after its beat an ending came. It's negative for one that was early.
 pub fn lateness_ms(ending: Ending) -> Int? {
+  // A tick is 5 ms, and at 80 to the minute a beat is 750.
+  claim if ending.beat is some(beat) {
+    result is some(ms) and ms == 5 * ending.tick - 750 * beat
+  } else {
+    result is none
+  }
+
   (ending.tick - tick_of(try ending.beat)) * ms_per_tick
 }
 
@@ -27,7 +34,13 @@ pub proof fn nearer_never_scores_less(near_ms: Int, far_ms: Int) {
   claim points_for(near_ms) >= points_for(far_ms)
 }
 
-pub fn points_of(ending: Ending) -> Points { points_for(lateness_ms(ending) else return 0) }
+pub fn points_of(ending: Ending) -> Points {
+  claim (result == 100)
+    == (ending.beat is some(beat) and (5 * ending.tick - 750 * beat).abs() <= 50)
+  claim if ending.beat is none { result == 0 }
+
+  points_for(lateness_ms(ending) else return 0)
+}
 
 // The average, in which a beat with no coin, or a coin with no beat, counts as 0.
 pub fn total(endings: [Ending], target_count: Size) -> Points {
