@@ -10,9 +10,15 @@ import ./toss { Toss }
 const eagerness_ticks = 60
 
 pub type Hand { cues: List<Int>, deadline: Int, pub readonly tosses: List<Toss> }
-  claim @cues.size == @tosses.size
+  claim @cues.size == @tosses.size and @deadline > 0
 
 pub fn Hand.new(plan: Plan) -> Hand {
+  claim result.deadline == 150 * (plan.piece.last_cue + 1)
+    and result.tosses.size == plan.tosses.size
+  claim every i, toss in plan.tosses {
+    result.cues[i] == toss.landing and result.tosses[i] == Toss { ..toss, landing: result.deadline }
+  }
+
   deadline = tick_of(plan.piece.last_cue + 1)
   Hand {
     cues: plan.tosses.map(toss => Int(toss.landing)),
@@ -29,6 +35,13 @@ pub fn Hand.next_cue(self, now: Int) -> Int? {
 
 fn Hand.is_held(self, coin: Int) -> Bool { @tosses[coin].landing == @deadline }
 
+spec fn Hand.is_next(self, coin: Int) -> Bool {
+  require 0 <= coin < @tosses.size
+
+  @tosses[coin].landing == @deadline
+    and every other, toss in @tosses { toss.landing != @deadline or @cues[coin] <= @cues[other] }
+}
+
 // Lets go of all the coins that share the next cue. Returns false if there were none to let go.
 pub fn Hand.let_go(edit self, now: Int) -> Bool {
   // Only a held coin is changed, and it doesn't land in the past, so what was heard stays true.
@@ -36,6 +49,12 @@ pub fn Hand.let_go(edit self, now: Int) -> Bool {
   claim every i, before in old @tosses {
     @tosses[i] == before
       or (before.landing > now and @tosses[i] == Toss { ..before, landing: max(now, 0) })
+  }
+
+  // The coins that go are all the held ones whose cue is the earliest.
+  claim result == (-60 <= now < @deadline and any toss in old @tosses { toss.landing == @deadline })
+  claim every i, before in old @tosses {
+    (@tosses[i] != before) == (result and (old self).is_next(i))
   }
 
   if now < -eagerness_ticks { return false }

@@ -1,4 +1,5 @@
 import ./house
+import ./pieces { Piece }
 import ./take { Take }
 
 // Its coins are cued for beats 2, 2 and 1, and its deadline is beat 3.
@@ -30,4 +31,25 @@ test "letting go doesn't change what the coins have already done" {
   _ = hand.let_go(400)
   after = Take(hand.tosses)
   for tick in 0..=400 { expect after.frames[tick][2] == before.frames[tick][2] }
+}
+
+type Gaps = List<u8> where it.size <= 6
+
+test "no press changes what any coin has done, or any knock so far" (piece: Piece, gaps: Gaps) {
+  var hand = Hand(Plan.for_piece(piece, house.solution(piece))), now = 0
+  var before = Take(hand.tosses)
+  for gap in gaps {
+    now += gap
+    _ = hand.let_go(now)
+    after = Take(hand.tosses)
+    for tick in 0..=now { expect motion(after, tick) == motion(before, tick) }
+    expect after.knocks.filter(timed => timed.tick <= now)
+      == before.knocks.filter(timed => timed.tick <= now)
+    before = after
+  }
+}
+
+// This leaves out how long each held coin has to wait, which nobody sees or hears.
+fn motion(run: Take, tick: Int) -> List<(Int, Int, Int, Int)> {
+  run.coins_at(tick).map(coin => (coin.position.x, coin.position.y, coin.wobble, coin.phase))
 }
