@@ -32,6 +32,15 @@ const felling_jolt = 700_000
 
 const gravity = 9_810_000
 
+// A little more than the largest coin has, on edge at the hoop.
+const most_energy = 6_000_000_000_000
+
+// Even the lightest coin would need more energy than that to go this fast.
+const most_speed = 2_100_000
+
+// No blow between two such coins is as hard as this.
+pub const hardest_jolt = 10 * most_speed
+
 // `wait` is how many ticks remain until the coin lands.
 pub type Coin {
   pub readonly kind: Kind,
@@ -46,6 +55,10 @@ pub type Coin {
   claim if @wobble == 0 { @wait == 0 and @velocity == Vector {} }
   claim is_on_drum(@kind, @position)
   claim @phase * @turning.sign >= 0
+  // These keep its numbers far too small to overflow.
+  claim @energy() <= most_energy
+  claim @wobble == 0 or @phase.abs() + @wobble <= full_wobble(@kind)
+  claim @position.is_within(drum_radius) and @velocity.is_within(most_speed)
 
 pub fn Coin.new(toss: Toss) -> Coin {
   claim result.kind == toss.kind and result.wait == toss.landing and result.wobble > 0
@@ -97,6 +110,8 @@ fn travel_energy(kind: Kind, position: Vector, velocity: Vector) -> Int {
 // How far round its rim the coin rolls in a tick. As for Euler's disk, that goes as one over the
 // square root of its radius times its tilt.
 pub fn whirl(kind: Kind, tilt: Int) -> Int {
+  claim 0 <= result < full_turn
+
   // The last sliver of tilt would otherwise send the rate off to infinity.
   70_000_000 / (kind.radius_mm * max(tilt, 2500)).isqrt()
 }
@@ -109,6 +124,7 @@ pub proof fn rattle_only_rises(earlier: Coin, later: Coin) {
 
 // Moves the coin on by one tick.
 pub fn Coin.advance(edit self) {
+  claim never panics
   claim @kind == old @kind and @wait == max(old @wait - 1, 0)
   claim if old @is_spinning() { @wobble < old @wobble and @energy() < old @energy() }
   claim if not old @is_spinning() { @wobble == old @wobble and @energy() == old @energy() }
@@ -122,16 +138,19 @@ pub fn Coin.advance(edit self) {
   if @wait > 0 {
     @wait -= 1
   } else if @wobble > 0 {
-    @phase += whirl(@kind, @tilt()) * @turning.sign
+    turn = whirl(@kind, @tilt()) * @turning.sign
     @roll()
+    @phase += turn
   }
 }
 
 fn Coin.roll(edit self) {
   proved require @is_spinning()
+  claim never panics
 
   velocity = @velocity.plus(@acceleration().scaled(1, ticks_per_second))
   position = @position.plus(velocity.scaled(1, ticks_per_second))
+  prove velocity.is_within(2 * most_speed) and position.is_within(2 * drum_radius)
   if is_on_drum(@kind, position) {
     @move(position, velocity, @drain())
   } else {
@@ -142,7 +161,8 @@ fn Coin.roll(edit self) {
 // Changes the coin's velocity by `jolt`, as another coin does. Even a touch that doesn't turn it
 // aside rubs some of its wobble away.
 pub fn Coin.take_jolt(edit self, jolt: Vector) {
-  proved require @is_spinning()
+  proved require @is_spinning() and jolt.is_within(hardest_jolt)
+  claim never panics
   claim @energy() < old @energy() and @wobble < old @wobble
   claim @kind == old @kind and @position == old @position and @has_landed()
   claim @phase == old @phase
@@ -155,6 +175,10 @@ pub fn Coin.take_jolt(edit self, jolt: Vector) {
 // flat where it is.
 fn Coin.move(edit self, position: Vector, velocity: Vector, toll: Int) {
   proved require @is_spinning() and is_on_drum(@kind, position) and toll > 0
+  proved require position.is_within(drum_radius)
+    and velocity.is_within(most_speed + hardest_jolt)
+    and toll < 1000 * most_energy
+  claim never panics
 
   gain = travel_energy(@kind, position, velocity) - travel_energy(@kind, @position, @velocity)
   cost = toll + max(gain, 0)
@@ -170,6 +194,8 @@ fn Coin.move(edit self, position: Vector, velocity: Vector, toll: Int) {
 
 // The sag pulls the coin in, and its spin steers it round, less and less as it leans over.
 fn Coin.acceleration(self) -> Vector {
+  claim result.is_within(2 * most_speed)
+
   inward = @position.scaled(-sag, 1000)
   around = @position.turned().scaled(swirl * @turning.sign * @tilt() / upright, 1000)
   inward.plus(around).minus(@velocity.scaled(drag, 1000))
@@ -177,7 +203,7 @@ fn Coin.acceleration(self) -> Vector {
 
 // What the head takes from the wobble in a tick.
 fn Coin.drain(self) -> Int {
-  claim result > 0
+  claim result > full_turn  // So the wobble runs out before the phase can overflow.
 
   usual = full_wobble(@kind) * ms_per_tick / @kind.full_spin_ms
   relief = (drain_at_center - drain_at_hoop) * @position.length() / drum_radius

@@ -1,5 +1,5 @@
 // What happens when coins touch.
-import ./coin { Coin, radius_of, upright }
+import ./coin { Coin, drum_radius, hardest_jolt, radius_of, upright }
 import ./vector { Vector }
 
 // Directions are vectors of this length.
@@ -148,6 +148,7 @@ fn bounce_pair(edit coins: [Coin], first: Int, second: Int) -> Knock {
 // Returns the two coins after the touch, and the speed of the blow.
 fn collide(take a: Coin, take b: Coin) -> (Coin, Coin, Int) {
   proved require are_touching(a, b)
+  claim never panics
   claim result.0.energy() + result.1.energy() < old a.energy() + old b.energy()
   claim is_only_slowed(old a, result.0) and is_only_slowed(old b, result.1)
   claim has_paid(old a, result.0) and has_paid(old b, result.1)
@@ -163,6 +164,10 @@ fn collide(take a: Coin, take b: Coin) -> (Coin, Coin, Int) {
 // Coins part at half the speed at which they met, plus a kick from their spin. If they're already
 // parting, they only scrape.
 fn blow_speed(a: Coin, b: Coin, toward_b: Vector) -> Int {
+  proved require toward_b.is_within(unit)
+  claim never panics
+  claim 0 <= result <= hardest_jolt
+
   closing = a.velocity.minus(b.velocity).dot(toward_b) / unit
   if closing < 0 { return 0 }
   closing * 3 / 2 + least_kick + upright_kick * max(a.tilt(), b.tilt()) / upright
@@ -170,13 +175,22 @@ fn blow_speed(a: Coin, b: Coin, toward_b: Vector) -> Int {
 
 // The lighter coin takes more of a blow. A coin that lies flat grips the head, and takes none.
 fn share_of(speed: Int, coin: Coin, other: Coin) -> Int {
+  proved require 0 <= speed <= hardest_jolt
+  claim never panics
+  claim 0 <= result <= speed
+
   if other.is_flat() { return speed }
   speed * other.kind.grams / (coin.kind.grams + other.kind.grams)
 }
 
 // If one coin is dropped dead on top of another, any direction will do.
 fn direction(from: Vector, to: Vector) -> Vector {
+  proved require from.is_within(drum_radius) and to.is_within(drum_radius)
+  claim never panics
+  claim result.is_within(unit)
+
   gap = to.minus(from)
+  prove gap.is_within(gap.length())
   if gap.length() == 0 { Vector { x: unit } } else { gap.scaled(unit, gap.length()) }
 }
 

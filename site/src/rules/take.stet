@@ -96,6 +96,7 @@ pub proof fn rattle_never_slows(run: Take, coin: Int, tick: Int) {
 pub fn Take.new(take tosses: List<Toss>) -> Take {
   claim result.tosses == old tosses
   claim terminates
+  claim never panics
 
   var coins = tosses.map(toss => Coin(toss))
   var frames: List<List<Coin>> = [coins]

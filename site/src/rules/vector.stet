@@ -7,7 +7,18 @@ pub fn Vector.plus(self, other: Vector) -> Vector { Vector { x: @x + other.x, y:
 pub fn Vector.minus(self, other: Vector) -> Vector { Vector { x: @x - other.x, y: @y - other.y } }
 pub fn Vector.dot(self, other: Vector) -> Int { @x * other.x + @y * other.y }
 pub fn Vector.length_squared(self) -> Int { @x * @x + @y * @y }
-pub fn Vector.length(self) -> Int { @length_squared().isqrt() }
+
+pub fn Vector.length(self) -> Int {
+  proved require @is_within(1_000_000_000)  // Its square could overflow if it were much longer.
+  claim never panics
+  claim @is_within(result) and result <= @x.abs() + @y.abs()
+
+  @length_squared().isqrt()
+}
+
+pub spec fn Vector.is_within(self, limit: Int) -> Bool {
+  -limit <= @x <= limit and -limit <= @y <= limit
+}
 
 // Multiplies by a fraction, and rounds toward zero.
 pub fn Vector.scaled(self, numerator: Int, denominator: Int = 1) -> Vector {
