@@ -1,3 +1,4 @@
+import ../rules/house
 import ../rules/toss { Spot, Toss }
 
 const samples_per_tick = 100
@@ -61,4 +62,32 @@ test "a coin on the left of the drum is louder in the left ear" {
   var rattle = Rattle(Wobble.of(run, 0), 20_000.0), out = Stereo {}
   rattle.play(0, 0.0, edit out)
   expect out.left.abs() > 2.0 * out.right.abs()
+}
+
+test "each of six coins strikes twice for each turn of its own rim, through all their knocks" {
+  set_time_limit(2m)
+  run = Take(house.solution(:grand_waltz))
+  expect not run.knocks.is_empty()
+  for coin, toss in run.tosses {
+    // The first strike is the landing. A tick's last sample falls just short of the next frame.
+    var strikes = -1
+    for tick, heard in listen(run, coin)[..run.endings[coin]] {
+      strikes += heard.strikes
+      if tick < toss.landing { continue }
+      (from, to) = (run.frames[tick][coin].phase.abs(), run.frames[tick + 1][coin].phase.abs())
+      expect (to - (to - from) / 50) / 500_000 <= strikes <= to / 500_000
+    }
+  }
+}
+
+test "each strike is heard, and nothing else is" {
+  // These three seconds come after the landing has died down, and before the strikes run together.
+  heard = listen(Take([lone_ducat]), 0)
+  for tick in 150..750 {
+    is_louder = max(heard[tick].peak, heard[tick + 1].peak) > 2.0 * heard[tick - 1].peak
+    if heard[tick].strikes > 0 { expect is_louder }
+    if heard[tick].strikes + heard[tick + 1].strikes + heard[tick - 1].strikes == 0 {
+      expect not is_louder
+    }
+  }
 }
