@@ -1,9 +1,18 @@
-import test_tabs { BrowserTab, becomes_true, css, open_tab, role }
+import test_tabs { BrowserTab, becomes_true, css, open_blank_tab, open_tab, role }
 
 // A page that makes sound has to run in Chromium, which is far slower than the simulated browser.
 pub fn open_muted() -> BrowserTab {
   tab = open_tab("/")
   tab.click("Mute")
+  tab
+}
+
+// Opens a piece, muted, with these coins on the drum. Each is written as it's saved.
+pub fn open_with(piece: Str, tosses: [Str]) -> BrowserTab {
+  tab = open_blank_tab()
+  plans = "\{\"{piece}\":[{tosses.join(",")}]}"
+  tab.store(:local, "coins-on-a-snare", "\{\"piece\":\"{piece}\",\"is_muted\":true,\"plans\":{plans}}")
+  tab.visit("/")
   tab
 }
 

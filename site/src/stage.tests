@@ -1,5 +1,5 @@
 import test_tabs { BrowserTab, css, wait }
-import ./helpers { center_the_ducat, drumhead, open_muted, open_piece }
+import ./helpers { center_the_ducat, drumhead, open_muted, open_piece, open_with }
 
 with test_tabs
 
@@ -118,4 +118,39 @@ test "the drumhead and the Enter key both let a coin go" {
   wait(3s)
   if each(true, false) { tab.press("enter") } else { tab.click(drumhead()) }
   expect tab.texts(css(".notice")) == ["Listen…"]
+}
+
+test "of two coins, the second falls first, and each has its own verdict before there's a score" {
+  // The bells are at ticks 900 and 1350. The ducat ends at 1250, and the heller at 829.
+  tab = open_with("partners", [
+    `{"kind":"ducat","spin":1000,"spot":{"x":0,"y":0}}`,
+    `{"kind":"heller","spin":490,"spot":{"x":-100,"y":0},"landing":300}`,
+  ])
+  tab.set_frame_rate(10)
+  tab.click("Release")
+  wait(5500ms)
+  expect tab.count(css(".fallen")) == 1 and tab.count(css(".fallen.heller, .ripples.ducat")) == 2
+  expect tab.texts(css(".callout, .heller .verdict > *")) == ["0.36 s early", "0.36 s early", "56"]
+  expect tab.count(css(".verdict")) == 1 and tab.count(css(".claimed")) == 1
+  expect tab.texts(css(".notice, .record")) == ["Listen…"]
+
+  wait(1700ms)
+  expect tab.texts(css(".callout, .ducat .verdict > *")) == ["0.50 s early", "0.50 s early", "35"]
+  expect tab.attribute(css(".ducat .miss"), "d") == "M 1250 0 H 1350"
+  expect tab.attribute(css(".heller .miss"), "d") == "M 829 0 H 900"
+  expect tab.texts(css(".record, .notice strong")) == ["Best 45", "45 points"]
+}
+
+test "moving one of the encore's bells stops the take, and it keeps no score by hand either" {
+  tab = open_with("encore", [`{"kind":"ducat","spin":720,"spot":{"x":0,"y":0}}`])
+  tab.set_frame_rate(10)
+  tab.click("Release")
+  tab.click("Hang a bell on bar 8, beat 1")
+  expect tab.is_visible("Release")
+
+  tab.press("h")
+  wait(2850ms)
+  tab.press("space")
+  wait(5s)
+  expect tab.texts(css(".notice strong")) == ["20 points"] and tab.count(css(".record")) == 0
 }

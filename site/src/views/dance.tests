@@ -1,5 +1,5 @@
-import test_tabs { BrowserTab, css, open_blank_tab, wait }
-import ../helpers { play_through }
+import test_tabs { BrowserTab, css, wait }
+import ../helpers { open_with, play_through }
 
 with test_tabs
 
@@ -7,14 +7,7 @@ with test_tabs
 fn touching_coins() -> BrowserTab {
   florin = `{"kind":"florin","spin":300,"spot":{"x":0,"y":0}}`
   thaler = `{"kind":"thaler","spin":300,"spot":{"x":39,"y":0}}`
-  tab = open_blank_tab()
-  tab.store(
-    :local,
-    "coins-on-a-snare",
-    `{"piece":"cutting_in","is_muted":true,"plans":{"cutting_in":[` + "{florin},{thaler}" + `]}}`,
-  )
-  tab.visit("/")
-  tab
+  open_with("cutting_in", [florin, thaler])
 }
 
 // The numbers in an attribute such as "matrix(1 0 0 1 20 30)" or "1,2 3,4".
