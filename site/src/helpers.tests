@@ -11,7 +11,11 @@ pub fn open_muted() -> BrowserTab {
 pub fn open_with(piece: Str, tosses: [Str]) -> BrowserTab {
   tab = open_blank_tab()
   plans = "\{\"{piece}\":[{tosses.join(",")}]}"
-  tab.store(:local, "coins-on-a-snare", "\{\"piece\":\"{piece}\",\"is_muted\":true,\"plans\":{plans}}")
+  tab.store(
+    :local,
+    "coins-on-a-snare",
+    "\{\"piece\":\"{piece}\",\"is_muted\":true,\"plans\":{plans}}",
+  )
   tab.visit("/")
   tab
 }

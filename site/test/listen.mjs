@@ -23,9 +23,9 @@ after(() => browser.close())
 const loneDucat = { first_spin: [{ kind: "ducat", spin: 400, spot: { x: 0, y: 0 } }] }
 
 // Each step is a key to press, or a number of milliseconds to wait.
-async function record(steps, { plans = loneDucat, rate = 48_000 } = {}) {
+async function record(steps, { plans = loneDucat, rate = 48_000, isMuted = false } = {}) {
   const seconds = 1 + Math.ceil(steps.filter(Number.isInteger).reduce((a, b) => a + b) / 1000)
-  const saved = { piece: Object.keys(plans)[0], plans }
+  const saved = { piece: Object.keys(plans)[0], plans, is_muted: isMuted }
   const settings = JSON.stringify({ rate, latencyMs, seconds, saved })
   const tab = await browser.openTab(`${studio}\ninstallStudio(${settings})`)
   await tab.evaluate("studio.loaded()")
@@ -119,9 +119,17 @@ test("Mute silences a take, and it comes back in step", async () => {
   assertInStep([heard[0][0], heard[1][1]], seen[0])
 })
 
-test("Stop cuts a rattle off, and it doesn't come back", async () => {
-  const { presses, heard } = await record([" ", 2900, "Escape", 2000])
+test("a take that began muted can be heard from partway through", async () => {
+  const { presses, seen, heard } = await record([" ", 2000, "m", 1700], { isMuted: true })
   assert.equal(heard.length, 1)
+  assert(heard[0][0] > presses[1] + latencyMs)
+  assertInStep([heard[0][1]], [seen[0][1]])
+})
+
+test("Stop cuts a rattle off for good, and leaves the band's last notes to ring", async () => {
+  const { presses, heard, isSilent } = await record([" ", 2900, "Escape", 2000])
+  assert.equal(heard.length, 1)
+  assert(!isSilent(presses[1] + 1000, presses[1] + 1100))
 
   // Its last strike comes a little before the press can reach the ear.
   const earlyMs = presses[1] + latencyMs - heard[0][1]

@@ -53,3 +53,10 @@ test "coins that land on the very same spot still part" {
   _ = settle_contacts(edit coins)
   expect coins[0].velocity.x < 0 < coins[1].velocity.x
 }
+
+test "three pairs that touch at once all bounce" {
+  var coins = [-100, -80, -10, 10, 80, 100].map(x => coin_at(:heller, x))
+  knocks = settle_contacts(edit coins)
+  expect knocks.map(knock => (knock.first, knock.second)) == [(0, 1), (2, 3), (4, 5)]
+  expect coins.map(coin => coin.velocity.x) == [-30_000, 30_000, -30_000, 30_000, -30_000, 30_000]
+}

@@ -43,3 +43,8 @@ test "a knock rings both coins, each at its own pitch" {
     .filter(note => note.instrument == :clink)
   expect rung[..2].map(note => (note.tick, note.hz)) == [(1, 3600.0), (1, 2000.0)]
 }
+
+test "each of six coins slaps the head once, at its own ending" {
+  performance = Performance(:grand_waltz, [6], house.solution(:grand_waltz))
+  expect ticks_of(:slap, performance) == [-450, -300, -150] + performance.run.endings.sorted()
+}

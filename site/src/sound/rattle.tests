@@ -91,3 +91,12 @@ test "each strike is heard, and nothing else is" {
     }
   }
 }
+
+test "a rattle moves between the ears as its coin wanders" {
+  run = Take([Toss { kind: :thaler, spin: 1000, spot: Spot { x: -100, y: 0 } }])
+  tick = run.endings[0] - 10
+  expect run.frames[tick][0].position.x > 0
+  var rattle = Rattle(Wobble.of(run, 0), 20_000.0), out = Stereo {}
+  rattle.play(tick, 0.0, edit out)
+  expect out.right.abs() > out.left.abs()
+}
