@@ -1,7 +1,7 @@
 // A take is one whole run of the drum, worked out before it's played. The picture, the sound and
 // the score are all read from it, so they can't disagree.
 import ./coin { Coin, full_wobble, rattle_only_rises, whirl }
-import ./contact { Knock, is_settled, settle_contacts, total_energy }
+import ./contact { Knock, is_only_slowed, is_settled, settle_contacts, total_energy }
 import ./toss { Toss }
 
 // Each tick takes at least 1 from a coin's wait or its wobble, so no take has this many frames.
@@ -159,11 +159,19 @@ fn step(edit coins: [Coin]) -> List<Knock> {
   spec settled = coins.list()
   for edit coin in coins { coin.advance() }
   prove every i, coin in coins { follows(old coins[i], coin) } by {
-    rattle_only_rises(old coins[i], settled[i])
-    rattle_only_rises(settled[i], coin)
+    slowed_and_advanced(old coins[i], settled[i], coin)
   }
 
   knocks
+}
+
+proof fn slowed_and_advanced(before: Coin, slowed: Coin, after: Coin) {
+  require is_only_slowed(before, slowed) and after == advanced(slowed)
+  claim follows(before, after)
+
+  // The rim rolled at the rate for the wobble that it had in between.
+  rattle_only_rises(before, slowed)
+  rattle_only_rises(slowed, after)
 }
 
 // The coins at any tick. Before the take they're as it begins, and afterward they lie where they
