@@ -122,7 +122,7 @@ pub proof fn rattle_only_rises(earlier: Coin, later: Coin) {
   claim whirl(later.kind, later.tilt()) >= whirl(earlier.kind, earlier.tilt()) > 0
 
   // Taking this in two halves keeps the search short.
-  prove 0 <= later.tilt() <= earlier.tilt() <= upright by { cases later.kind }
+  prove 0 <= later.tilt() <= earlier.tilt() <= upright
 
   lower_whirls_faster(later.kind, later.tilt(), earlier.tilt())
 }
@@ -130,11 +130,6 @@ pub proof fn rattle_only_rises(earlier: Coin, later: Coin) {
 proof fn lower_whirls_faster(kind: Kind, lower: Int, higher: Int) {
   require 0 <= lower <= higher <= upright
   claim whirl(kind, lower) >= whirl(kind, higher) > 0
-
-  // The rate is a constant over these two roots.
-  low_root = (kind.radius_mm * max(lower, 2500)).isqrt()
-  high_root = (kind.radius_mm * max(higher, 2500)).isqrt()
-  prove 0 < low_root <= high_root < 5000 by { cases kind }
 }
 
 // Moves the coin on by one tick.

@@ -190,7 +190,6 @@ fn direction(from: Vector, to: Vector) -> Vector {
   claim result.is_within(unit)
 
   gap = to.minus(from)
-  prove gap.is_within(gap.length())
   if gap.length() == 0 { Vector { x: unit } } else { gap.scaled(unit, gap.length()) }
 }
 

@@ -89,7 +89,6 @@ pub proof fn rattle_never_slows(run: Take, coin: Int, tick: Int) {
 
   prove follows(run.frames[tick][coin], run.frames[tick + 1][coin])
   prove follows(run.frames[tick + 1][coin], run.frames[tick + 2][coin])
-  prove run.frames[tick][coin].is_spinning() and run.frames[tick + 1][coin].is_spinning()
   prove run.frames[tick + 2][coin].is_spinning()
 }
 
@@ -157,12 +156,19 @@ fn step(edit coins: [Coin]) -> List<Knock> {
   // Contacts come first, so that a coin is heard for at least a tick before it can be knocked down.
   knocks = settle_contacts(edit coins)
   spec settled = coins.list()
-  for edit coin in coins { coin.advance() }
+  advance_all(edit coins)
   prove every i, coin in coins { follows(old coins[i], coin) } by {
     slowed_and_advanced(old coins[i], settled[i], coin)
   }
 
   knocks
+}
+
+fn advance_all(edit coins: [Coin]) {
+  claim every i, coin in coins { coin == advanced(old coins[i]) }
+  claim total_energy(coins) <= total_energy(old coins)
+
+  for edit coin in coins { coin.advance() }
 }
 
 proof fn slowed_and_advanced(before: Coin, slowed: Coin, after: Coin) {

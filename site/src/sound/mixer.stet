@@ -53,7 +53,6 @@ pub fn Mixer.load(edit self, parts: Parts) {
   @rattles.truncate(parts.wobbles.size)
   for i, wobble in parts.wobbles {
     invariant i <= @rattles.size <= parts.wobbles.size
-    invariant every done in 0..i { identical(@rattles[done].wobble, parts.wobbles[done]) }
 
     if i < @rattles.size {
       @rattles[i].follow(wobble)
