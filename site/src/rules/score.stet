@@ -37,7 +37,7 @@ pub proof fn nearer_never_scores_less(near_ms: Int, far_ms: Int) {
 pub fn points_of(ending: Ending) -> Points {
   claim (result == 100)
     == (ending.beat is some(beat) and (5 * ending.tick - 750 * beat).abs() <= 50)
-  claim if ending.beat is none { result == 0 }
+  claim if lateness_ms(ending) is some(ms) { result == points_for(ms) } else { result == 0 }
 
   points_for(lateness_ms(ending) else return 0)
 }
