@@ -57,6 +57,26 @@ test "two tabs that play at once keep the better score" {
     and second.texts(css(".record")) == ["Best 100"]
 }
 
+test "a change in one tab keeps the coins that were set up in another" {
+  first = open_muted()
+  open_piece(first, 8)
+  second = open_tab("/")
+  for coin in ["Heller", "Kreuzer", "Ducat"] { first.click("Add the {coin}") }
+  second.click("Add the Thaler")
+  first.reload()
+  expect first.texts(css(".name span")) == ["Heller", "Kreuzer", "Ducat", "Thaler"]
+}
+
+test "a tab that slept through a save doesn't undo it, by opening that piece or by changing it" {
+  tab = open_muted()
+  open_piece(tab, each(1, 2))
+  written = `{"plans":{"partners":[{"kind":"ducat","spin":500,"spot":{"x":0,"y":0}}]}}`
+  tab.store(:local, "coins-on-a-snare", written, is_heard: false)
+  open_piece(tab, 2)
+  tab.click("Add the Heller")
+  expect tab.texts(css(".name span")) == ["Ducat", "Heller"]
+}
+
 test "saved text that can't be read gives a fresh start" {
   tab = open_blank_tab()
   tab.store(:local, "coins-on-a-snare", `{"plans":{"first_spin":[{"kind":"ducat","spin":-4}]}}`)
