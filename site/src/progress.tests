@@ -1,5 +1,6 @@
 import test_tabs { css, open_blank_tab, open_tab, wait }
 import ./helpers { center_the_ducat, open_muted, open_piece, play_through, spot_of }
+import ./rules/mint { Kind }
 
 with test_tabs
 
@@ -75,6 +76,49 @@ test "a tab that slept through a save doesn't undo it, by opening that piece or 
   open_piece(tab, 2)
   tab.click("Add the Heller")
   expect tab.texts(css(".name span")) == ["Ducat", "Heller"]
+}
+
+type Move = spin(Kind, is_hard: Bool) | put_back(Kind) | toggle_bell | look_away | reload
+data Turn { is_second_tab: Bool, move: Move }
+type Turns = List<Turn> where it.size <= 8
+
+test "whichever tab makes each change, both have them all" (turns: Turns) {
+  set_time_limit(2m)
+  first = open_muted()
+  open_piece(first, 9)
+  second = open_tab("/")
+  var spins = Map<Kind, Text>(), has_bell = true
+  for turn in turns {
+    tab = if turn.is_second_tab { second } else { first }
+    match turn.move {
+      :spin(kind, is_hard) => {
+        spin = if is_hard { "900" } else { "400" }
+        tab.click(css("#purse-{kind.name}"))
+        tab.type("Spin", spin)
+        spins[kind] = spin
+      }
+      :put_back(kind) => {
+        tab.click(css("#purse-{kind.name}"))
+        tab.click("Put back")
+        _ = spins.swap_remove(kind)
+      }
+      :toggle_bell => {
+        tab.click("Hang a bell on bar 3, beat 1")
+        has_bell = not has_bell
+      }
+      :look_away => for number in [1, 9] { open_piece(tab, number) }
+      :reload => tab.reload()
+    }
+  }
+
+  for tab in [first, second] {
+    expect tab.count(css(".target")) == if has_bell { 6 } else { 5 }
+    expect tab.count(css(".coin")) == spins.size
+    for kind, spin in spins {
+      tab.click("Select the {kind.label}")
+      expect tab.value("Spin") == spin
+    }
+  }
 }
 
 test "saved text that can't be read gives a fresh start" {
