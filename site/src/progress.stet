@@ -22,22 +22,29 @@ data Progress {
 
 Progress is Json
 
+fn Progress.plan_for(self, piece: Piece) -> Plan {
+  tosses = @plans.get(piece.name) else return Plan.opening(piece)
+  var plan = Plan.for_piece(piece, tosses)
+  if @encore_targets is some(targets) { plan.set_targets(targets) }
+  plan
+}
+
 live saved = storage.slot("coins-on-a-snare", Progress {})
 
 pub fn last_piece() -> Piece { @saved.value.piece }
 
-pub fn plan_for(piece: Piece) -> Plan {
-  tosses = @saved.value.plans.get(piece.name) else return Plan.opening(piece)
-  var plan = Plan.for_piece(piece, tosses)
-  if @saved.value.encore_targets is some(targets) { plan.set_targets(targets) }
-  plan
-}
+pub fn save_piece(piece: Piece) { @saved.change(it => it.piece = piece) }
 
-pub fn save_plan(plan: Plan) {
+pub fn plan_for(piece: Piece) -> Plan { @saved.value.plan_for(piece) }
+
+// The change is made to the newest saved plan, which may be another tab's.
+pub fn change_plan(piece: Piece, change: pure fn(edit Plan)) {
   @saved.change(it => {
-    it.piece = plan.piece
-    it.plans[plan.piece.name] = plan.tosses
-    if plan.piece == :encore { it.encore_targets = plan.targets }
+    var plan = it.plan_for(piece)
+    change(edit plan)
+    it.piece = piece
+    it.plans[piece.name] = plan.tosses
+    if piece == :encore { it.encore_targets = plan.targets }
   })
 }
 

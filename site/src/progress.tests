@@ -49,9 +49,12 @@ test "two tabs that play at once keep the better score" {
   first = open_muted()
   center_the_ducat(first, 720)
   second = open_tab("/")
-  second.type("Spin", "760")
   first.click("Release")
+  second.type("Spin", "760")
   second.click("Release")
+
+  // The first tab's take goes on, with the hairpin for the spin that it began with.
+  expect first.attribute(css(".hairpin"), "d") == "M 1080 -7 L 0 0 L 1080 7"
   wait(6s)
   expect second.texts(css(".notice strong")) == ["71 points"]
   expect first.texts(css(".record")) == ["Best 100"]
@@ -134,4 +137,6 @@ test "the game can be played when nothing can be saved" {
   center_the_ducat(tab, 720)
   play_through(tab)
   expect tab.texts(css(".notice strong")) == ["100 points"]
+  for number in [2, 1] { open_piece(tab, number) }
+  expect tab.value("Spin") == "720"
 }

@@ -7,13 +7,13 @@ import ./rules/plan { Plan }
 import ./rules/toss { Toss }
 import ./stage
 
-pub var plan = progress.plan_for(progress.last_piece())
+pub var piece = progress.last_piece()
 var picked: Kind? = none
 
-pub live piece = @plan.piece
+pub live plan = progress.plan_for(@piece)
 
-// The score shows the house's plan while that's being demonstrated.
-pub live shown = if stage.is_demonstrating { stage.played } else { @plan }
+// The score shows the plan that's being played, even if it's the house's or another tab changes it.
+pub live shown = if stage.is_playing { stage.played } else { @plan }
 
 // If the coin that was picked has left the drum, the newest one stands in.
 pub live selected: Toss? =
@@ -24,8 +24,8 @@ pub fn is_selected(kind: Kind) -> Bool { @selected?.kind == some(kind) }
 pub fn open(next: Piece) {
   if next == @piece { return }
   stage.clear()
-  @plan = progress.plan_for(next)
-  progress.save_plan(@plan)
+  @piece = next
+  progress.save_piece(next)
   @picked = none
 }
 
@@ -54,6 +54,5 @@ fn revise(change: pure fn(edit Plan)) {
   change(edit revised)
   if revised == @plan { return }
   stage.stop()
-  @plan = revised
-  progress.save_plan(revised)
+  progress.change_plan(@piece, change)
 }
