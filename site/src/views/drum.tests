@@ -1,5 +1,5 @@
 import test_tabs { css, open_tab }
-import ../helpers { drumhead, point_at_mm, spot_of }
+import ../helpers { drumhead, open_with, point_at_mm, spot_of }
 
 with test_tabs
 
@@ -22,6 +22,18 @@ test "a press on the head brings the selected coin, and a press off it doesn't" 
     tab.pointer_up()
     expect spot_of(tab, "Ducat") == "30 mm right and 60 mm forward"
   }
+}
+
+test "a press on a big coin takes hold of it, though a small one's middle is nearer" {
+  tab = open_with("grand_waltz", [
+    `{"kind":"heller","spin":500,"spot":{"x":0,"y":0}}`,
+    `{"kind":"thaler","spin":500,"spot":{"x":34,"y":0}}`,
+    `{"kind":"ducat","spin":500,"spot":{"x":-70,"y":50}}`,
+  ])
+  point_at_mm(tab, 16.0, 3.0)
+  tab.pointer_down()
+  expect spot_of(tab, "Ducat") == "70 mm left and 50 mm forward"
+  expect tab.texts(css("h3")) == ["Thaler"]
 }
 
 test "a coin that's dragged off the drum stops at the hoop" {
