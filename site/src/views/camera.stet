@@ -1,6 +1,7 @@
 // Turns places on the drum into places in its picture, which is seen from above and in front.
 import math { pi, tau }
 import ../rules/coin { Coin, drum_radius, full_turn, upright }
+import ../rules/mint { Kind }
 import ../rules/toss { Spot, Toss }
 import ../rules/vector { Vector }
 
@@ -44,6 +45,25 @@ pub fn is_on_head(point: Point) -> Bool {
   offset = (point - center) / units_per_mm
   offset.x.hypot(offset.y / squash) <= F64(drum_radius) / 1000.0
 }
+
+// The nearest coin that the point is on, or whose ring it's in.
+pub fn toss_under(point: Point, tosses: [Toss]) -> Toss? {
+  claim (result is none) == every toss in tosses { not is_on_coin(point, toss) }
+  claim if result is some(toss) { tosses.has(toss) and is_on_coin(point, toss) }
+
+  toss = try tosses.min_by(toss => distance_mm(point, toss).ordered_bits())
+  if is_on_coin(point, toss) { toss } else { none }
+}
+
+fn is_on_coin(point: Point, toss: Toss) -> Bool { distance_mm(point, toss) <= ring_mm(toss.kind) }
+
+fn distance_mm(point: Point, toss: Toss) -> F64 {
+  to_face = point - pose_of(Coin(toss)).face.middle
+  to_spot = point - point_of_spot(toss.spot)
+  min(to_face.x.hypot(to_face.y), to_spot.x.hypot(to_spot.y / squash)) / units_per_mm
+}
+
+pub fn ring_mm(kind: Kind) -> F64 { F64(kind.radius_mm + 4) }
 
 fn whole_mm(mm: F64) -> Int { mm.round().to_int_clamped(-10_000, 10_000) }
 

@@ -4,7 +4,7 @@ import ../rules/mint { Kind }
 import ../rules/toss { Spot, Toss }
 import ../setup
 import ../stage
-import ./camera { Point }
+import ./camera { Point, ring_mm }
 import ./coins
 import ./dance { Dance, Trails }
 import ./snare { Snare }
@@ -20,7 +20,7 @@ pub view Drum() {
     if event.button != 0 { return }
     if stage.is_playing { return stage.let_go(event.time_stamp) }
     point = point_under(event)
-    if toss_under(point) is some(toss) {
+    if camera.toss_under(point, setup.plan.tosses) is some(toss) {
       setup.pick(toss.kind)
       @grip = Grip {
         pointer: event.id,
@@ -71,20 +71,6 @@ pub view Drum() {
 fn point_under(event: PointerEvent) -> Point {
   Point { x: event.x, y: event.y } * (camera.width / event.width)
 }
-
-// The nearest coin that the point is on, or whose ring it's in.
-fn toss_under(point: Point) -> Toss? {
-  toss = try setup.plan.tosses.min_by(toss => distance_mm(point, toss).ordered_bits())
-  if distance_mm(point, toss) <= ring_mm(toss.kind) { toss } else { none }
-}
-
-fn distance_mm(point: Point, toss: Toss) -> F64 {
-  to_face = point - camera.pose_of(Coin(toss)).face.middle
-  to_spot = point - camera.point_of_spot(toss.spot)
-  min(to_face.x.hypot(to_face.y), to_spot.x.hypot(to_spot.y / camera.squash)) / camera.units_per_mm
-}
-
-fn ring_mm(kind: Kind) -> F64 { F64(kind.radius_mm + 4) }
 
 view Arrangement() {
   live back_to_front = setup.plan.tosses.sorted_by(toss => toss.spot.y)
