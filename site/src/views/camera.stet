@@ -51,8 +51,8 @@ pub fn toss_under(point: Point, tosses: [Toss]) -> Toss? {
   claim (result is none) == every toss in tosses { not is_on_coin(point, toss) }
   claim if result is some(toss) { tosses.has(toss) and is_on_coin(point, toss) }
 
-  toss = try tosses.min_by(toss => distance_mm(point, toss).ordered_bits())
-  if is_on_coin(point, toss) { toss } else { none }
+  under = tosses.filter(toss => is_on_coin(point, toss))
+  under.min_by(toss => distance_mm(point, toss).ordered_bits())
 }
 
 fn is_on_coin(point: Point, toss: Toss) -> Bool { distance_mm(point, toss) <= ring_mm(toss.kind) }
