@@ -36,6 +36,20 @@ test "a press on a big coin takes hold of it, though a small one's middle is nea
   expect tab.texts(css("h3")) == ["Thaler"]
 }
 
+test "where two rings overlap, the arrow keys go on with the coin that was dragged" {
+  tab = open_with("cutting_in", [
+    `{"kind":"florin","spin":500,"spot":{"x":0,"y":0}}`,
+    `{"kind":"thaler","spin":500,"spot":{"x":30,"y":0}}`,
+  ])
+  point_at_mm(tab, 12.0, 14.0)
+  tab.pointer_down()
+  point_at_mm(tab, -38.0, 14.0)
+  tab.pointer_up()
+  tab.press("left")
+  expect spot_of(tab, "Thaler") == "30 mm right and 0 mm forward"
+  expect spot_of(tab, "Florin") == "55 mm left and 0 mm forward"
+}
+
 test "a coin that's dragged off the drum stops at the hoop" {
   tab = open_tab("/")
   point_at_mm(tab, -75.0, 10.0)
