@@ -50,6 +50,23 @@ test "where two rings overlap, the arrow keys go on with the coin that was dragg
   expect spot_of(tab, "Florin") == "55 mm left and 0 mm forward"
 }
 
+test "wherever a press falls in a cluster, the settings, the pointer and the keys have one coin" {
+  set_time_limit(2m)
+  tab = open_with("grand_waltz", [
+    `{"kind":"florin","spin":500,"spot":{"x":0,"y":0}}`,
+    `{"kind":"heller","spin":900,"spot":{"x":-20,"y":10}}`,
+    `{"kind":"thaler","spin":500,"spot":{"x":30,"y":0}}`,
+  ])
+  spots = ["Florin", "Heller", "Thaler"].map(coin => (coin, spot_of(tab, coin)))
+  point_at_mm(tab, each(-12.0, 12.0, 70.0), each(-10.0, 14.0))
+  tab.pointer_down()
+  selected = tab.texts(css("h3"))[0]
+  point_at_mm(tab, 0.0, 70.0)
+  tab.pointer_up()
+  expect tab.is_focused("{selected}'s landing spot")
+  for (coin, spot) in spots { expect (spot_of(tab, coin) != spot) == (coin == selected) }
+}
+
 test "a coin that's dragged off the drum stops at the hoop" {
   tab = open_tab("/")
   point_at_mm(tab, -75.0, 10.0)
