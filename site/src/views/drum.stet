@@ -1,4 +1,5 @@
 // The drum with the coins on it, where the player chooses their landing spots.
+import browser
 import ../rules/coin { Coin }
 import ../rules/mint { Kind }
 import ../rules/toss { Spot, Toss }
@@ -30,6 +31,12 @@ pub view Drum() {
     } else if camera.is_on_head(point) and setup.selected is some(toss) {
       @grip = Grip { pointer: event.id, kind: toss.kind, offset: Point { x: 0.0, y: 0.0 } }
       drag(event)
+    }
+
+    // The browser would focus whichever ring is on top, which may be another coin's.
+    if @grip is some(held) and document.get_element_by_id("ring-{held.kind.name}") is some(ring) {
+      event.prevent_default()
+      ring.focus(focus_visible: false, prevent_scroll: true)
     }
   }
 
@@ -104,6 +111,7 @@ view Ring(toss: Toss) {
   }
 
   <g
+    id="ring-{toss.kind.name}"
     class="ring movable {toss.kind.name}"
     class.selected={setup.is_selected(toss.kind)}
     transform={camera.lying_at(camera.point_of_spot(toss.spot))}

@@ -48,6 +48,12 @@ test "where two rings overlap, the arrow keys go on with the coin that was dragg
   tab.press("left")
   expect spot_of(tab, "Thaler") == "30 mm right and 0 mm forward"
   expect spot_of(tab, "Florin") == "55 mm left and 0 mm forward"
+
+  // With a finger, the browser would move the focus as it lifts.
+  for _ in 0..11 { tab.press("right") }
+  tab.finger_down(drumhead(), 389.0, 279.5)
+  tab.finger_up()
+  expect tab.texts(css("h3")) == ["Florin"]
 }
 
 test "wherever a press falls in a cluster, the settings, the pointer and the keys have one coin" {
