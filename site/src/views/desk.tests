@@ -40,6 +40,13 @@ test "coins can be put back until the drum is empty" {
   expect tab.is_visible("Pick a coin from the purse. The bigger it is, the longer it spins.")
 }
 
+test "a double click puts back one coin, and not the one that takes its place" {
+  tab = open_tab("/")
+  tab.click("Add the Florin")
+  tab.double_click("Put back")
+  expect tab.texts(css(".name span")) == ["Ducat"]
+}
+
 test "each piece has its own purse" {
   tab = open_tab("/")
   open_piece(tab, 4)
