@@ -47,6 +47,23 @@ test "a double click puts back one coin, and not the one that takes its place" {
   expect tab.texts(css(".name span")) == ["Ducat"]
 }
 
+test "no double click on one coin's controls changes another coin" {
+  tab = open_tab("/")
+  tab.click("Add the Florin")
+  tab.double_click(
+    each(
+      "Put back",
+      "Less spin",
+      "More spin",
+      "Counterclockwise",
+      "Select the Florin",
+      "Florin's lane",
+    )
+  )
+  tab.click("Select the Ducat")
+  expect tab.value("Spin") == "500" and tab.attribute("Clockwise", "aria-pressed") == "true"
+}
+
 test "each piece has its own purse" {
   tab = open_tab("/")
   open_piece(tab, 4)
