@@ -69,7 +69,9 @@ view Purse() {
 }
 
 view Settings(toss: Toss) {
-  fn put_back() {
+  fn put_back(event: PointerEvent) {
+    // By a double click's second half, this button is another coin's.
+    if event.click_count > 1 { return }
     Window.focus("purse-{toss.kind.name}")
     setup.put_back(toss.kind)
   }
@@ -78,7 +80,7 @@ view Settings(toss: Toss) {
     <header>
       <h3>{toss.kind.label}</h3>
       <small>"{2 * toss.kind.radius_mm} mm, {toss.kind.grams} g"</small>
-      <button class="ghost small" on.click={put_back()}>"Put back"</button>
+      <button class="ghost small" on.click={put_back(event)}>"Put back"</button>
     </header>
     <Spin toss={toss}/>
     if setup.piece.last_cue > 0 { <Cue toss={toss}/> }
