@@ -44,6 +44,17 @@ test "a score counts once the last coin is down, and not before" {
   expect tab.texts(css(".record")) == ["Best 100"]
 }
 
+test "a take that ends in a hidden tab counts, even if the tab is never shown again" {
+  tab = open_muted()
+  center_the_ducat(tab, 720)
+  tab.click("Release")
+  wait(1s)
+  tab.hide()
+  wait(1m)
+  tab.close()
+  expect open_tab("/").texts(css(".record")) == ["Best 100"]
+}
+
 test "two tabs that play at once keep the better score" {
   set_time_limit(2m)
   first = open_muted()
