@@ -55,6 +55,21 @@ test "a take that ends in a hidden tab counts, even if the tab is never shown ag
   expect open_tab("/").texts(css(".record")) == ["Best 100"]
 }
 
+test "whenever the tab is hidden, each way of playing keeps the score that it would in view" {
+  (button, records) = each(("Release", "Best 71"), ("By hand", "By hand 35"), ("Show me", ""))
+  tab = open_muted()
+  tab.set_frame_rate(10)
+  center_the_ducat(tab, 680)
+  tab.click(button)
+  wait(each(200ms, 2500ms))
+  tab.hide()
+  other = open_tab("/")
+  wait(2s)
+  expect other.count(css(".record")) == 0
+  wait(10s)
+  expect other.texts(css(".record")).join(", ") == records
+}
+
 test "two tabs that play at once keep the better score" {
   set_time_limit(2m)
   first = open_muted()
