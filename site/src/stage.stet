@@ -1,4 +1,5 @@
 // The performance that's playing, or the last one, and how far it has got.
+import browser
 import ./progress { Best }
 import ./rules/hand { Hand }
 import ./rules/house
@@ -104,10 +105,26 @@ action keep_time(first_tick: Int) {
   @first_beat_at = start
   while @tick < last_tick() {
     now = await Window.next_frame()
-    was_scored = @points is not none
-    @tick = min(ticks_in(now - start), last_tick())
-    if not was_scored { record_score() }
+    advance_to(ticks_in(now - start))
   }
+}
+
+// A hidden tab has no frames, but its score still has to be kept.
+task keep_time_unseen {
+  run while @is_playing
+
+  loop {
+    await sleep(1s)
+    if not Window.is_visible() and @first_beat_at is some(start) {
+      advance_to(ticks_in(window.performance.now() - start))
+    }
+  }
+}
+
+fn advance_to(now: Int) {
+  was_scored = @points is not none
+  @tick = min(now, last_tick())
+  if not was_scored { record_score() }
 }
 
 fn ticks_in(ms: F64) -> Int { (ms / F64(ms_per_tick)).floor().to_int_clamped() }
