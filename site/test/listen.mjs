@@ -9,6 +9,7 @@ import { openBrowser } from "./chromium.mjs"
 
 // This is long, as a wireless headset's is, so that a page that ignored it would be heard late.
 const latencyMs = 120
+const headset = { baseLatency: latencyMs / 3000, outputLatency: 2 * latencyMs / 3000 }
 
 // A frame is 11 ms and a window is 5, and a coin's last slap takes up to 25 more to die down.
 const toleranceMs = 40
@@ -23,10 +24,11 @@ after(() => browser.close())
 const loneDucat = { first_spin: [{ kind: "ducat", spin: 400, spot: { x: 0, y: 0 } }] }
 
 // Each step is a key to press, or a number of milliseconds to wait.
-async function record(steps, { plans = loneDucat, rate = 48_000, isMuted = false } = {}) {
+async function record(steps, options = {}) {
+  const { plans = loneDucat, rate = 48_000, latencies = headset, isMuted = false } = options
   const seconds = 1 + Math.ceil(steps.filter(Number.isInteger).reduce((a, b) => a + b) / 1000)
   const saved = { piece: Object.keys(plans)[0], plans, is_muted: isMuted }
-  const settings = JSON.stringify({ rate, latencyMs, seconds, saved })
+  const settings = JSON.stringify({ rate, latencies, seconds, saved })
   const tab = await browser.openTab(`${studio}\ninstallStudio(${settings})`)
   await tab.evaluate("studio.loaded()")
   const presses = []
@@ -140,4 +142,10 @@ test("a take that begins again is heard once, from the top", async () => {
   const { presses, seen, heard } = await record([" ", 1500, " ", 3700])
   assert.equal(seen.length, 2)
   assertInStep(heard.filter(([, end]) => end > presses[1] + latencyMs), [seen[1]])
+})
+
+test("a coin is heard in a browser that has no outputLatency", async () => {
+  const { seen, heard } = await record([" ", 3700], { latencies: { baseLatency: 0.08 } })
+  assert.equal(seen.length, 1)
+  assertInStep(heard, seen)
 })

@@ -2,12 +2,15 @@
 //
 // The page gets a real audio graph and a real audio thread, but they render offline, and its clock
 // moves only as they do. So a recording comes out the same however slow or busy the machine is.
-function installStudio({ rate, latencyMs, seconds, saved }) {
+function installStudio({ rate, latencies, seconds, saved }) {
   const samplesPerFrame = 512
   const frameMs = 1000 * samplesPerFrame / rate
 
   // The audio thread's script takes this long to load, as it would over a network.
   const loadingMs = 150
+
+  // `latencies` has those of baseLatency and outputLatency that this browser reports, in seconds.
+  const latencyMs = 1000 * Object.values(latencies).reduce((a, b) => a + b, 0)
 
   const realTimeout = setTimeout.bind(window)
   const frames = []
@@ -29,12 +32,9 @@ function installStudio({ rate, latencyMs, seconds, saved }) {
   const expectAnswers = (from, more) => unanswered.set(from, (unanswered.get(from) ?? 0) + more)
 
   window.AudioContext = class extends OfflineAudioContext {
-    baseLatency = latencyMs / 3000
-    outputLatency = 2 * latencyMs / 3000
-
     constructor() {
       super(2, seconds * rate, rate)
-      context = this
+      context = Object.assign(this, latencies)
       createdAt = now
       const worklet = this.audioWorklet
       const addModule = worklet.addModule.bind(worklet)
