@@ -144,8 +144,10 @@ test("a take that begins again is heard once, from the top", async () => {
   assertInStep(heard.filter(([, end]) => end > presses[1] + latencyMs), [seen[1]])
 })
 
-test("a coin is heard in a browser that has no outputLatency", async () => {
-  const { seen, heard } = await record([" ", 3700], { latencies: { baseLatency: 0.08 } })
-  assert.equal(seen.length, 1)
-  assertInStep(heard, seen)
-})
+for (const latencies of [{ baseLatency: 0.08 }, { outputLatency: 0.08 }, {}]) {
+  test(`a coin is heard in step if the browser reports only ${JSON.stringify(latencies)}`, async () => {
+    const { seen, heard } = await record([" ", 3700], { latencies })
+    assert.equal(seen.length, 1)
+    assertInStep(heard, seen)
+  })
+}
