@@ -39,8 +39,7 @@ task play {
   node.connect(context.destination)
 
   // Sound takes a while to reach the ear, so the mixer runs that far ahead of the picture.
-  delay_ms = 1000.0 * (context.base_latency + context.output_latency)
-  tick = (window.performance.now() + delay_ms - first_beat_at) / F64(ms_per_tick)
+  tick = (window.performance.now() + delay_ms(context) - first_beat_at) / F64(ms_per_tick)
   await mixer.run((edit it) => it.seek(tick))
 
   while stage.is_playing {
@@ -51,4 +50,11 @@ task play {
 
   await mixer.run((edit it) => it.load(Parts {}))
   await sleep(ring_out)
+}
+
+// Not every browser reports both parts of the delay.
+fn delay_ms(context: AudioContext) -> F64 {
+  in_browser = if context.supports("baseLatency") { context.base_latency } else { 0.0 }
+  in_device = if context.supports("outputLatency") { context.output_latency } else { 0.0 }
+  1000.0 * (in_browser + in_device)
 }
