@@ -2,6 +2,7 @@ import ../rules/house
 import ../rules/mint { Kind }
 import ../rules/pieces
 import ../rules/toss { Spot, Toss }
+import ./instruments { Instrument }
 
 const rate = 16_000
 const samples_per_tick = rate / 200
@@ -183,4 +184,45 @@ test "a note is struck just once, at whichever sample the parts are loaded again
 
     expect (reload_at, mixer.voices.size) == (reload_at, 1)
   }
+}
+
+// A press by hand, and the tosses as they are after it.
+data Press { tick: Int, tosses: List<Toss> }
+
+fn parts_after(press: Press) -> Parts {
+  Parts.of(Performance(:crowded_floor, [6, 9], press.tosses))
+}
+
+// Plays the parts that `keep` leaves, `delay` ticks ahead of the presses, as the speaker does. The
+// first press begins the take. Returns how many notes were struck, and whether each tick had sound.
+fn play_ahead(presses: [Press], delay: Int, keep: fn(Parts) -> Parts) -> (Int, List<Bool>) {
+  var mixer = mixer_of(keep(parts_after(presses[0])), 200), heard = List<Bool>()
+  for tick in 0..3700 {
+    for press in presses[1..] {
+      if press.tick + delay == tick { mixer.load(keep(parts_after(press))) }
+    }
+
+    heard.push(mixer.next() != Stereo {})
+  }
+
+  (mixer.voices.size, heard)
+}
+
+fn only(instrument: Instrument, parts: Parts) -> Parts {
+  Parts { notes: parts.notes.filter(note => note.instrument == instrument) }
+}
+
+fn times_struck(instrument: Instrument, presses: [Press], delay: Int) -> Int {
+  play_ahead(presses, delay, parts => only(instrument, parts)).0
+}
+
+test "a coin that's let go onto another is heard to clink, and that one to fall" {
+  presses = [(0, 450), (200, 200)].map(((tick, landing)) => Press {
+    tick,
+    tosses: [light_toss(:heller, 0, 0), light_toss(:thaler, 25, 0, landing: landing)],
+  })
+
+  clinks = only(:clink, parts_after(presses[1])).notes
+  expect clinks[0].tick == 201
+  expect (times_struck(:slap, presses, 8), times_struck(:clink, presses, 8)) == (2, clinks.size)
 }
