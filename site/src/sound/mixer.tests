@@ -1,6 +1,9 @@
+import random
+import ../rules/hand { Hand }
 import ../rules/house
 import ../rules/mint { Kind }
 import ../rules/pieces
+import ../rules/plan { Plan }
 import ../rules/toss { Spot, Toss }
 import ./instruments { Instrument }
 
@@ -225,4 +228,34 @@ test "a coin that's let go onto another is heard to clink, and that one to fall"
   clinks = only(:clink, parts_after(presses[1])).notes
   expect clinks[0].tick == 201
   expect (times_struck(:slap, presses, 8), times_struck(:clink, presses, 8)) == (2, clinks.size)
+}
+
+// Four coins land close together, and are let go in the last few beats before they'd slip.
+fn crowded_presses(seed: u32) -> List<Press> {
+  var rng = random.new(seed), tosses = List<Toss>(), ticks = List<Int>()
+  for cue, kind in Kind.all[..4] {
+    tosses.push(light_toss(kind, rng.below(61) - 30, rng.below(61) - 30, landing: 150 * cue))
+    ticks.push(800 + rng.below(550))
+  }
+
+  var hand = Hand(Plan.for_piece(:crowded_floor, tosses))
+  var presses: List<Press> = [Press { tick: 0, tosses: hand.tosses }]
+  for tick in ticks.sorted() {
+    if hand.let_go(tick) { presses.push(Press { tick, tosses: hand.tosses }) }
+  }
+
+  presses
+}
+
+test "by hand, with any delay, each coin falls once, each bell rings once, and no knock is lost" (
+  seed: u32,
+  delay: u8,
+) {
+  presses = crowded_presses(seed)
+  expect times_struck(:slap, presses, delay) == 4
+  expect times_struck(:bell, presses, delay) == 2
+
+  // A clink that has been played can't be taken back, though a press then heads its knock off.
+  clinks = only(:clink, parts_after(presses[4])).notes
+  expect times_struck(:clink, presses, delay) >= clinks.size
 }
