@@ -32,7 +32,21 @@ fn partials(rows: [(F64, F64, F64)]) -> List<Partial> {
   rows.map(((ratio, gain, seconds)) => Partial { ratio, gain, seconds })
 }
 
-pub data Note { tick: Int, instrument: Instrument, hz: F64, gain: F64, pan: F64 = 0.0 }
+// `fall_of` is the coin whose ending the note marks.
+pub data Note {
+  tick: Int,
+  instrument: Instrument,
+  hz: F64,
+  gain: F64,
+  pan: F64 = 0.0,
+  fall_of: Int? = none,
+}
+
+// A coin falls only once, even if a press by hand moves its ending.
+pub fn Note.is_same_as(self, other: Note) -> Bool {
+  if @fall_of is none { return self == other }
+  @fall_of == other.fall_of and @instrument == other.instrument
+}
 
 // After this many times its slowest fade, a note is some 70 dB down.
 const fades_until_silent = 8.0

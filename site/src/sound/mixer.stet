@@ -18,12 +18,13 @@ pub fn Parts.of(performance: Performance) -> Parts {
   Parts { notes: band.notes_of(performance), wobbles }
 }
 
-// `now` is in ticks, and the notes up to `struck_through` are past. `upcoming` has the next note
-// last.
+// `now` is in ticks, and the notes before `first_tick` were over when it began. `upcoming` has the
+// next note last.
 pub type Mixer {
   rate: F64,
   now: F64 = 0.0,
-  struck_through: Int = -1,
+  first_tick: Int = 0,
+  struck: List<Note> = [],
   upcoming: List<Note> = [],
   voices: List<Voice> = [],
   rattles: List<Rattle> = [],
@@ -41,15 +42,17 @@ pub fn Mixer.seek(edit self, tick: F64) {
   claim identical(@now, tick)
 
   @now = tick
-  @struck_through = (tick - 1.0).ceil().to_int_clamped()
+  @first_tick = tick.ceil().to_int_clamped()
 }
 
 // Goes on from the same moment with other parts. Notes that have been struck are left to ring.
+// The mixer runs ahead of the player, so a press can add a note that's already due. That's struck
+// at once.
 pub fn Mixer.load(edit self, parts: Parts) {
   claim @plays(parts.wobbles)
   claim identical(@now, old @now) and identical(@rate, old @rate)
 
-  @upcoming = parts.notes.filter(note => note.tick > @struck_through).reversed()
+  @upcoming = parts.notes.filter(note => @is_owed(note)).reversed()
   @rattles.truncate(parts.wobbles.size)
   for i, wobble in parts.wobbles {
     invariant i <= @rattles.size <= parts.wobbles.size
@@ -60,6 +63,10 @@ pub fn Mixer.load(edit self, parts: Parts) {
       @rattles.push(Rattle(wobble, @rate))
     }
   }
+}
+
+fn Mixer.is_owed(self, note: Note) -> Bool {
+  note.tick >= @first_tick and not @struck.any(struck => struck.is_same_as(note))
 }
 
 // The block's samples are for the left and the right in turn.
@@ -89,10 +96,11 @@ fn Mixer.next(edit self) -> Stereo {
 
   tick = @now.floor().to_int_clamped()
   while not @upcoming.is_empty() and @upcoming[@upcoming.size - 1].tick <= tick {
-    if @upcoming.pop() is some(note) { @voices.push(Voice(note, @rate)) }
+    if @upcoming.pop() is some(note) {
+      @voices.push(Voice(note, @rate))
+      @struck.push(note)
+    }
   }
-
-  @struck_through = tick
 
   var out = Stereo {}
   for edit voice in @voices { voice.play(edit out) }
