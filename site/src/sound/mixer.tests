@@ -259,3 +259,20 @@ test "by hand, with any delay, each coin falls once, each bell rings once, and n
   clinks = only(:clink, parts_after(presses[4])).notes
   expect times_struck(:clink, presses, delay) >= clinks.size
 }
+
+test "a rattle that has been heard to end doesn't start again when a press saves its coin" {
+  presses = [(0, 1350), (941, 941)].map(((tick, landing)) => Press {
+    tick,
+    tosses: [
+      Toss { kind: :florin, spin: 360, spot: Spot { x: 24, y: 17 }, landing: 868 },
+      Toss { kind: :ducat, spin: 305, spot: Spot { x: 11, y: -9 }, landing: 718 },
+      Toss { kind: :thaler, spin: 600, spot: Spot { x: 30, y: 26 }, landing: 718 },
+      Toss { kind: :groschen, spin: 445, spot: Spot { x: 26, y: -5 }, landing },
+    ],
+  })
+
+  // The sound is at tick 965 when the press puts the florin's ending off.
+  expect presses.map(press => Performance(:encore, [], press.tosses).run.endings[0]) == [955, 985]
+  (_, heard) = play_ahead(presses, 24, parts => Parts { wobbles: parts.wobbles[..1].list() })
+  expect heard[954] and not heard[955..].has(true)
+}
