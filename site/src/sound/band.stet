@@ -96,7 +96,15 @@ fn clinks(run: Take, timed: TimedKnock) -> List<Note> {
 // A coin slaps the head as it falls, and one that's on the beat earns a cymbal.
 fn fall(run: Take, ending: Ending) -> List<Note> {
   pan = pan_of(run.coins_at(ending.tick)[ending.coin].position.x)
-  slap = Note { tick: ending.tick, instrument: :slap, hz: head_hz, gain: 0.5, pan, fall_of: ending.coin }
+  slap = Note {
+    tick: ending.tick,
+    instrument: :slap,
+    hz: head_hz,
+    gain: 0.5,
+    pan,
+    fall_of: ending.coin,
+  }
+
   if score.points_of(ending) < 100 { return [slap] }
   [slap, Note { ..slap, instrument: :cymbal, hz: 4200.0, gain: 0.1 }]
 }

@@ -36,6 +36,11 @@ spec fn Mixer.plays(self, wobbles: [Wobble]) -> Bool {
     and every i, wobble in wobbles { identical(@rattles[i].wobble, wobble) }
 }
 
+// No rattle that had ended has started again.
+spec fn stay_ended(before: [Rattle], after: [Rattle]) -> Bool {
+  every i in 0..min(before.size, after.size) { after[i].has_ended or not before[i].has_ended }
+}
+
 pub fn Mixer.new(rate: F64) -> Mixer { Mixer { rate } }
 
 pub fn Mixer.seek(edit self, tick: F64) {
@@ -49,7 +54,7 @@ pub fn Mixer.seek(edit self, tick: F64) {
 // The mixer runs ahead of the player, so a press can add a note that's already due. That's struck
 // at once.
 pub fn Mixer.load(edit self, parts: Parts) {
-  claim @plays(parts.wobbles)
+  claim @plays(parts.wobbles) and stay_ended(old @rattles, @rattles)
   claim identical(@now, old @now) and identical(@rate, old @rate)
 
   @upcoming = parts.notes.filter(note => @is_owed(note)).reversed()
@@ -71,7 +76,7 @@ fn Mixer.is_owed(self, note: Note) -> Bool {
 
 // The block's samples are for the left and the right in turn.
 pub fn Mixer.fill(edit self, edit block: [F32]) {
-  claim @plays((old @rattles).map(rattle => rattle.wobble))
+  claim @plays((old @rattles).map(rattle => rattle.wobble)) and stay_ended(old @rattles, @rattles)
 
   for at in 0..block.size / 2 {
     out = @next()
@@ -85,7 +90,7 @@ pub fn Mixer.fill(edit self, edit block: [F32]) {
 fn Mixer.next(edit self) -> Stereo {
   // A second's samples take 200 ticks, whatever the rate.
   claim identical(@now, old @now + 200.0 / @rate) and identical(@rate, old @rate)
-  claim @plays((old @rattles).map(rattle => rattle.wobble))
+  claim @plays((old @rattles).map(rattle => rattle.wobble)) and stay_ended(old @rattles, @rattles)
 
   // Apart from the notes, there's silence unless a coin is spinning at this very tick.
   spec this_tick = (old @now).floor().to_int_clamped()

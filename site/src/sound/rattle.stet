@@ -79,10 +79,11 @@ pub type Rattle {
   resonators: List<Resonator>,
   snares: Hiss,
   pub readonly strikes: Int = -1,
+  pub readonly has_ended: Bool = false,
 }
 
 pub fn Rattle.new(take wobble: Wobble, rate: F64) -> Rattle {
-  claim identical(result.wobble, old wobble)
+  claim identical(result.wobble, old wobble) and not result.has_ended
 
   metal = metal_partials.map(partial => Resonator(pitch_of(wobble.kind), partial, rate))
   head = head_partials.map(partial => Resonator(head_hz, partial, rate))
@@ -103,7 +104,12 @@ pub fn Rattle.play(edit self, tick: Int, fraction: F64, edit out: Stereo) {
   claim if not @wobble.is_sounding(tick) { identical(out, old out) }
   claim identical(@wobble, old @wobble)
 
+  // It ends only once, whatever wobble it's given to follow afterward.
+  claim @has_ended == (old @has_ended or tick >= @wobble.landing + @wobble.samples.size - 1)
+  claim if @has_ended { identical(out, old out) }
+
   at = tick - @wobble.landing
+  if at >= @wobble.samples.size - 1 { @has_ended = true }
   if at < 0 or at >= @wobble.samples.size - 1 { return }
   (now, next) = (@wobble.samples[at], @wobble.samples[at + 1])
   strikes = (now.strikes + (next.strikes - now.strikes) * fraction).floor().to_int_clamped()
