@@ -110,7 +110,7 @@ pub fn Rattle.play(edit self, tick: Int, fraction: F64, edit out: Stereo) {
 
   at = tick - @wobble.landing
   if at >= @wobble.samples.size - 1 { @has_ended = true }
-  if at < 0 or at >= @wobble.samples.size - 1 { return }
+  if at < 0 or @has_ended { return }
   (now, next) = (@wobble.samples[at], @wobble.samples[at + 1])
   strikes = (now.strikes + (next.strikes - now.strikes) * fraction).floor().to_int_clamped()
   if strikes > @strikes {
