@@ -1,4 +1,4 @@
-import test_tabs { css, open_tab }
+import test_tabs { BrowserTab, becomes_true, css, open_tab, role }
 import ../helpers { open_piece }
 
 with test_tabs
@@ -69,4 +69,17 @@ test "each piece has its own purse" {
   open_piece(tab, 4)
   expect tab.texts(css(".desk h2")) == ["Cutting In"]
   expect tab.texts(css(".purse button")) == ["F Florin", "T Thaler"]
+}
+
+fn open_with_records() -> BrowserTab {
+  tab = open_tab("/")
+  records = `{"bests_by_hand":{"first_spin":80},"bests":{"first_spin":{"points":9,"tosses":[]}}}`
+  tab.store(:local, "coins-on-a-snare", records)
+  tab
+}
+
+test "the keyboard can find out what the number by the hand is" {
+  tab = open_with_records()
+  tab.press_in("Go back to my best", "shift+tab")
+  expect becomes_true(1s, () => tab.is_visible(role(:tooltip, "Your best by hand")))
 }
