@@ -83,3 +83,9 @@ test "the keyboard can find out what the number by the hand is" {
   tab.press_in("Go back to my best", "shift+tab")
   expect becomes_true(1s, () => tab.is_visible(role(:tooltip, "Your best by hand")))
 }
+
+test "everything with a tip takes the focus, but for a piece's tab, whose title shows as it's chosen" {
+  tab = open_with_records()
+  expect tab.count(css("[data-tip]:not([role=tab] *)"))
+    == tab.count(css(`button[data-tip], [data-tip][tabindex="0"]`))
+}
