@@ -14,7 +14,7 @@ pub view Desk() {
     <header class="billboard">
       <h2>{setup.piece.title}</h2>
       if progress.best_by_hand(setup.piece) > 0 {
-        <small class="record" data-tip="Your best by hand">
+        <small class="record" tabindex="0" data-tip="Your best by hand">
           <Icon name={icons.hand}/>
           <span class="sr-only">"By hand "</span>
           "{progress.best_by_hand(setup.piece)}"
