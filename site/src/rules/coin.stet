@@ -127,6 +127,16 @@ pub proof fn rattle_only_rises(earlier: Coin, later: Coin) {
   lower_whirls_faster(later.kind, later.tilt(), earlier.tilt())
 }
 
+// And it really does build: at a quarter of the tilt it's about twice as fast, as Euler's disk is.
+pub proof fn rattle_builds(kind: Kind, tilt: Int) {
+  require upright / 100 <= tilt <= upright / 4
+  claim 10 * whirl(kind, tilt) > 19 * whirl(kind, 4 * tilt)
+
+  (low, high) = ((kind.radius_mm * tilt).isqrt(), (kind.radius_mm * (4 * tilt)).isqrt())
+  prove 0 < 2 * low <= high <= 5000
+  prove 70_000_000 / low >= 2 * (70_000_000 / high)
+}
+
 proof fn lower_whirls_faster(kind: Kind, lower: Int, higher: Int) {
   require 0 <= lower <= higher <= upright
   claim whirl(kind, lower) >= whirl(kind, higher) > 0

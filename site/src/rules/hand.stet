@@ -45,7 +45,7 @@ spec fn Hand.is_next(self, coin: Int) -> Bool {
 // Lets go of all the coins that share the next cue. Returns false if there were none to let go.
 pub fn Hand.let_go(edit self, now: Int) -> Bool {
   // Only a held coin is changed, and it doesn't land in the past, so what was heard stays true.
-  claim @tosses.size == old @tosses.size
+  claim @tosses.size == old @tosses.size and @cues == old @cues and @deadline == old @deadline
   claim every i, before in old @tosses {
     @tosses[i] == before
       or (before.landing > now and @tosses[i] == Toss { ..before, landing: max(now, 0) })

@@ -22,11 +22,15 @@ pub type Plan {
   pub readonly tosses: List<Toss>,
 }
   // There's only one of each coin, so its kind is also its name.
-  claim every later in 0..@tosses.size {
-    every earlier in 0..later { @tosses[earlier].kind != @tosses[later].kind }
-  }
+  claim has_no_twins(@tosses)
   claim every toss in @tosses { is_allowed(@piece, toss) }
   claim @piece == :encore or @targets == pieces.targets(@piece)
+
+spec fn has_no_twins(tosses: [Toss]) -> Bool {
+  every later in 0..tosses.size {
+    every earlier in 0..later { tosses[earlier].kind != tosses[later].kind }
+  }
+}
 
 fn is_allowed(piece: Piece, toss: Toss) -> Bool {
   pieces.purse(piece).has(toss.kind) and toss.landing <= tick_of(piece.last_cue)
@@ -34,6 +38,12 @@ fn is_allowed(piece: Piece, toss: Toss) -> Bool {
 
 // Tosses may come from storage, so this leaves out any that the piece doesn't allow.
 pub fn Plan.for_piece(piece: Piece, tosses: [Toss]) -> Plan {
+  // A plan that was saved comes back whole.
+  claim result.piece == piece
+  claim if has_no_twins(tosses) and every toss in tosses { is_allowed(piece, toss) } {
+    result.tosses == tosses
+  }
+
   var plan = Plan { piece, targets: pieces.targets(piece), tosses: [] }
   for toss in tosses { plan.put(toss) }
   plan
@@ -60,12 +70,18 @@ pub fn Plan.put(edit self, toss: Toss) {
 }
 
 pub fn Plan.add(edit self, kind: Kind) {
+  claim every toss in old @tosses { @tosses.has(toss) }
+
   if @toss_of(kind) is none {
     @put(Toss { kind, spin: usual_spin, spot: @roomiest_spot() })
   }
 }
 
-pub fn Plan.remove(edit self, kind: Kind) { @tosses.retain(toss => toss.kind != kind) }
+pub fn Plan.remove(edit self, kind: Kind) {
+  claim every toss in old @tosses { @tosses.has(toss) == (toss.kind != kind) }
+
+  @tosses.retain(toss => toss.kind != kind)
+}
 
 // Only the encore's targets can be changed, and it can't have more than there are coins.
 pub fn Plan.set_targets(edit self, beats: [Beat]) {
