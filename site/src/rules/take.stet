@@ -89,7 +89,7 @@ pub proof fn rattle_never_slows(run: Take, coin: Int, tick: Int) {
 
   prove follows(run.frames[tick][coin], run.frames[tick + 1][coin])
   prove follows(run.frames[tick + 1][coin], run.frames[tick + 2][coin])
-  prove run.frames[tick + 2][coin].is_spinning()
+  prove run.frames[tick + 2][coin].is_spinning()  // So it rolled in both ticks.
 }
 
 pub fn Take.new(take tosses: List<Toss>) -> Take {
@@ -104,6 +104,8 @@ pub fn Take.new(take tosses: List<Toss>) -> Take {
   while not coins.all(coin => coin.is_flat()) {
     invariant frames.size > 0 and identical(frames[frames.size - 1], coins)
     invariant endings.size == tosses.size and every frame in frames { frame.size == tosses.size }
+
+    // These three are Take's own claims, of the frames so far.
     invariant every tick in 1..frames.size { runs_down(frames[tick - 1], frames[tick]) }
     invariant every i, toss in tosses { frames[0][i] == Coin(toss) }
     invariant every tick in 1..frames.size { is_one_tick_on(frames[tick - 1], frames[tick]) }
