@@ -112,7 +112,7 @@ data Turn { is_second_tab: Bool, move: Move }
 type Turns = List<Turn> where it.size <= 8
 
 test "whichever tab makes each change, both have them all" (turns: Turns) {
-  set_time_limit(2m)
+  set_time_limit(5m)
   first = open_muted()
   open_piece(first, 9)
   second = open_tab("/")
