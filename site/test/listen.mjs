@@ -26,9 +26,10 @@ const loneDucat = { first_spin: [{ kind: "ducat", spin: 400, spot: { x: 0, y: 0 
 // Each step is a key to press, or a number of milliseconds to wait.
 async function record(steps, options = {}) {
   const { plans = loneDucat, rate = 48_000, latencies = headset, isMuted = false } = options
+  const { changes = [] } = options
   const seconds = 1 + Math.ceil(steps.filter(Number.isInteger).reduce((a, b) => a + b) / 1000)
   const saved = { piece: Object.keys(plans)[0], plans, is_muted: isMuted }
-  const settings = JSON.stringify({ rate, latencies, seconds, saved })
+  const settings = JSON.stringify({ rate, latencies, changes, seconds, saved })
   const tab = await browser.openTab(`${studio}\ninstallStudio(${settings})`)
   await tab.evaluate("studio.loaded()")
   const presses = []
@@ -48,6 +49,8 @@ async function record(steps, options = {}) {
   const spells = runsOf(frames.filter(frame => frame.isSpinning), 20)
   return {
     presses,
+    samples,
+    bells: bellsIn(samples, start, rate),
     seen: spells.map(spell => [spell[0].time, spell.at(-1).time]),
     heard: rattlesIn(samples, start, rate),
     isSilent: (from, to) => samples.slice(at(from), at(to)).every(sample => sample === 0),
@@ -85,6 +88,26 @@ function rattlesIn(samples, start, rate) {
     const loudest = Math.max(...closing.map(({ level }) => level))
     return [run[0].time, closing.findLast(({ level }) => level > 0.7 * loudest).time]
   })
+}
+
+// When First Spin's bell is struck. It's a C5, and no other note comes near its highest partial.
+function bellsIn(samples, start, rate) {
+  const turn = 2 * Math.PI * 523.25 * 5.4 / rate
+  const width = rate * 6 * windowMs / 1000
+  const loud = []
+  for (let from = 0; from + width <= samples.length; from += width / 6) {
+    let [x, y] = [0, 0]
+    for (let i = 0; i < width; i++) {
+      const sample = samples[Math.floor(from) + i] * Math.sin(Math.PI * i / width) ** 2
+      x += sample * Math.cos(turn * i)
+      y += sample * Math.sin(turn * i)
+    }
+
+    const level = 4 * Math.hypot(x, y) / width
+    if (level > 0.03) loud.push({ time: start + 1000 * (from + width / 2) / rate })
+  }
+
+  return runsOf(loud, 2 * windowMs).map(run => run[0].time)
 }
 
 function assertInStep(heard, expected) {
@@ -151,3 +174,41 @@ for (const latencies of [{ baseLatency: 0.08 }, { outputLatency: 0.08 }, {}]) {
     assertInStep(heard, seen)
   })
 }
+
+const stall = (from, to) => [{ at: from, isStalled: true }, { at: to, isStalled: false }]
+
+test("after a stall, the rattle ends as the coin falls", async () => {
+  const { presses, seen, heard } = await record([" ", 4200], { changes: stall(1000, 1500) })
+  assertInStep(seen, [[presses[0] + 600, presses[0] + 3100]])
+  assertInStep([heard.at(-1)[1]], [presses[0] + 3100])
+})
+
+test("after a stall that outlasts the coin, its rattle stops and the bell is on time", async () => {
+  const { presses, heard, bells } = await record([" ", 6200], { changes: stall(2800, 3300) })
+  assertInStep(bells, [presses[0] + 5100])
+  assert(heard.at(-1)[1] < presses[0] + 3800)
+})
+
+test("by hand, a delay that's reported late doesn't put the count-in or the coin out", async () => {
+  const changes = [{ at: 0, delayMs: 200, reportedMs: 0 }, { at: 300, reportedMs: 200 }]
+  const { presses, heard } = await record(["h", 2850, " ", 3200], { changes })
+  const [second, third, rattle] = heard.slice(-3)
+  assertInStep([second[0], third[0], rattle[1]], [1350, 2100, 5350].map(ms => presses[0] + ms))
+})
+
+test("when the delay drops, the rattle goes on without a gap, and ends on time", async () => {
+  const changes = [{ at: 0, delayMs: 200 }, { at: 1500, delayMs: 0 }]
+  const { presses, heard, bells } = await record([" ", 5600], { changes })
+  assertInStep(heard, [[presses[0] + 600, presses[0] + 3100]])
+  assertInStep(bells, [presses[0] + 5100])
+})
+
+test("a device whose clock and reported delay jitter is heard just as a steady one is", async () => {
+  const changes = Array.from({ length: 300 }, (_, i) => {
+    const errorMs = 20 * Math.sin(i * i)
+    return { at: 300 + 10 * i, clockErrorMs: errorMs, reportedMs: latencyMs + errorMs }
+  })
+  const steady = await record([" ", 3400])
+  const { samples } = await record([" ", 3400], { changes })
+  assert.equal(samples.findIndex((sample, at) => sample !== steady.samples[at]), -1)
+})

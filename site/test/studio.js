@@ -2,7 +2,10 @@
 //
 // The page gets a real audio graph and a real audio thread, but they render offline, and its clock
 // moves only as they do. So a recording comes out the same however slow or busy the machine is.
-function installStudio({ rate, latencies, seconds, saved }) {
+//
+// `changes` says what becomes of the device. Each takes effect `at` so many milliseconds after the
+// first press, and sets any of the fields of `device` below.
+function installStudio({ rate, latencies, changes, seconds, saved }) {
   const samplesPerFrame = 512
   const frameMs = 1000 * samplesPerFrame / rate
 
@@ -11,6 +14,12 @@ function installStudio({ rate, latencies, seconds, saved }) {
 
   // `latencies` has those of baseLatency and outputLatency that this browser reports, in seconds.
   const latencyMs = 1000 * Object.values(latencies).reduce((a, b) => a + b, 0)
+
+  // The browser reports `reportedMs` as the delay if that's set, and otherwise the true one.
+  const device = { isStalled: false, delayMs: latencyMs, reportedMs: null, clockErrorMs: 0 }
+
+  // When each frame's samples begin to be heard.
+  const heardAt = []
 
   const realTimeout = setTimeout.bind(window)
   const frames = []
@@ -34,8 +43,9 @@ function installStudio({ rate, latencies, seconds, saved }) {
   window.AudioContext = class extends OfflineAudioContext {
     constructor() {
       super(2, seconds * rate, rate)
-      context = Object.assign(this, latencies)
+      context = this
       createdAt = now
+      changeDevice()
       const worklet = this.audioWorklet
       const addModule = worklet.addModule.bind(worklet)
       worklet.addModule = async address => {
@@ -45,7 +55,16 @@ function installStudio({ rate, latencies, seconds, saved }) {
       }
     }
 
+    get currentTime() { return super.currentTime + device.clockErrorMs / 1000 }
+
     async resume() {}
+  }
+
+  function changeDevice() {
+    while (changes[0]?.at <= now - createdAt) Object.assign(device, changes.shift())
+    for (const [name, seconds] of Object.entries(latencies)) {
+      context[name] = seconds * (device.reportedMs ?? device.delayMs) / latencyMs
+    }
   }
 
   // The audio thread answers each message, until its node is taken down.
@@ -79,14 +98,17 @@ function installStudio({ rate, latencies, seconds, saved }) {
 
   async function runFrame() {
     await settle()
-    if (context) {
+    if (context && !device.isStalled) {
+      heardAt.push(now + device.delayMs)
+
       // The browser rounds this time up to a whole block of samples.
-      const paused = context.suspend(context.currentTime + (samplesPerFrame - 1) / rate)
+      const paused = context.suspend((heardAt.length * samplesPerFrame - 1) / rate)
       render()
       await paused
     }
 
     now += frameMs
+    if (context) changeDevice()
     for (const [id, { run, due }] of [...timers]) if (due <= now && timers.delete(id)) run()
     for (const [id, run] of [...frameRequests]) if (frameRequests.delete(id)) run(now)
     await settle()
@@ -100,15 +122,23 @@ function installStudio({ rate, latencies, seconds, saved }) {
       return now
     },
 
-    // `samples` is the two ears mixed, and `start` is the time at which the first is heard.
+    // `samples` is what's heard from the time `start` on, with the two ears mixed. A stall leaves
+    // silence, and a delay that drops loses the sound that was on its way.
     async finish() {
       if (!context) return { frames, start: now, samples: [] }
-      const length = Math.round(context.currentTime * rate)
       render()
       const buffer = await rendering
       const [left, right] = [0, 1].map(ear => buffer.getChannelData(ear))
-      const samples = Array.from({ length }, (_, at) => left[at] + right[at])
-      return { frames, start: createdAt + latencyMs, samples }
+      const place = time => Math.round((time - createdAt) * rate / 1000)
+      const samples = new Array(place(heardAt.at(-1)) + samplesPerFrame).fill(0)
+      for (const [frame, time] of heardAt.entries()) {
+        const from = frame * samplesPerFrame
+        for (let i = 0; i < samplesPerFrame; i++) {
+          samples[place(time) + i] = left[from + i] + right[from + i]
+        }
+      }
+
+      return { frames, start: createdAt, samples }
     },
 
     async loaded() {
