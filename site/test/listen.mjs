@@ -212,3 +212,32 @@ test("a device whose clock and reported delay jitter is heard just as a steady o
   const { samples } = await record([" ", 3400], { changes })
   assert.equal(samples.findIndex((sample, at) => sample !== steady.samples[at]), -1)
 })
+
+// Each trouble puts the sound 60 ms or more out of step, and is over at the time `end`.
+const troubles = {
+  "a stall": (end, pick) => stall(end - pick(70, 1200), end),
+  "a stutter": (end, pick) => [900, 600, 300, 0].flatMap(ago =>
+    stall(end - ago - pick(70, 280), end - ago)),
+  "a longer delay": (end, pick) =>
+    [{ at: end - 700, delayMs: 0 }, { at: end, delayMs: pick(60, 300) }],
+  "a shorter delay": (end, pick) =>
+    [{ at: end - 700, delayMs: pick(180, 300) }, { at: end, delayMs: pick(0, 120) }],
+  "a false report": (end, pick) =>
+    [{ at: end - pick(200, 900), reportedMs: pick(360, 400) }, { at: end, reportedMs: null }],
+}
+
+// These are the same on every run.
+let seed = 1
+const pick = (least, most) => least + (seed = seed * 48_271 % 2_147_483_647) % (most - least + 1)
+
+const names = Object.keys(troubles)
+for (let round = 0; round < 2 * names.length; round++) {
+  const [first, second] = [round, pick(0, 99)].map(i => names[i % names.length])
+  const changes = [...troubles[first](2600, pick), ...troubles[second](4600, pick)]
+  test(`half a second after ${first}, and after ${second}, the sound is in step`, async t => {
+    t.diagnostic(JSON.stringify(changes))
+    const { presses, seen, heard, bells } = await record([" ", 5800], { changes })
+    assertInStep(seen, [[presses[0] + 600, presses[0] + 3100]])
+    assertInStep([heard.at(-1)[1], ...bells], [presses[0] + 3100, presses[0] + 5100])
+  })
+}
