@@ -18,13 +18,13 @@ pub fn Parts.of(performance: Performance) -> Parts {
   Parts { notes: band.notes_of(performance), wobbles }
 }
 
-// `now` is in ticks, and the notes before `first_tick` were over when it began. `upcoming` has the
-// next note last.
+// `now` is in ticks, and the notes before `first_tick` were over when it began. `spent` has those
+// that were struck or skipped since, and `upcoming` has the next note last.
 pub type Mixer {
   rate: F64,
   now: F64 = 0.0,
   first_tick: Int = 0,
-  struck: List<Note> = [],
+  spent: List<Note> = [],
   upcoming: List<Note> = [],
   voices: List<Voice> = [],
   rattles: List<Rattle> = [],
@@ -71,8 +71,23 @@ pub fn Mixer.load(edit self, parts: Parts) {
 }
 
 fn Mixer.is_owed(self, note: Note) -> Bool {
-  note.tick >= @first_tick and not @struck.any(struck => struck.is_same_as(note))
+  note.tick >= @first_tick and not @spent.any(spent => spent.is_same_as(note))
 }
+
+// Goes on from a later moment or an earlier one. The notes that it passes over are dropped, and
+// going back brings none of them back.
+fn Mixer.skip_to(edit self, tick: F64) {
+  claim identical(@now, tick) and identical(@rate, old @rate)
+  claim identical(@rattles, old @rattles) and identical(@voices, old @voices)
+  claim identical(@upcoming, (old @upcoming).filter(note => not is_before(note, tick)))
+  claim identical(@spent, old @spent + (old @upcoming).filter(note => is_before(note, tick)))
+
+  @now = tick
+  @spent.append(@upcoming.filter(note => is_before(note, tick)))
+  @upcoming.retain(note => not is_before(note, tick))
+}
+
+fn is_before(note: Note, tick: F64) -> Bool { F64(note.tick) < tick }
 
 // The block's samples are for the left and the right in turn.
 pub fn Mixer.fill(edit self, edit block: [F32]) {
@@ -103,7 +118,7 @@ fn Mixer.next(edit self) -> Stereo {
   while not @upcoming.is_empty() and @upcoming[@upcoming.size - 1].tick <= tick {
     if @upcoming.pop() is some(note) {
       @voices.push(Voice(note, @rate))
-      @struck.push(note)
+      @spent.push(note)
     }
   }
 

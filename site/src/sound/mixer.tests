@@ -276,3 +276,69 @@ test "a rattle that has been heard to end doesn't start again when a press saves
   (_, heard) = play_ahead(presses, 24, parts => Parts { wobbles: parts.wobbles[..1].list() })
   expect heard[954] and not heard[955..].has(true)
 }
+
+fn bells_on(ticks: [Int]) -> Parts {
+  Parts { notes: ticks.map(tick => Note { tick, instrument: :bell, hz: 880.0, gain: 0.26 }) }
+}
+
+test "a skip drops just the notes that it passes over, even if they're loaded again" {
+  parts = bells_on([5, 20, 39, 40, 60])
+  var mixer = mixer_of(parts, 200), struck_at = List<Int>()
+  for step in 0..50 {
+    if step == 10 { mixer.skip_to(40.0) }
+    if step == 11 and each(false, true) { mixer.load(parts) }
+    before = mixer.voices.size
+    _ = mixer.next()
+    for _ in before..mixer.voices.size { struck_at.push(step) }
+  }
+
+  expect struck_at == [5, 10, 30]
+}
+
+// A take that's heard for so many ticks, and then skips by so many.
+data Leg { ticks: u8, skip: i8, is_reloaded: Bool }
+
+test "however the mixer skips, no bell rings twice and no rattle starts again" (legs: List<Leg>) {
+  // The ducat spins from tick 100 to tick 475.
+  ticks = List.filled_by(20, i => 40 * i + 1)
+  parts = Parts { ..bells_on(ticks), wobbles: rattles_of([light_toss(:ducat, 0, 0, 100)]).wobbles }
+  var mixer = mixer_of(parts, 200), furthest = -1, bells = 0
+  for leg in legs {
+    for _ in 0..leg.ticks {
+      tick = mixer.now.floor().to_int_clamped()
+      if tick > furthest and ticks.has(tick) { bells += 1 }
+      furthest = max(furthest, tick)
+      has_ended = mixer.rattles[0].has_ended
+
+      // Only the rattle is heard, since each bell is stilled as it's struck.
+      mixer.voices.clear()
+      out = mixer.next()
+      bells -= mixer.voices.size
+      expect bells == 0
+      if mixer.voices.is_empty() {
+        expect (out != Stereo {}) == (100 <= tick < 475 and not has_ended)
+      }
+    }
+
+    mixer.skip_to(mixer.now + F64(leg.skip))
+    furthest = max(furthest, mixer.now.floor().to_int_clamped())
+    if leg.is_reloaded { mixer.load(parts) }
+  }
+}
+
+test "a rattle that's taken back goes on striking" {
+  var mixer = mixer_of(rattles_of([light_toss(:ducat, 0, 0)]), rate)
+  before = peaks(edit mixer, 360)
+  mixer.skip_to(300.0)
+  after = peaks(edit mixer, 60)
+  for from in [15, 30, 45] {
+    expect after[from..from + 15].sum() > 0.8 * before[300 + from..315 + from].sum()
+  }
+}
+
+test "a rattle that's taken back to before its landing doesn't thump again" {
+  var mixer = mixer_of(rattles_of([light_toss(:ducat, 0, 0)]), rate)
+  thump = peaks(edit mixer, 1)[0]
+  mixer.skip_to(-30.0)
+  expect peaks(edit mixer, 40).all(peak => peak < thump / 20.0)
+}

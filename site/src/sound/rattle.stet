@@ -110,6 +110,9 @@ pub fn Rattle.play(edit self, tick: Int, fraction: F64, edit out: Stereo) {
 
   at = tick - @wobble.landing
   if at >= @wobble.samples.size - 1 { @has_ended = true }
+
+  // If the mixer has gone back to before the landing, its thump dies away unheard.
+  if at < 0 and @strikes >= 0 { _ = @ring() }
   if at < 0 or @has_ended { return }
   (now, next) = (@wobble.samples[at], @wobble.samples[at + 1])
   strikes = (now.strikes + (next.strikes - now.strikes) * fraction).floor().to_int_clamped()
@@ -117,15 +120,21 @@ pub fn Rattle.play(edit self, tick: Int, fraction: F64, edit out: Stereo) {
     // No coin is quite true, so one side of its rim hits harder.
     force = if strikes % 2 == 0 { now.force } else { 0.7 * now.force }
     @strike(if @strikes < 0 { landing_force } else { force })
-    @strikes = strikes
   }
 
-  var sample = @snares.next()
-  for edit resonator in @resonators { sample += resonator.next() }
+  // The count goes back with the mixer, since a rattle that paused would seem to have ended.
+  @strikes = strikes
+  sample = @ring()
 
   // The last tick fades, since a sound that's simply cut would click.
   is_last = at == @wobble.samples.size - 2
   out.add(if is_last { sample * (1.0 - fraction) } else { sample }, now.pan)
+}
+
+fn Rattle.ring(edit self) -> F64 {
+  var sample = @snares.next()
+  for edit resonator in @resonators { sample += resonator.next() }
+  sample
 }
 
 fn Rattle.strike(edit self, force: F64) {
