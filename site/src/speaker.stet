@@ -4,6 +4,7 @@ import browser
 import sound
 import ./progress
 import ./rules/meter { ms_per_tick }
+import ./sound/drift { reading_interval }
 import ./sound/mixer { Mixer, Parts }
 import ./stage
 
@@ -37,19 +38,28 @@ task play {
   var (node, mixer) =
     await sound.keep(context, () => Mixer(F64(rate)), Mixer.fill, channels: 2) else return
   node.connect(context.destination)
-
-  // Sound takes a while to reach the ear, so the mixer runs that far ahead of the picture.
-  tick = (window.performance.now() + delay_ms(context) - first_beat_at) / F64(ms_per_tick)
+  tick = tick_due(context, first_beat_at)
   await mixer.run((edit it) => it.seek(tick))
 
   while stage.is_playing {
     (parts, revision) = (Parts.of(stage.latest else return), stage.revision)
     await mixer.run((edit it) => it.load(parts))
-    await until not stage.is_playing or stage.revision != revision
+    while is_current(revision) {
+      due = tick_due(context, first_beat_at)
+      await mixer.run((edit it) => it.keep_step(due))
+      await race(() => await sleep(reading_interval), () => await until not is_current(revision))
+    }
   }
 
   await mixer.run((edit it) => it.load(Parts {}))
   await sleep(ring_out)
+}
+
+fn is_current(revision: Int) -> Bool { stage.is_playing and stage.revision == revision }
+
+// Sound takes a while to reach the ear, so the mixer runs that far ahead of the picture.
+fn tick_due(context: AudioContext, first_beat_at: F64) -> F64 {
+  (window.performance.now() + delay_ms(context) - first_beat_at) / F64(ms_per_tick)
 }
 
 // Not every browser reports both parts of the delay.

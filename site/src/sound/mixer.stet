@@ -1,7 +1,8 @@
 // Turns a performance into samples. This runs on the browser's audio thread.
-import ../rules/meter { ticks_per_second }
+import ../rules/meter { ms_per_tick, ticks_per_second }
 import ../rules/performance { Performance }
 import ./band
+import ./drift { Drift }
 import ./instruments { Note, Voice }
 import ./rattle { Rattle, Wobble }
 import ./resonator { Stereo }
@@ -19,11 +20,14 @@ pub fn Parts.of(performance: Performance) -> Parts {
 }
 
 // `now` is in ticks, and the notes before `first_tick` were over when it began. `spent` has those
-// that were struck or skipped since, and `upcoming` has the next note last.
+// that were struck or skipped since, and `upcoming` has the next note last. `checked_at` is what
+// `now` was when it was last compared with the picture.
 pub type Mixer {
   rate: F64,
   now: F64 = 0.0,
   first_tick: Int = 0,
+  checked_at: F64 = 0.0,
+  drift: Drift = Drift(),
   spent: List<Note> = [],
   upcoming: List<Note> = [],
   voices: List<Voice> = [],
@@ -72,6 +76,17 @@ pub fn Mixer.load(edit self, parts: Parts) {
 
 fn Mixer.is_owed(self, note: Note) -> Bool {
   note.tick >= @first_tick and not @spent.any(spent => spent.is_same_as(note))
+}
+
+// `due` is the tick that it should have reached, to be heard in step with the picture.
+pub fn Mixer.keep_step(edit self, due: F64) {
+  claim identical(@rattles, old @rattles) and identical(@voices, old @voices)
+
+  // While the device is stalled, there's no telling how late the sound will be.
+  if @now == @checked_at { return }
+  late_ms = ((due - @now) * F64(ms_per_tick)).round().to_int_clamped()
+  if @drift.add(late_ms) is some(ms) { @skip_to(@now + F64(ms) / F64(ms_per_tick)) }
+  @checked_at = @now
 }
 
 // Goes on from a later moment or an earlier one. The notes that it passes over are dropped, and

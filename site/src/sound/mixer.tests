@@ -5,6 +5,7 @@ import ../rules/mint { Kind }
 import ../rules/pieces
 import ../rules/plan { Plan }
 import ../rules/toss { Spot, Toss }
+import ./drift
 import ./instruments { Instrument }
 
 const rate = 16_000
@@ -341,4 +342,65 @@ test "a rattle that's taken back to before its landing doesn't thump again" {
   thump = peaks(edit mixer, 1)[0]
   mixer.skip_to(-30.0)
   expect peaks(edit mixer, 40).all(peak => peak < thump / 20.0)
+}
+
+// The device stalls for `stall_ms`, takes on another delay, and then runs for a while.
+data Spell { stall_ms: u8, delay_ms: u8, run_ms: u8 }
+
+// A mixer on a device that takes a sample each millisecond, and how many times it has skipped.
+data Rig { mixer: Mixer, ms: Int = 0, delay_ms: Int = 0, skips: Int = 0 }
+
+fn rig() -> Rig { Rig { mixer: Mixer(1000.0) } }
+
+fn Rig.late_ms(self) -> F64 { F64(@ms + @delay_ms) - 5.0 * @mixer.now }
+
+// Each reading is off by up to `jitter_ms` either way.
+fn Rig.run(edit self, ms: Int, is_stalled: Bool = false, jitter_ms: Int = 0, seed: u32 = 0) {
+  var rng = random.new(seed)
+  for _ in 0..ms {
+    if not is_stalled { _ = @mixer.next() }
+    @ms += 1
+    if @ms % drift.reading_interval.ms() != 0 { continue }
+    before = @mixer.now
+    @mixer.keep_step(F64(@ms + @delay_ms + rng.below(2 * jitter_ms + 1) - jitter_ms) / 5.0)
+    if @mixer.now != before { @skips += 1 }
+  }
+}
+
+test "a slip of 50 ms is left alone, and one of 51 is made up exactly, in one skip" {
+  var device = rig()
+  device.run(each(0, 10, 333))
+  slip_ms = each(-5000, -51, -50, 50, 51, 5000)
+  device.delay_ms = slip_ms
+  device.run(200)
+  expect device.late_ms().is_near(if slip_ms.abs() > 50 { 0.0 } else { F64(slip_ms) }, 0.01)
+  device.run(2000)
+  expect device.skips == Int(slip_ms.abs() > 50)
+}
+
+test "a stall of any length is made up exactly, in one skip once it's over" (more_ms: u8) {
+  var device = rig()
+  device.run(1000)
+  device.run(51 + 7 * Int(more_ms), is_stalled: true)
+  expect device.skips == 0
+  device.run(200)
+  expect device.skips == 1 and device.late_ms().is_near(0.0, 0.01)
+}
+
+test "readings that jitter by up to 50 ms cause no skip" (seed: u32) {
+  var device = rig()
+  device.run(5000, jitter_ms: 50, seed: seed)
+  expect device.skips == 0
+}
+
+test "whatever the device has done, the sound is in step 0.3 s later" (spells: List<Spell>) {
+  var device = rig()
+  for spell in spells {
+    device.run(spell.stall_ms, is_stalled: true)
+    device.delay_ms = spell.delay_ms
+    device.run(spell.run_ms)
+  }
+
+  device.run(300)
+  expect device.late_ms().abs() <= 50.01
 }
