@@ -8,8 +8,13 @@ pub fn open_muted() -> BrowserTab {
 }
 
 // Opens a piece, muted, with these coins on the drum. Each is written as it's saved.
-pub fn open_with(piece: Str, tosses: [Str]) -> BrowserTab {
+pub fn open_with(piece: Str, tosses: [Str], is_phone: Bool = false) -> BrowserTab {
   tab = open_blank_tab()
+  if is_phone {
+    tab.add_touch_screen()
+    tab.resize(390, 664)
+  }
+
   plans = "\{\"{piece}\":[{tosses.join(",")}]}"
   tab.store(
     :local,
