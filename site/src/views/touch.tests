@@ -1,5 +1,5 @@
 import test_tabs { BrowserTab, css, wait }
-import ../helpers { drumhead, open_with, spot_of }
+import ../helpers { drumhead, open_piece, open_with, spot_of }
 
 with test_tabs
 
@@ -10,7 +10,11 @@ fn open_on_phone() -> BrowserTab {
     `{"kind":"florin","spin":900,"spot":{"x":45,"y":65},"landing":300}`,
     `{"kind":"thaler","spin":600,"spot":{"x":35,"y":-70}}`,
   ]
-  open_with("grand_waltz", tosses, is_phone: true)
+  tab = open_with("grand_waltz", tosses, is_phone: true)
+
+  // This has the page write the save in its own words, so that it can be compared.
+  for number in [1, 8] { open_piece(tab, number) }
+  tab
 }
 
 fn saved(tab: BrowserTab) -> Text? { tab.stored(:local, "coins-on-a-snare") }
@@ -61,4 +65,56 @@ test "by hand, a finger lets a coin go as it lands, and moves none" {
   tab.press("escape")
   tab.finger_up()
   expect saved(tab) == before
+}
+
+test "a swipe in any direction, from anywhere on the drum but a coin, changes none" {
+  set_time_limit(3m)
+  tab = open_on_phone()
+  before = saved(tab)
+
+  // The last three are just outside the Heller's ring, on the hoop, and in the picture's corner.
+  (x, y) = each((0.0, -100.0), (100.0, 0.0), (-58.0, 14.0), (-135.0, 0.0), (-140.0, 200.0))
+  for (right, down) in [(30.0, 0.0), (0.0, 60.0), (-30.0, 20.0), (10.0, -60.0)] {
+    slide(tab, x, y, right, down)
+    expect saved(tab) == before
+    tab.finger_up()
+    expect saved(tab) == before
+  }
+
+  expect top_of_page(tab) < 0.0
+}
+
+test "a finger on a coin or its ring drags it in any direction, and the page stays still" {
+  set_time_limit(3m)
+  tab = open_on_phone()
+
+  // These are on the Heller's spot, the top of its face, and the inside of its ring.
+  (x, y) = each((-75.0, 10.0), (-75.0, -8.0), (-63.0, 10.0))
+  for (right, down, spot) in [
+    (0.0, -39.0, "75 mm left and 40 mm back"),
+    (61.0, 0.0, "25 mm left and 10 mm forward"),
+    (0.0, 39.0, "75 mm left and 60 mm forward"),
+  ] {
+    slide(tab, x, y, right, down)
+    expect spot_of(tab, "Heller") == spot and top_of_page(tab) == 0.0
+    tab.finger_move(drumhead(), 360.0 + x * 2.4, 258.0 + y * 2.4 * 0.64)
+    tab.finger_up()
+  }
+}
+
+test "a swipe that scrolls from any other control changes no coin" {
+  set_time_limit(3m)
+  tab = open_on_phone()
+  before = saved(tab)
+  control = css(
+    each("#spin", "#cue", "#purse-ducat", ".segmented > :last-child", ".heller .staff", ".ruler")
+  )
+  tab.scroll_by(drumhead(), 0.0, 600.0)
+  wait(1s)
+  (box, top) = (tab.bounding_box(control), top_of_page(tab))
+  (x, y) = (each(0.1, 0.9) * box.width, box.height / 2.0)
+  tab.finger_down(control, x, y)
+  tab.finger_move(control, x + 20.0, y + 60.0)
+  tab.finger_up()
+  expect top_of_page(tab) > top and saved(tab) == before
 }
