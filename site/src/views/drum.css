@@ -6,7 +6,7 @@
   display: block;
   width: 100%;
   overflow: visible;
-  touch-action: none;
+  touch-action: manipulation;
 }
 .movable { cursor: grab; }
 

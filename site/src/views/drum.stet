@@ -16,8 +16,12 @@ data Grip { pointer: Int, kind: Kind, offset: Point }
 pub view Drum() {
   var grip: Grip? = none
 
+  // Where a finger landed on the bare head. It may be tapping, or about to scroll the page.
+  var touched: Spot? = none
+
   // A press on a coin takes hold of it, and a press elsewhere on the head brings the selected one.
   fn press(event: PointerEvent) {
+    @touched = none
     if event.button != 0 { return }
     if stage.is_playing { return stage.let_go(event.time_stamp) }
     point = point_under(event)
@@ -29,15 +33,32 @@ pub view Drum() {
         offset: camera.point_of_spot(toss.spot) - point,
       }
     } else if camera.is_on_head(point) and setup.selected is some(toss) {
-      @grip = Grip { pointer: event.id, kind: toss.kind, offset: Point { x: 0.0, y: 0.0 } }
-      drag(event)
+      if event.touch or event.pen {
+        @touched = camera.spot_at(point)
+      } else {
+        @grip = Grip { pointer: event.id, kind: toss.kind, offset: Point { x: 0.0, y: 0.0 } }
+        drag(event)
+      }
     }
 
     // The browser would focus whichever ring is on top, which may be another coin's.
-    if @grip is some(held) and document.get_element_by_id("ring-{held.kind.name}") is some(ring) {
-      event.prevent_default()
-      ring.focus(focus_visible: false, prevent_scroll: true)
-    }
+    if @grip is not none or @touched is not none { event.prevent_default() }
+    if @grip is some(held) { focus_ring(held.kind) }
+  }
+
+  // This comes just after a finger's press, and keeps the page still if that took hold of a coin.
+  // It's too late if the page is already scrolling, and then the coin is left alone.
+  fn begin_touch(event: TouchEvent) {
+    if @grip is none { return }
+    if event.cancelable { event.prevent_default() } else { @grip = none }
+  }
+
+  // A finger clicks only if it wasn't scrolling.
+  fn tap() {
+    spot = @touched.take() else return
+    toss = setup.selected else return
+    setup.adjust(Toss { ..toss, spot })
+    focus_ring(toss.kind)
   }
 
   fn drag(event: PointerEvent) {
@@ -62,7 +83,14 @@ pub view Drum() {
       on.pointerdown={press(event)}
       on.pointermove={drag(event)}
       on.pointerup={let_go(event)}
-      on.pointercancel={let_go(event)}
+      on.pointercancel={
+        @touched = none
+        let_go(event)
+      }
+      on.mount={
+        element.on_touchstart(touch => begin_touch(touch), passive: false)
+        element.on_click(_ => tap())
+      }
     >
       if stage.latest is some(performance) {
         <Trails performance={performance} tick={stage.tick}/>
@@ -73,6 +101,11 @@ pub view Drum() {
       if not stage.is_playing { <Arrangement/> }
     </svg>
   </div>
+}
+
+fn focus_ring(kind: Kind) {
+  ring = document.get_element_by_id("ring-{kind.name}") else return
+  ring.focus(focus_visible: false, prevent_scroll: true)
 }
 
 fn point_under(event: PointerEvent) -> Point {

@@ -83,7 +83,8 @@ test "a coin that's dragged off the drum stops at the hoop" {
 
 test "a touch that's interrupted lets go of the coin" {
   tab = open_tab("/")
-  tab.finger_down(drumhead(), 360.0, 258.0)
+  tab.finger_down(drumhead(), 180.0, 273.4)
+  tab.finger_move(drumhead(), 360.0, 258.0)
   tab.cancel_touch()
   point_at_mm(tab, 50.0, 50.0)
   expect spot_of(tab, "Ducat") == "0 mm right and 0 mm forward"

@@ -73,7 +73,7 @@ test "a swipe in any direction, from anywhere on the drum but a coin, changes no
   before = saved(tab)
 
   // The last three are just outside the Heller's ring, on the hoop, and in the picture's corner.
-  (x, y) = each((0.0, -100.0), (100.0, 0.0), (-58.0, 14.0), (-135.0, 0.0), (-140.0, 200.0))
+  (x, y) = each((0.0, -100.0), (100.0, 0.0), (-58.0, 14.0), (-135.0, 0.0), (-125.0, 205.0))
   for (right, down) in [(30.0, 0.0), (0.0, 60.0), (-30.0, 20.0), (10.0, -60.0)] {
     slide(tab, x, y, right, down)
     expect saved(tab) == before
