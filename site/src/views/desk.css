@@ -76,7 +76,7 @@
 .dial { display: grid; grid-template-columns: auto 1fr; align-items: baseline; gap: 0.15rem; }
 .reading { color: var(--faint); font-variant-numeric: tabular-nums; text-align: right; }
 .slider { display: flex; grid-column: 1 / -1; align-items: center; gap: 0.5rem; }
-.slider input { flex: 1; min-width: 0; --primary: var(--metal); accent-color: var(--metal); }
+.slider :global(input) { flex: 1; min-width: 0; --primary: var(--metal); accent-color: var(--metal); }
 
 /* On a phone, the title goes above the drum, and the controls go below the score. */
 @media (max-width: 52rem) {

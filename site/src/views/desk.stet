@@ -7,6 +7,7 @@ import ../rules/pieces
 import ../rules/toss { Toss, Turning, least_spin, most_spin, spin_step }
 import ../setup
 import ./coins { Token }
+import ./slider { Slider }
 import ./words
 
 pub view Desk() {
@@ -113,15 +114,14 @@ view Spin(toss: Toss) {
       <button class="icon small" aria-label="Less spin" on.click={set_spin(toss.spin - spin_step)}>
         <Icon name={icons.minus}/>
       </button>
-      <input
+      <Slider
         id="spin"
-        type="range"
         min={least_spin}
         max={most_spin}
         step={spin_step}
         aria-valuetext={@reading}
-        value={Int(toss.spin)}
-        on.input={set_spin(value)}
+        setting={toss.spin}
+        on.slide={set_spin(value)}
       />
       <button class="icon small" aria-label="More spin" on.click={set_spin(toss.spin + spin_step)}>
         <Icon name={icons.plus}/>
@@ -137,14 +137,13 @@ view Cue(toss: Toss) {
     <label for="cue">"Lands on"</label>
     <span class="reading">{words.beat_name(@beat)}</span>
     <div class="slider">
-      <input
+      <Slider
         id="cue"
-        type="range"
         min="0"
         max={setup.piece.last_cue}
         aria-valuetext={words.beat_name(@beat)}
-        value={@beat}
-        on.input={setup.adjust(Toss { ..toss, landing: tick_of(value) })}
+        setting={@beat}
+        on.slide={setup.adjust(Toss { ..toss, landing: tick_of(value) })}
       />
     </div>
   </div>

@@ -107,14 +107,44 @@ test "a swipe that scrolls from any other control changes no coin" {
   tab = open_on_phone()
   before = saved(tab)
   control = css(
-    each("#spin", "#cue", "#purse-ducat", ".segmented > :last-child", ".heller .staff", ".ruler")
+    each(
+      "#spin",
+      "#cue",
+      "#purse-ducat",
+      ".segmented > :last-child",
+      ".heller .staff",
+      "#lane-heller",
+    )
   )
   tab.scroll_by(drumhead(), 0.0, 600.0)
   wait(1s)
   (box, top) = (tab.bounding_box(control), top_of_page(tab))
   (x, y) = (each(0.1, 0.9) * box.width, box.height / 2.0)
   tab.finger_down(control, x, y)
-  tab.finger_move(control, x + 20.0, y + 60.0)
+  tab.finger_move(control, x + 20.0, y + 40.0)
   tab.finger_up()
   expect top_of_page(tab) > top and saved(tab) == before
+}
+
+test "a finger still sets a slider, by a tap or a slide, and a scroll from one stops no take" {
+  tab = open_on_phone()
+  tab.set_frame_rate(4)
+  tab.scroll_by(drumhead(), 0.0, 600.0)
+  wait(1s)
+  box = tab.bounding_box(css("#spin"))
+  y = box.height / 2.0
+  tab.finger_down(css("#spin"), 2.0, y)
+  tab.finger_up()
+  expect tab.texts(css(".reading"))[0].starts_with("300 rpm")
+  tab.finger_down(css("#spin"), box.width / 2.0, y)
+  tab.finger_move(css("#spin"), box.width, y)
+  expect tab.texts(css(".reading"))[0].starts_with("1000 rpm")
+  tab.finger_up()
+
+  // One swipe is straight, and the other only just steep enough to scroll.
+  tab.press("space")
+  tab.finger_down(css("#spin"), 2.0, y)
+  tab.finger_move(css("#spin"), each(2.0, 72.0), y + 80.0)
+  tab.finger_up()
+  expect tab.value("Spin") == "1000" and tab.is_visible("Stop")
 }
