@@ -1,5 +1,5 @@
 import test_tabs { BrowserTab, css, role, wait }
-import ../helpers { center_the_ducat, open_muted, open_piece, play_through }
+import ../helpers { center_the_ducat, open_muted, open_piece, open_with, play_through }
 
 with test_tabs
 
@@ -105,4 +105,20 @@ test "an empty lane adds the smallest coin that's left" {
   tab.click("Add a coin")
   expect tab.texts(css(".name span")) == ["Heller", "Kreuzer"] and tab.is_focused("Kreuzer's lane")
   expect not tab.is_visible("Add a coin")
+}
+
+test "a stopped take's verdict is marked for as long as the coins differ, and has no total" {
+  tab = open_with("partners", [
+    `{"kind":"groschen","spin":900,"spot":{"x":80,"y":0}}`,
+    `{"kind":"heller","spin":400,"spot":{"x":-80,"y":0}}`,
+  ])
+  tab.set_frame_rate(10)
+  tab.click("Release")
+  wait(3800ms)
+  tab.type("Spin", "900")
+  expect tab.is_visible("Release") and tab.texts(css(".heller .miss-by")) == ["2.43 s early"]
+  expect tab.texts(css(".notice, .record")) == ["Before your changes"]
+  tab.type("Spin", "400")
+  expect tab.texts(css(".notice, .miss-by, .record"))
+    == ["Make each coin fall silent on a bell.", "2.43 s early"]
 }
