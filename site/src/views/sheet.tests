@@ -122,3 +122,24 @@ test "a stopped take's verdict is marked for as long as the coins differ, and ha
   expect tab.texts(css(".notice, .miss-by, .record"))
     == ["Make each coin fall silent on a bell.", "2.43 s early"]
 }
+
+test "however a take ends, a verdict on show is marked just when the coins or bells have changed" {
+  set_time_limit(3m)
+  tab = open_with("encore", [
+    `{"kind":"groschen","spin":500,"spot":{"x":80,"y":0}}`,
+    `{"kind":"heller","spin":400,"spot":{"x":-80,"y":0}}`,
+  ])
+  tab.set_frame_rate(4)
+  if each(false, true) {
+    tab.press("h")
+    wait(3s)
+  }
+
+  // By these times, no coin is down, the Heller is, and both are.
+  tab.press("space")
+  wait(each(1s, 3200ms, 7s))
+  tab.press("escape")
+  expect not tab.has_text(css(".notice"), "Before your changes")
+  tab.click(each("More spin", "Put back", "Add the Ducat", "Hang a bell on bar 3, beat 1"))
+  expect tab.has_text(css(".notice"), "Before your changes") == (tab.count(css(".verdict")) > 0)
+}
