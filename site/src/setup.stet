@@ -15,6 +15,9 @@ pub live plan = progress.plan_for(@piece)
 // The score shows the plan that's being played, even if it's the house's or another tab changes it.
 pub live shown = if stage.is_playing { stage.played } else { @plan }
 
+// The coins or the bells aren't those of the latest take.
+pub live is_changed = stage.played != @plan
+
 // If the coin that was picked has left the drum, the newest one stands in.
 pub live selected: Toss? =
   @plan.tosses.first_where(toss => @picked == some(toss.kind)) else @plan.tosses.last()

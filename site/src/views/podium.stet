@@ -62,10 +62,8 @@ view HandButton() {
 }
 
 view Result(points: Points) {
-  live is_stale = stage.played != setup.plan
-
   <span class="reception">
-    if @is_stale { "Before your changes:" } else { {reception(points)} }
+    if setup.is_changed { "Before your changes:" } else { {reception(points)} }
   </span>
   <strong>{Int(points).with_noun("point")}</strong>
   <Stars points={points}/>
@@ -83,6 +81,7 @@ fn advice() -> Text {
   if stage.is_demonstrating { return "This is how the house plays it." }
   if stage.next_cue is some(cue) { return "Let go on {words.beat_name(cue / ticks_per_beat)}." }
   if stage.is_playing { return "Listen…" }
+  if setup.is_changed and shows_verdict() { return "Before your changes" }
   if setup.plan.targets.is_empty() { return "Hang a bell for a coin to aim at." }
   missing = setup.plan.targets.size - setup.plan.tosses.size
   if missing > 0 { return "Each bell needs a coin, so add {missing} more." }
@@ -91,4 +90,13 @@ fn advice() -> Text {
   }
 
   "Make each coin fall silent on a bell."
+}
+
+// A coin that has been put back has no lane, so its verdict doesn't show.
+fn shows_verdict() -> Bool {
+  performance = stage.latest else return false
+  setup.plan.tosses.any(toss =>
+    performance.place_of(toss.kind) is some(coin)
+      and performance.ending_by(coin, stage.tick) is not none
+  )
 }
