@@ -154,3 +154,17 @@ test "moving one of the encore's bells stops the take, and it keeps no score by 
   wait(5s)
   expect tab.texts(css(".notice strong")) == ["20 points"] and tab.count(css(".record")) == 0
 }
+
+test "a right click on Let go drops no coin, and a left click does" {
+  tab = open_with("partners", [
+    `{"kind":"heller","spin":500,"spot":{"x":-80,"y":0}}`,
+    `{"kind":"groschen","spin":500,"spot":{"x":80,"y":0},"landing":300}`,
+  ])
+  tab.set_frame_rate(10)
+  tab.click("By hand")
+  wait(2850ms)
+  tab.right_click("Let go")
+  expect tab.texts(css(".notice")) == ["Let go on bar 1, beat 1."]
+  tab.click("Let go")
+  expect tab.texts(css(".notice")) == ["Let go on bar 1, beat 3."]
+}
