@@ -83,6 +83,11 @@ export async function openBrowser(folder) {
           await command("Input.dispatchKeyEvent", { type, key })
         }
       },
+      async click({ x, y }, button) {
+        for (const type of ["mousePressed", "mouseReleased"]) {
+          await command("Input.dispatchMouseEvent", { type, x, y, button, clickCount: 1 })
+        }
+      },
       close: () => send("Target.closeTarget", { targetId }),
     }
   }

@@ -1,0 +1,64 @@
+#!/usr/bin/env node
+// Clicks every control of the built page with a mouse's other buttons. A page test has no middle one.
+//
+//     stet build --dev && SITE=site/tmp/site site/test/buttons.mjs
+import assert from "node:assert/strict"
+import { readFile } from "node:fs/promises"
+import { after, test } from "node:test"
+import { openBrowser } from "./chromium.mjs"
+
+const studio = await readFile(new URL("studio.js", import.meta.url), "utf8")
+const browser = await openBrowser(process.env.SITE)
+after(() => browser.close())
+
+const partners = [
+  { kind: "heller", spin: 500, spot: { x: -80, y: 0 } },
+  { kind: "groschen", spin: 500, spot: { x: 80, y: 0 }, landing: 300 },
+]
+const saved = { piece: "partners", plans: { partners }, is_muted: true }
+const settings = JSON.stringify({ rate: 48_000, latencies: {}, saved })
+
+// The studio's clock stands still between waits, so only a click can change the page.
+async function open(isByHand) {
+  const tab = await browser.openTab(`${studio}\ninstallStudio(${settings})`)
+  await tab.evaluate("studio.loaded()")
+  if (isByHand) await tab.press("h")
+  await tab.evaluate("studio.wait(2850)")
+  return tab
+}
+
+async function click(tab, selector, index, button) {
+  const middle = await tab.evaluate(`{
+    const control = document.querySelectorAll("${selector}")[${index}]
+    control.scrollIntoView({ block: "center" })
+    const { x, y, width, height } = control.getBoundingClientRect();
+    ({ x: x + width / 2, y: y + height / 2 })
+  }`)
+  await tab.click(middle, button)
+}
+
+const notice = tab => tab.evaluate(`document.querySelector(".notice").textContent`)
+const stored = tab => tab.evaluate(`localStorage.getItem("coins-on-a-snare")`)
+
+for (const button of ["right", "middle"]) {
+  for (const isByHand of [false, true]) {
+    test(`a ${button} click does nothing ${isByHand ? "by hand" : "between takes"}`, async () => {
+      const tab = await open(isByHand)
+      const controls = "main :is(button, input, .head, .ring, .staff)"
+      const before = [await notice(tab), await stored(tab)]
+      const count = await tab.evaluate(`document.querySelectorAll("${controls}").length`)
+      for (let index = 0; index < count; index++) {
+        await click(tab, controls, index, button)
+        assert.deepEqual([await notice(tab), await stored(tab)], before)
+      }
+
+      if (isByHand) {
+        assert.equal(before[0], "Let go on bar 1, beat 1.")
+        await click(tab, ".by-hand", 0, "left")
+        assert.equal(await notice(tab), "Let go on bar 1, beat 3.")
+      }
+
+      await tab.close()
+    })
+  }
+}
