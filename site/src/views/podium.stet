@@ -53,7 +53,7 @@ view HandButton() {
     class="by-hand"
     class.armed={stage.next_cue is not none}
     disabled={setup.plan.tosses.is_empty()}
-    on.pointerdown={stage.let_go(event.time_stamp)}
+    on.pointerdown={if event.button == 0 { stage.let_go(event.time_stamp) }}
     on.click={click(event)}
   >
     <Icon name={icons.hand}/>
