@@ -1,4 +1,4 @@
-import test_tabs { css, open_tab }
+import test_tabs { BrowserTab, css, open_tab }
 import ../helpers { drumhead, open_with, point_at_mm, spot_of }
 
 with test_tabs
@@ -78,7 +78,7 @@ test "a coin that's dragged off the drum stops at the hoop" {
   point_at_mm(tab, -75.0, 10.0)
   tab.pointer_down()
   point_at_mm(tab, 145.0, 0.0)
-  expect spot_of(tab, "Ducat") == "104 mm right and 0 mm forward"
+  expect spot_of(tab, "Ducat") == "105 mm right and 0 mm forward"
 }
 
 test "a touch that's interrupted lets go of the coin" {
@@ -105,4 +105,22 @@ test "the arrow at the front of a ring points left for a coin that turns clockwi
   expect tab.attribute(front, "transform") == "rotate(0) translate(0 18) scale(-1 1)"
   tab.click("Counterclockwise")
   expect tab.attribute(front, "transform") == "rotate(0) translate(0 18) scale(1 1)"
+}
+
+fn ducat_at(x: Int, y: Int) -> BrowserTab {
+  open_with("first_spin", ["\{\"kind\":\"ducat\",\"spin\":500,\"spot\":\{\"x\":{x},\"y\":{y}}}"])
+}
+
+test "the right arrow takes a coin out to 105 mm, and leaves it there" {
+  tab = ducat_at(each(100, 102), 0)
+  for _ in 0..3 {
+    tab.press_in("Ducat's landing spot", "right")
+    expect spot_of(tab, "Ducat") == "105 mm right and 0 mm forward"
+  }
+}
+
+test "the up arrow leaves a coin that's 105 mm back where it is" {
+  tab = ducat_at(0, -105)
+  tab.press_in("Ducat's landing spot", each("up", "shift+up"))
+  expect spot_of(tab, "Ducat") == "0 mm right and 105 mm back"
 }
