@@ -95,8 +95,8 @@ fn advice() -> Text {
 // A coin that has been put back has no lane, so its verdict doesn't show.
 fn shows_verdict() -> Bool {
   performance = stage.latest else return false
-  setup.plan.tosses.any(toss =>
-    performance.place_of(toss.kind) is some(coin)
+  setup.plan.tosses.any(
+    toss => performance.place_of(toss.kind) is some(coin)
       and performance.ending_by(coin, stage.tick) is not none
   )
 }
