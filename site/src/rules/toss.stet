@@ -25,11 +25,26 @@ pub data Spot { x: Offset, y: Offset } where x * x + y * y <= reach_mm * reach_m
 
 // The spot itself if it's within reach, and otherwise one at the edge in the same direction.
 pub fn Spot.toward(x: Int, y: Int) -> Spot {
+  // Straight out from the middle, a coin goes all the way to the edge.
+  claim if y == 0 { result.x == x.clamp(-105, 105) and result.y == 0 }
+  claim if x == 0 { result.x == 0 and result.y == y.clamp(-105, 105) }
+
+  // A coin that's pushed straight here, from any spot, doesn't move against the push.
+  claim every from: Spot {
+    if from.y == y { goes_toward(from.x, x, result.x) }
+  }
+
+  claim every from: Spot {
+    if from.x == x { goes_toward(from.y, y, result.y) }
+  }
+
   distance_squared = x * x + y * y
   if distance_squared <= reach_mm * reach_mm { return Spot { x, y } }
   distance = distance_squared.isqrt() + 1
   Spot { x: x * reach_mm / distance, y: y * reach_mm / distance }
 }
+
+spec fn goes_toward(from: Int, aim: Int, to: Int) -> Bool { min(from, aim) <= to <= max(from, aim) }
 
 pub fn Spot.distance_squared(self, other: Spot) -> Int {
   (@x - other.x) * (@x - other.x) + (@y - other.y) * (@y - other.y)
