@@ -40,11 +40,38 @@ pub fn Spot.toward(x: Int, y: Int) -> Spot {
 
   distance_squared = x * x + y * y
   if distance_squared <= reach_mm * reach_mm { return Spot { x, y } }
-  distance = distance_squared.isqrt() + 1
+
+  // This is the root, rounded up.
+  distance = (distance_squared - 1).isqrt() + 1
+  prove every from: Spot {
+    if from.y == y { goes_toward(from.x, x, x * 105 / distance) }
+  } by {
+    if from.y == y { keeps_ground(from.x, x, y, distance) }
+  }
+
+  prove every from: Spot {
+    if from.x == x { goes_toward(from.y, y, y * 105 / distance) }
+  } by {
+    if from.x == x { keeps_ground(from.y, y, x, distance) }
+  }
+
   Spot { x: x * reach_mm / distance, y: y * reach_mm / distance }
 }
 
 spec fn goes_toward(from: Int, aim: Int, to: Int) -> Bool { min(from, aim) <= to <= max(from, aim) }
+
+// A push ends no further past the edge than it's long, so drawing it back can't undo it all.
+proof fn keeps_ground(from: Int, aim: Int, aside: Int, distance: Int) {
+  require from * from + aside * aside <= 105 * 105 < aim * aim + aside * aside
+  require distance > 105, (distance - 1) * (distance - 1) < aim * aim + aside * aside
+  claim goes_toward(from, aim, aim * 105 / distance)
+
+  push = (aim - from).abs()
+  prove from.abs() <= 105 and from.abs() < aim.abs()
+  prove aim * aim + aside * aside <= (105 + push) * (105 + push)
+  prove distance <= 105 + push
+  prove if from * aim > 0 { from.abs() * distance <= aim.abs() * 105 }
+}
 
 pub fn Spot.distance_squared(self, other: Spot) -> Int {
   (@x - other.x) * (@x - other.x) + (@y - other.y) * (@y - other.y)
@@ -71,4 +98,4 @@ test "a point beyond the reach is drawn back to its edge" (x: i16, y: i16) {
 }
 
 expect Spot.toward(-63, 84) == Spot { x: -63, y: 84 }
-expect Spot.toward(-300, 400) == Spot { x: -62, y: 83 }
+expect Spot.toward(-300, 400) == Spot { x: -63, y: 84 }
