@@ -1,4 +1,4 @@
-import test_tabs { css, open_blank_tab, open_tab, wait }
+import test_tabs { BrowserTab, css, open_blank_tab, open_tab, role, wait }
 import ./helpers { center_the_ducat, open_muted, open_piece, play_through, spot_of }
 import ./rules/mint { Kind }
 
@@ -156,6 +156,37 @@ test "saved text that can't be read gives a fresh start" {
   tab.visit("/")
   expect tab.value("Spin") == "500"
 }
+
+const unread_notice = "Your saved coins and scores couldn't be read, so this is a fresh start."
+
+// Its best on First Spin is 100, and its coin on Partners has this spin.
+fn save_with(spin: Int) -> Text {
+  toss = "\{\"kind\":\"heller\",\"spin\":{spin},\"spot\":\{\"x\":0,\"y\":0}}"
+  bests = `{"first_spin":{"points":100,"tosses":[]}}`
+  "\{\"piece\":\"partners\",\"bests\":{bests},\"plans\":\{\"partners\":[{toss}]}}"
+}
+
+fn open_saved(text: Str) -> BrowserTab {
+  tab = open_blank_tab()
+  tab.store(:local, "coins-on-a-snare", text)
+  tab.visit("/")
+  tab
+}
+
+test "the player is told of a save that can't be read, until fresh progress is saved" {
+  tab = open_saved(save_with(1005))
+  expect tab.texts(css(".desk h2")) == ["First Spin"] and tab.count(css(".earned")) == 0
+  expect tab.texts(role(:alert)) == [unread_notice]
+  tab.reload()
+  expect tab.is_visible(unread_notice)
+  tab.type("Spin", "640")
+  expect not tab.is_visible(unread_notice)
+  tab.reload()
+  expect tab.value("Spin") == "640" and not tab.is_visible(unread_notice)
+  expect tab.stored(:local, "coins-on-a-snare.unread") == save_with(1005)
+}
+
+test "a first visit has no such message" { expect not open_tab("/").is_visible(unread_notice) }
 
 test "the game can be played when nothing can be saved" {
   tab = open_muted()
