@@ -186,6 +186,21 @@ test "the player is told of a save that can't be read, until fresh progress is s
   expect tab.stored(:local, "coins-on-a-snare.unread") == save_with(1005)
 }
 
+test "whatever is wrong with a save, the page shows either its stars or the message" {
+  good = save_with(500)
+  values = [`"partners",`, `100`, `[]`, `"heller"`, `500`, `{"x":0,"y":0}`]
+  text = if each(false, true) {
+    good[..each(0, 1, 40, good.size - 1, good.size)].text()
+  } else {
+    value = each(values)
+    other = each("null", "-1", "1e9", `"polka"`, `{"x":105,"y":105}`, "[7]")
+    good.replace(value, if value.ends_with(",") { "{other}," } else { other.text() })
+  }
+
+  tab = open_saved(text)
+  expect tab.count(css("[role=tab] .earned")) == if tab.is_visible(unread_notice) { 0 } else { 3 }
+}
+
 test "a first visit has no such message" { expect not open_tab("/").is_visible(unread_notice) }
 
 test "the game can be played when nothing can be saved" {
