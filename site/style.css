@@ -52,7 +52,27 @@
   margin: 0;
   padding: 0 1.25rem 1rem;
 }
-.spotlight { container-type: size; display: grid; place-items: center; min-height: 18rem; }
+.spotlight {
+  container-type: size;
+  position: relative;
+  display: grid;
+  place-items: center;
+  min-height: 18rem;
+}
+
+/* This lies over the drum's shell and takes no room, since it may go in the middle of a drag. */
+.unread {
+  position: absolute;
+  bottom: 0;
+  margin: 0;
+  padding: 0.3rem 0.8rem;
+  border: 1px solid var(--gold);
+  border-radius: 0.5rem;
+  background: #2a1d12;
+  line-height: 1.25;
+  text-align: center;
+  pointer-events: none;
+}
 
 .paper {
   position: relative;

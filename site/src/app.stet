@@ -3,6 +3,7 @@ import widgets/tooltips
 import ./views/tools { Tools }
 import ./views/sheet { Sheet }
 import ./keys
+import ./progress
 import ./views/coins
 import ./views/desk { Desk }
 import ./views/drum { Drum }
@@ -19,7 +20,14 @@ view Page() {
     </header>
     <main>
       <tabs.Panel id="program" class="floor">
-        <div class="spotlight"><Drum/></div>
+        <div class="spotlight">
+          <Drum/>
+          if progress.is_unreadable {
+            <p class="unread" role="alert">
+              "Your saved coins and scores couldn't be read, so this is a fresh start."
+            </p>
+          }
+        </div>
         <Desk/>
         <section class="paper light" aria-label="The score">
           <Podium/>

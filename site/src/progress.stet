@@ -31,6 +31,9 @@ fn Progress.plan_for(self, piece: Piece) -> Plan {
 
 live saved = storage.slot("coins-on-a-snare", Progress {})
 
+// The next save sets that text aside, under "coins-on-a-snare.unread".
+pub live is_unreadable = @saved.is_unreadable
+
 pub fn last_piece() -> Piece { @saved.value.piece }
 
 pub fn save_piece(piece: Piece) { @saved.change(it => it.piece = piece) }

@@ -1,5 +1,5 @@
 import test_tabs { BrowserTab, css, open_blank_tab, open_tab, role, wait }
-import ./helpers { center_the_ducat, open_muted, open_piece, play_through, spot_of }
+import ./helpers { center_the_ducat, drumhead, open_muted, open_piece, play_through, spot_of }
 import ./rules/mint { Kind }
 
 with test_tabs
@@ -199,6 +199,20 @@ test "whatever is wrong with a save, the page shows either its stars or the mess
 
   tab = open_saved(text)
   expect tab.count(css("[role=tab] .earned")) == if tab.is_visible(unread_notice) { 0 } else { 3 }
+}
+
+test "the message is on the first screen, covers no coin or control, and moves nothing as it goes" {
+  tab = open_saved(save_with(1005))
+  (width, height) = each((360, 640), (1280, 720))
+  tab.resize(width, height)
+  (message, drum) = (tab.bounding_box(role(:alert)), tab.bounding_box(drumhead()))
+
+  // A coin's ring reaches no lower than 458 of the picture's 590 units.
+  expect message.y > drum.y + drum.height * 458.0 / 590.0
+    and message.y + message.height < F64(height)
+  expect not tab.bounding_boxes(css("button, input")).any(control => control.overlaps(message))
+  tab.click(drumhead())
+  expect not tab.is_visible(unread_notice) and tab.bounding_box(drumhead()) == drum
 }
 
 test "a first visit has no such message" { expect not open_tab("/").is_visible(unread_notice) }
