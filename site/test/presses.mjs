@@ -1,7 +1,7 @@
 #!/usr/bin/env node
-// Clicks every control of the built page with a mouse's other buttons. A page test has no middle one.
+// Tries presses that shouldn't act and that a page test can't make, such as a middle click.
 //
-//     stet build --dev && SITE=site/tmp/site site/test/buttons.mjs
+//     stet build --dev && SITE=site/tmp/site site/test/presses.mjs
 import assert from "node:assert/strict"
 import { readFile } from "node:fs/promises"
 import { after, test } from "node:test"
@@ -61,4 +61,40 @@ for (const button of ["right", "middle"]) {
       await tab.close()
     })
   }
+}
+
+// Runs in the tab. A real fling would race with the test, so this repeats what Chromium sends when a
+// finger stops one: the touch can't be canceled, a slider's thumb jumps, and there's no click.
+async function stopCoasting(selector) {
+  const control = document.querySelector(selector)
+  const { x, y, width, height } = control.getBoundingClientRect()
+  const send = async event => (control.dispatchEvent(event), await studio.wait(1))
+  const finger = (type, downPx) => send(new PointerEvent(type, {
+    bubbles: true,
+    pointerType: "touch",
+    pointerId: 1,
+    clientX: x + width / 2,
+    clientY: y + height / 2 + downPx,
+  }))
+
+  await finger("pointerdown", 0)
+  await send(new TouchEvent("touchstart", { bubbles: true, cancelable: false }))
+  if (control.type === "range") {
+    control.value = control.max
+    await send(new Event("input", { bubbles: true }))
+  }
+
+  await finger("pointermove", 5)
+  await finger("pointerup", 5)
+}
+
+for (const selector of [".head", ".ring", ".staff", "#spin", "#cue"]) {
+  test(`a finger that stops a coasting page on ${selector} changes no coin`, async () => {
+    const tab = await open(false)
+    await click(tab, "#purse-heller", 0, "left")
+    const before = await stored(tab)
+    await tab.evaluate(`(${stopCoasting})("${selector}")`)
+    assert.equal(await stored(tab), before)
+    await tab.close()
+  })
 }
