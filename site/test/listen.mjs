@@ -43,14 +43,18 @@ async function record(steps, options = {}) {
     }
   }
 
-  const { frames, start, samples } = await tab.evaluate("studio.finish()")
+  const { frames, start, sound } = await tab.evaluate("studio.finish()")
+  const samples = new Float32Array(new Uint8Array(Buffer.from(sound, "base64")).buffer)
+  const verdicts =
+    await tab.evaluate(`[...document.querySelectorAll(".miss-by")].map(it => it.textContent)`)
   await tab.close()
   const at = time => Math.max(Math.round((time - start) * rate / 1000), 0)
   const spells = runsOf(frames.filter(frame => frame.isSpinning), 20)
   return {
     presses,
+    verdicts,
     samples,
-    bells: bellsIn(samples, start, rate),
+    get bells() { return bellsIn(samples, start, rate) },
     seen: spells.map(spell => [spell[0].time, spell.at(-1).time]),
     heard: rattlesIn(samples, start, rate),
     isSilent: (from, to) => samples.slice(at(from), at(to)).every(sample => sample === 0),
@@ -178,7 +182,9 @@ for (const latencies of [{ baseLatency: 0.08 }, { outputLatency: 0.08 }, {}]) {
 const stall = (from, to) => [{ at: from, isStalled: true }, { at: to, isStalled: false }]
 
 test("after a stall, the rattle ends as the coin falls", async () => {
-  const { presses, seen, heard } = await record([" ", 4200], { changes: stall(1000, 1500) })
+  const { presses, verdicts, seen, heard } =
+    await record([" ", 4200], { changes: stall(1000, 1500) })
+  assert.deepEqual(verdicts, ["2.00 s early"])
   assertInStep(seen, [[presses[0] + 600, presses[0] + 3100]])
   assertInStep([heard.at(-1)[1]], [presses[0] + 3100])
 })
@@ -241,3 +247,14 @@ for (let round = 0; round < 2 * names.length; round++) {
     assertInStep([heard.at(-1)[1], ...bells], [presses[0] + 3100, presses[0] + 5100])
   })
 }
+
+test("six coins get the same verdicts, and fall silent on time, whatever the device does", async () => {
+  const grand_waltz = ["heller", "kreuzer", "ducat", "groschen", "florin", "thaler"]
+    .map((kind, i) => ({ kind, spin: 1000, spot: { x: 38 * i - 95, y: i % 2 ? 30 : -30 } }))
+  const changes = [1500, 3000, 4500].flatMap((end, i) => troubles[names[i]](end, pick))
+  const steady = await record([" ", 13_000], { plans: { grand_waltz } })
+  const troubled = await record([" ", 13_000], { plans: { grand_waltz }, changes })
+  assert.equal(steady.verdicts.length, 6)
+  assert.deepEqual(troubled.verdicts, steady.verdicts)
+  assertInStep([troubled.heard.at(-1)[1]], [steady.heard.at(-1)[1]])
+})

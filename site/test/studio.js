@@ -122,15 +122,15 @@ function installStudio({ rate, latencies, changes, seconds, saved }) {
       return now
     },
 
-    // `samples` is what's heard from the time `start` on, with the two ears mixed. A stall leaves
-    // silence, and a delay that drops loses the sound that was on its way.
+    // `sound` has the samples that are heard from the time `start` on, in base 64, with the two ears
+    // mixed. A stall leaves silence, and a delay that drops loses the sound that was on its way.
     async finish() {
-      if (!context) return { frames, start: now, samples: [] }
+      if (!context) return { frames, start: now, sound: "" }
       render()
       const buffer = await rendering
       const [left, right] = [0, 1].map(ear => buffer.getChannelData(ear))
       const place = time => Math.round((time - createdAt) * rate / 1000)
-      const samples = new Array(place(heardAt.at(-1)) + samplesPerFrame).fill(0)
+      const samples = new Float32Array(place(heardAt.at(-1)) + samplesPerFrame)
       for (const [frame, time] of heardAt.entries()) {
         const from = frame * samplesPerFrame
         for (let i = 0; i < samplesPerFrame; i++) {
@@ -138,7 +138,7 @@ function installStudio({ rate, latencies, changes, seconds, saved }) {
         }
       }
 
-      return { frames, start: createdAt, samples }
+      return { frames, start: createdAt, sound: new Uint8Array(samples.buffer).toBase64() }
     },
 
     async loaded() {
