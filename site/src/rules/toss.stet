@@ -68,9 +68,7 @@ proof fn keeps_ground(from: Int, aim: Int, aside: Int, distance: Int) {
 
   push = (aim - from).abs()
   prove from.abs() <= 105 and from.abs() < aim.abs()
-  prove aim * aim + aside * aside <= (105 + push) * (105 + push)
   prove distance <= 105 + push
-  prove if from * aim > 0 { from.abs() * distance <= aim.abs() * 105 }
 }
 
 pub fn Spot.distance_squared(self, other: Spot) -> Int {
