@@ -25,6 +25,19 @@ pub fn open_with(piece: Str, tosses: [Str], is_phone: Bool = false) -> BrowserTa
   tab
 }
 
+// The Grand Waltz on a phone, with the whole purse added from the smallest up, and left as it comes.
+pub fn open_whole_purse() -> BrowserTab {
+  tab = open_with("grand_waltz", [], is_phone: true)
+  for coin in ["Heller", "Kreuzer", "Ducat", "Groschen", "Florin", "Thaler"] {
+    tab.click("Add the {coin}")
+  }
+
+  tab
+}
+
+// It falls at 10.32 s on First Spin, whose score ends at 9.00 s.
+pub const lasting_florin = `{"kind":"florin","spin":1000,"spot":{"x":105,"y":0}}`
+
 pub fn drumhead() -> Text { role(:group, "The drumhead") }
 
 // Points at a place on the head, in millimeters from its center.

@@ -1,4 +1,5 @@
 .lane {
+  position: relative;
   display: grid;
   grid-template-columns: var(--names) minmax(0, 1fr) var(--verdicts);
   align-items: center;
@@ -31,6 +32,21 @@ path { fill: none; vector-effect: non-scaling-stroke; }
 .miss { stroke: #2a1d12; stroke-width: 2; stroke-dasharray: 2 3; }
 .ending { stroke: var(--tarnish); stroke-width: 3; }
 
+.running-on {
+  position: absolute;
+  top: 50%;
+  right: calc(var(--verdicts) + 0.3rem);
+  padding: 0 0.4rem;
+  border-radius: 1rem;
+  background: #fff6e6;
+  color: var(--tarnish);
+  font-size: 0.75rem;
+  font-weight: 600;
+  line-height: 1.3;
+  translate: 0 -50%;
+  pointer-events: none;
+}
+
 .verdict {
   display: flex;
   align-items: baseline;
@@ -46,6 +62,8 @@ path { fill: none; vector-effect: non-scaling-stroke; }
 
 @media (max-width: 52rem) {
   .name { padding: 0 0.2rem; }
-  .name span, .verdict small, .verdict b { display: none; }
-  .verdict { padding: 0 0 0 0.35rem; font-size: 0.8rem; line-height: 1.1; white-space: normal; }
+  .name span { display: none; }
+  .verdict { flex-wrap: wrap; gap: 0; padding: 0 0 0 0.3rem; font-size: 0.75rem; line-height: 1.2; }
+  .miss-by { width: 100%; }
+  .verdict small { font-size: 0.7rem; }
 }

@@ -38,6 +38,12 @@ pub view Lane(toss: Toss, span: Int) {
     </Staff>
     if stage.latest is some(performance)
         and @place is some(coin)
+        and stage.tick >= span
+        and performance.run.endings[coin] > span {
+      <span class="running-on">"runs on →"</span>
+    }
+    if stage.latest is some(performance)
+        and @place is some(coin)
         and performance.ending_by(coin, stage.tick) is some(ending) {
       <Verdict ending={ending} knocks={performance.run.knocks_on(coin, stage.tick).size}/>
     }

@@ -2,8 +2,10 @@
   --names: 7.25rem;
   --verdicts: 14.5rem;
   --lane: 1.95rem;
+  --numbers: 0.9rem;
+  --bells: 1.6rem;
   position: relative;
-  padding-top: 1.6rem;
+  padding-top: calc(var(--numbers) + var(--bells));
 }
 .sheet ol { position: relative; margin: 0; padding: 0; list-style: none; }
 .sheet.roomy { --lane: 2.6rem; }
@@ -25,11 +27,11 @@
   inset: 0 var(--verdicts) 0 var(--names);
   border-right: 3px double #2a1d1288;
 }
-.ruler > div { position: absolute; top: 1.6rem; bottom: 0; }
+.ruler > div { position: absolute; top: calc(var(--numbers) + var(--bells)); bottom: 0; }
 .window { background: #2a1d120e; }
 .beat { border-left: 1px solid #2a1d121c; }
 .ruler > .downbeat {
-  top: 0.3rem;
+  top: 0;
   padding-left: 0.25rem;
   border-color: #2a1d1266;
   color: #76634a;
@@ -37,13 +39,15 @@
 }
 .ruler > .playhead { z-index: 1; top: 0; border-left: 2px solid #2a1d12; }
 
-.target { margin-left: -1px; border-left: 2px solid #8d1a28; color: #8d1a28; }
+/* A target is one beat wide, and its bell is no wider, so that it can't reach the next. */
+.target { translate: -50%; color: #8d1a28; pointer-events: none; }
+.target::before { content: ""; position: absolute; inset: 0 calc(50% - 1px); background: #8d1a28; }
 .target :global(svg) {
   position: absolute;
-  top: -1.6rem;
-  left: calc(-0.7rem - 1px);
-  width: 1.4rem;
-  height: 1.4rem;
+  inset: auto 0 calc(100% + 0.15rem);
+  width: min(1.4rem, 100% - 0.25px);
+  height: calc(var(--bells) - 0.2rem);
+  margin-inline: auto;
   background: #f5ecd5;
   transform-origin: top;
   transition: scale 0.12s, rotate 0.12s;
@@ -56,7 +60,7 @@
 .sheet.editable ol { min-height: calc(6 * var(--lane)); }
 .hook {
   position: absolute;
-  top: -0.15rem;
+  top: calc(var(--numbers) + var(--bells) - 1.75rem);
   height: 1.75rem;
   min-height: 0;
   padding: 0;
@@ -77,6 +81,6 @@
 }
 
 @media (max-width: 52rem) {
-  .sheet, .sheet.roomy { --names: 1.9rem; --verdicts: 3rem; --lane: 2.2rem; }
-  .target :global(svg) { top: -1.25rem; left: calc(-0.45rem - 1px); width: 0.9rem; height: 1.1rem; }
+  .sheet, .sheet.roomy { --names: 1.9rem; --verdicts: 4.9rem; --lane: 2.2rem; --bells: 1.3rem; }
+  .target.ringing :global(svg) { scale: 1 1.3; rotate: none; }
 }

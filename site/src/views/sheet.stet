@@ -24,10 +24,7 @@ pub view Sheet() {
           style.left="{percent(tick_of(beat), @beats)}%"
           aria-hidden="true"
         >
-          // A bar's number gives way to a bell that would cover it.
-          if beat % beats_per_bar == 0 and not @targets.any(bell => 0 <= bell - beat <= 1) {
-            "{beat / beats_per_bar + 1}"
-          }
+          if beat % beats_per_bar == 0 { <span>"{beat / beats_per_bar + 1}"</span> }
         </div>
       }
       for beat in @targets { <Target beat={beat} beats={@beats}/> }
@@ -91,6 +88,7 @@ view Target(beat: Beat, beats: Int) {
     class.perfect={@ending is some(ending) and score.points_of(ending) == 100}
     class.ringing={stage.is_playing and 0 <= stage.tick - tick_of(beat) < 60}
     style.left="{percent(tick_of(beat), beats)}%"
+    style.width="{percent(tick_of(1), beats)}%"
     role="img"
     aria-label="Bell on {words.beat_name(beat)}"
   >

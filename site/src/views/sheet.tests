@@ -1,5 +1,8 @@
 import test_tabs { BrowserTab, css, role, wait }
-import ../helpers { center_the_ducat, open_muted, open_piece, open_with, play_through }
+import ../helpers {
+  center_the_ducat, lasting_florin, open_muted, open_piece, open_whole_purse, open_with,
+  play_through,
+}
 
 with test_tabs
 
@@ -142,4 +145,52 @@ test "however a take ends, a verdict on show is marked just when the coins or be
   expect not tab.has_text(css(".notice"), "Before your changes")
   tab.click(each("More spin", "Put back", "Add the Ducat", "Hang a bell on bar 3, beat 1"))
   expect tab.has_text(css(".notice"), "Before your changes") == (tab.count(css(".verdict")) > 0)
+}
+
+test "every bar shows its number, and no bell covers one or another bell, at any width" {
+  set_time_limit(2m)
+  tab = open_muted()
+  for (piece, bars) in [(3, 5), (7, 7), (8, 8), (9, 8)] {
+    open_piece(tab, piece)
+    for width in [320, 390, 840, 1280] {
+      tab.resize(width, 800)
+      expect tab.texts(css(".downbeat")) == List.filled_by(bars, bar => "{bar + 1}")
+      boxes = tab.bounding_boxes(css(".downbeat span, .target svg"))
+      for i, box in boxes { expect not boxes[..i].any(other => other.overlaps(box)) }
+    }
+  }
+}
+
+test "on a phone, a lane shows its verdict, its knocks and its points, all within the lane" {
+  set_time_limit(2m)
+  tab = open_whole_purse()
+  play_through(tab)
+  expect tab.texts(css(".thaler .verdict > *")) == ["8.30 s early", "3 knocks", "0"]
+  lane = tab.bounding_box(css(".lane.thaler"))
+  for part in [".miss-by", "small", "b"] {
+    box = tab.bounding_box(css(".thaler .verdict {part}"))
+    expect box.width > 0.0 and box.x + box.width <= lane.x + lane.width
+    expect lane.y <= box.y and box.y + box.height <= lane.y + lane.height
+  }
+}
+
+test "a rattle is marked as running on once it has outlasted the score" {
+  tab = open_with("first_spin", [lasting_florin])
+  tab.set_frame_rate(10)
+  tab.click("Release")
+  wait(9500ms)
+  expect tab.count(css(".running-on")) == 0
+  wait(300ms)
+  expect tab.texts(css(".florin .running-on")) == ["runs on →"]
+  wait(3s)
+  expect tab.texts(css(".running-on, .miss-by")) == ["runs on →", "5.82 s late"]
+}
+
+test "a rattle that ends within the score isn't marked, though another runs on" {
+  tab = open_with("first_spin", [
+    lasting_florin,
+    `{"kind":"kreuzer","spin":300,"spot":{"x":-105,"y":0}}`,
+  ])
+  play_through(tab)
+  expect tab.count(css(".running-on")) == 1 and tab.count(css(".florin .running-on")) == 1
 }
