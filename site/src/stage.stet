@@ -22,9 +22,13 @@ var manner = Manner.on_cue
 
 // The plan that the performance is of.
 pub var played = Plan.opening(:first_spin)
-var worked_out: Frozen<Performance>? = none
+pub var latest: Frozen<Performance>? = none
 pub var tick = 0
 var hand = Hand(Plan.opening(:first_spin))
+
+// The player's latest take waits here while the house plays.
+data OwnTake { manner: Manner, played: Plan, latest: Frozen<Performance>?, tick: Int }
+var set_aside: OwnTake? = none
 
 // This counts the times that the performance has been worked out, so that the sound can follow.
 pub var revision = 0
@@ -36,9 +40,6 @@ pub live is_playing = keep_time.running
 pub live is_demonstrating = @is_playing and @manner == :demonstration
 pub live is_by_hand = @is_playing and @manner == :by_hand
 pub live next_cue = if @is_by_hand { @hand.next_cue(@tick) } else { none }
-
-// A demonstration isn't left on show, where it would pass for the player's own take.
-pub live latest = if @manner == :demonstration and not @is_playing { none } else { @worked_out }
 
 // The score is known once the last coin is down.
 pub live points: Points? = if @latest is some(performance)
@@ -66,6 +67,11 @@ pub fn demonstrate(piece: Piece) {
 
 fn begin(plan: Plan, how: Manner) {
   if plan.tosses.is_empty() { return }
+  stop()
+  if how == :demonstration {
+    @set_aside = OwnTake { manner: @manner, played: @played, latest: @latest, tick: @tick }
+  }
+
   speaker.wake()
   @manner = how
   @played = plan
@@ -82,16 +88,28 @@ fn begin(plan: Plan, how: Manner) {
 }
 
 fn work_out(tosses: [Toss]) {
-  @worked_out = Frozen.of(Performance(@played.piece, @played.targets, tosses))
+  @latest = Frozen.of(Performance(@played.piece, @played.targets, tosses))
   @revision += 1
 }
 
 // What has been heard so far stays on show.
-pub fn stop() { keep_time.stop() }
+pub fn stop() {
+  keep_time.stop()
+  bring_back_own_take()
+}
+
+// A demonstration isn't left on show, where it would pass for the player's own take.
+fn bring_back_own_take() {
+  own = @set_aside.take() else return
+  @manner = own.manner
+  @played = own.played
+  @latest = own.latest
+  @tick = own.tick
+}
 
 pub fn clear() {
   stop()
-  @worked_out = none
+  @latest = none
 }
 
 // The tick comes from the clock and not from counting frames, so that a slow screen or a hidden tab
@@ -107,6 +125,8 @@ action keep_time(first_tick: Int) {
     now = await Window.next_frame()
     advance_to(ticks_in(now - start))
   }
+
+  bring_back_own_take()
 }
 
 // A hidden tab has no frames, but its score still has to be kept.

@@ -1,5 +1,7 @@
 import test_tabs { BrowserTab, css, wait }
-import ./helpers { center_the_ducat, drumhead, open_muted, open_piece, open_with }
+import ./helpers {
+  center_the_ducat, cutting_florin, drumhead, open_muted, open_piece, open_with, play_through,
+}
 
 with test_tabs
 
@@ -74,6 +76,34 @@ test "a demonstration plays the house's coins, and leaves no score or change beh
   wait(3s)
   expect tab.texts(css(".name span, .miss-by")) == ["Ducat"]
   expect tab.count(css(".trail, .claimed, .earned")) == 0
+}
+
+test "the player's take is back after a demonstration that ends, is stopped, or is begun again" {
+  tab = open_with("cutting_in", [cutting_florin])
+  play_through(tab)
+  before = tab.screen()
+  expect tab.texts(css(".miss-by, .notice strong")) == ["0 points", "0.94 s late"]
+  for _ in 0..each(1, 2) {
+    tab.click("Show me")
+    wait(8s)
+    expect tab.texts(css(".miss-by, .notice strong")) == ["On the beat!", "On the beat!"]
+  }
+
+  if each(true, false) { tab.click("Stop") } else { wait(3s) }
+  expect tab.screen() == before and tab.count(css(".earned")) == 0
+}
+
+test "a take that Show me interrupts comes back as far as it got, unless the piece has changed" {
+  tab = open_with("cutting_in", [cutting_florin])
+  tab.set_frame_rate(4)
+  tab.click("Release")
+  wait(2s)
+  tab.click("Show me")
+  wait(11s)
+  expect tab.count(css(".trail")) == 1 and tab.count(css(".verdict, .notice strong")) == 0
+  tab.click("Show me")
+  for number in [1, 4] { open_piece(tab, number) }
+  expect tab.count(css(".trail")) == 0
 }
 
 // By hand, the first beat comes 2.85 s after the start. This ducat lasts 4.25 s, so it has to be
