@@ -4,11 +4,13 @@ import ./views/tools { Tools }
 import ./views/sheet { Sheet }
 import ./keys
 import ./progress
+import ./studying
 import ./views/coins
 import ./views/desk { Desk }
 import ./views/drum { Drum }
 import ./views/podium { Podium }
 import ./views/program { Program }
+import ./views/transport { Transport }
 
 view Page() {
   <div class="hall dark" on.keydown={keys.press(event)}>
@@ -31,6 +33,7 @@ view Page() {
         <Desk/>
         <section class="paper light" aria-label="The score">
           <Podium/>
+          if studying.is_open { <Transport/> }
           <Sheet/>
         </section>
       </tabs.Panel>

@@ -1,4 +1,4 @@
-import test_tabs { BrowserTab, becomes_true, css, open_blank_tab, open_tab, role }
+import test_tabs { BrowserTab, becomes_true, css, open_blank_tab, open_tab, role, wait }
 
 // A page that makes sound has to run in Chromium, which is far slower than the simulated browser.
 pub fn open_muted() -> BrowserTab {
@@ -25,7 +25,8 @@ pub fn open_with(piece: Str, tosses: [Str], is_phone: Bool = false) -> BrowserTa
   tab
 }
 
-// The Grand Waltz on a phone, with the whole purse added from the smallest up, and left as it comes.
+// The Grand Waltz on a phone, with the whole purse added from the smallest up, and left as it
+// comes.
 pub fn open_whole_purse() -> BrowserTab {
   tab = open_with("grand_waltz", [], is_phone: true)
   for coin in ["Heller", "Kreuzer", "Ducat", "Groschen", "Florin", "Thaler"] {
@@ -65,6 +66,33 @@ pub fn center_the_ducat(tab: BrowserTab, spin: Int) {
   for _ in 0..15 { tab.press("right") }
   for _ in 0..2 { tab.press("up") }
   tab.type("Spin", "{spin}")
+}
+
+pub fn saved_text(tab: BrowserTab) -> Text? { tab.stored(:local, "coins-on-a-snare") }
+
+// The moment that a study is at, as the page gives it.
+pub fn moment_of(tab: BrowserTab) -> Text { tab.texts(css(".moment")).join(" and ") }
+
+// Plays the house's coins for Cutting In as the player's own, and opens the study.
+pub fn study_cutting_in() -> BrowserTab {
+  tab = open_with("cutting_in", [cutting_florin, cutting_thaler])
+  play_through(tab)
+  tab.click("Study")
+  tab
+}
+
+// Releases two coins on Partners, and opens the study 4.5 s after the first beat. Only the Kreuzer
+// has fallen.
+pub fn study_stopped_partners() -> BrowserTab {
+  tab = open_with("partners", [
+    `{"kind":"kreuzer","spin":800,"spot":{"x":-40,"y":0}}`,
+    `{"kind":"ducat","spin":800,"spot":{"x":40,"y":0},"turning":"counter","landing":150}`,
+  ])
+  tab.set_frame_rate(50)
+  tab.click("Release")
+  wait(5100ms)
+  tab.press("s")
+  tab
 }
 
 // Releases the coins, and waits until the band has finished.

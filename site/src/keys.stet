@@ -3,13 +3,15 @@ import widgets/shortcuts { Command }
 import ./setup
 import ./speaker
 import ./stage
+import ./studying
 
-pub type Action = release | play_by_hand | stop | mute
+pub type Action = release | play_by_hand | study | stop | mute
 
 pub const commands = [
   Command { id: Action.release, label: "Release the coins, or let the next one go", keys: "space" },
   Command { id: Action.play_by_hand, label: "Play by hand", keys: "h" },
-  Command { id: Action.stop, label: "Stop", keys: "escape" },
+  Command { id: Action.study, label: "Study the latest take", keys: "s" },
+  Command { id: Action.stop, label: "Stop, or end the study", keys: "escape" },
   Command { id: Action.mute, label: "Mute", keys: "m" },
 ]
 
@@ -24,7 +26,8 @@ pub fn press(event: KeyEvent) {
     :release if stage.is_by_hand => stage.let_go(event.time_stamp)
     :release => stage.release(setup.plan)
     :play_by_hand => stage.play_by_hand(setup.plan)
-    :stop => stage.stop()
+    :study => studying.toggle()
+    :stop => stage.leave()
     :mute => speaker.toggle_mute()
   }
 }

@@ -12,9 +12,6 @@ var picked: Kind? = none
 
 pub live plan = progress.plan_for(@piece)
 
-// The score shows the plan that's being played, even if it's the house's or another tab changes it.
-pub live shown = if stage.is_playing { stage.played } else { @plan }
-
 // The coins or the bells aren't those of the latest take.
 pub live is_changed = stage.played != @plan
 
@@ -51,11 +48,11 @@ pub fn restore(best: progress.Best) {
   revise((edit it) => it = Plan.for_piece(it.piece, best.tosses))
 }
 
-// A take that's playing no longer matches a plan that has changed, so it stops.
+// A take that's playing or being studied no longer matches a plan that has changed, so that ends.
 fn revise(change: pure fn(edit Plan)) {
   var revised = copy @plan
   change(edit revised)
   if revised == @plan { return }
-  stage.stop()
+  stage.leave()
   progress.change_plan(@piece, change)
 }

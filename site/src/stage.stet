@@ -10,6 +10,7 @@ import ./rules/plan { Plan }
 import ./rules/score { Points }
 import ./rules/toss { Toss }
 import ./speaker
+import ./studying
 
 // The coins are held up for a moment before the first beat, and the last chord is left to ring.
 const pause_ticks = 120
@@ -18,7 +19,7 @@ const bow_ticks = 100
 // In a demonstration, the house plays its own coins.
 pub type Manner = on_cue | by_hand | demonstration
 
-var manner = Manner.on_cue
+pub var manner = Manner.on_cue
 
 // The plan that the performance is of.
 pub var played = Plan.opening(:first_spin)
@@ -67,7 +68,7 @@ pub fn demonstrate(piece: Piece) {
 
 fn begin(plan: Plan, how: Manner) {
   if plan.tosses.is_empty() { return }
-  stop()
+  leave()
   if how == :demonstration {
     @set_aside = OwnTake { manner: @manner, played: @played, latest: @latest, tick: @tick }
   }
@@ -98,6 +99,12 @@ pub fn stop() {
   bring_back_own_take()
 }
 
+// Ends whichever is going on, a take or a study.
+pub fn leave() {
+  stop()
+  studying.close()
+}
+
 // A demonstration isn't left on show, where it would pass for the player's own take.
 fn bring_back_own_take() {
   own = @set_aside.take() else return
@@ -108,7 +115,7 @@ fn bring_back_own_take() {
 }
 
 pub fn clear() {
-  stop()
+  leave()
   @latest = none
 }
 

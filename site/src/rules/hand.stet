@@ -9,7 +9,7 @@ import ./toss { Toss }
 // A press this long before the first beat lands on it, and an earlier one is ignored.
 const eagerness_ticks = 60
 
-pub type Hand { cues: List<Int>, deadline: Int, pub readonly tosses: List<Toss> }
+pub type Hand { cues: List<Int>, pub readonly deadline: Int, pub readonly tosses: List<Toss> }
   claim @cues.size == @tosses.size and @deadline > 0
 
 pub fn Hand.new(plan: Plan) -> Hand {

@@ -20,13 +20,17 @@ const callout_ticks = 320
 
 const ticks_per_trail_point = 12
 
-pub view Dance(performance: Frozen<Performance>, tick: Int, is_counted_in: Bool) {
+// With `held_until`, a coin that hasn't landed is drawn as if it were going to land then.
+pub view Dance(performance: Frozen<Performance>, tick: Int, is_counted_in: Bool, held_until: Int?) {
   live run = performance.run
   live now = @run.coins_at(tick).list()
-  live poses = List.filled_by(
-    @now.size,
-    i => camera.pose_of(@now[i], lift_mm: lift(@run.tosses[i].landing - tick)),
-  )
+  live waits = @run.tosses.map(toss => if tick < toss.landing {
+    (held_until else toss.landing) - tick
+  } else {
+    0
+  })
+
+  live poses = List.filled_by(@now.size, i => camera.pose_of(@now[i], lift_mm: lift(@waits[i])))
   live back_to_front = List
     .filled_by(@now.size, i => Int(i))
     .sorted_by(i => (not @now[i].is_flat(), @now[i].position.y))
@@ -44,7 +48,7 @@ pub view Dance(performance: Frozen<Performance>, tick: Int, is_counted_in: Bool)
     <coins.Solid
       kind={@now[i].kind}
       pose={@poses[i]}
-      class.held={@run.tosses[i].landing - tick > fall_ticks}
+      class.held={@waits[i] > fall_ticks}
       class.fallen={@now[i].is_flat()}
     />
   }

@@ -3,8 +3,10 @@ import browser
 import ../rules/coin { Coin }
 import ../rules/mint { Kind }
 import ../rules/toss { Spot, Toss }
+import ../scene
 import ../setup
 import ../stage
+import ../studying
 import ./camera { Point, ring_mm }
 import ./coins
 import ./dance { Dance, Trails }
@@ -22,7 +24,7 @@ pub view Drum() {
   // A press on a coin takes hold of it, and a press elsewhere on the head brings the selected one.
   fn press(event: PointerEvent) {
     @touched = none
-    if event.button != 0 { return }
+    if event.button != 0 or studying.is_open { return }
     if stage.is_playing { return stage.let_go(event.time_stamp) }
     point = point_under(event)
     if camera.toss_under(point, setup.plan.tosses) is some(toss) {
@@ -57,6 +59,7 @@ pub view Drum() {
   fn tap() {
     spot = @touched.take() else return
     toss = setup.selected else return
+    if studying.is_open { return }
     setup.adjust(Toss { ..toss, spot })
     focus_ring(toss.kind)
   }
@@ -64,7 +67,7 @@ pub view Drum() {
   fn drag(event: PointerEvent) {
     held = @grip else return
     toss = setup.plan.toss_of(held.kind) else return
-    if held.pointer == event.id {
+    if held.pointer == event.id and not studying.is_open {
       setup.adjust(Toss { ..toss, spot: camera.spot_at(point_under(event) + held.offset) })
     }
   }
@@ -92,13 +95,18 @@ pub view Drum() {
         element.on_click(_ => tap())
       }
     >
-      if stage.latest is some(performance) {
-        <Trails performance={performance} tick={stage.tick}/>
-        if stage.is_playing {
-          <Dance performance={performance} tick={stage.tick} is_counted_in={stage.is_by_hand}/>
+      if scene.performance is some(performance) {
+        <Trails performance={performance} tick={scene.tick}/>
+        if scene.is_in_take {
+          <Dance
+            performance={performance}
+            tick={scene.tick}
+            is_counted_in={stage.is_by_hand}
+            held_until={scene.held_until}
+          />
         }
       }
-      if not stage.is_playing { <Arrangement/> }
+      if not scene.is_in_take { <Arrangement/> }
     </svg>
   </div>
 }

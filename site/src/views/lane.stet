@@ -7,8 +7,9 @@ import ../rules/performance { Performance }
 import ../rules/score
 import ../rules/take { Take }
 import ../rules/toss { Toss }
+import ../scene
 import ../setup
-import ../stage
+import ../studying
 import ./coins { Token }
 import ./staff { Staff }
 import ./words
@@ -17,35 +18,40 @@ const ticks_per_stroke = 10
 
 // The lane is `span` ticks long.
 pub view Lane(toss: Toss, span: Int) {
-  live place = stage.latest?.place_of(toss.kind)
+  live place = scene.performance?.place_of(toss.kind)
+
+  // A study can show a coin that has since been put back, and picking that would bring it out.
+  fn select() {
+    if not studying.is_open or setup.plan.toss_of(toss.kind) is not none { setup.pick(toss.kind) }
+  }
 
   <li class="lane {toss.kind.name}" class.selected={setup.is_selected(toss.kind)}>
     <button
       id="lane-{toss.kind.name}"
       class="plain name"
       aria-label="{toss.kind.label}'s lane"
-      disabled={stage.is_demonstrating}
-      on.click={setup.pick(toss.kind)}
+      disabled={scene.is_house}
+      on.click={select()}
     >
       <Token kind={toss.kind}/>
       <span>{toss.kind.label}</span>
     </button>
     <Staff toss={toss} span={span}>
       <Hairpin toss={toss}/>
-      if stage.latest is some(performance) and @place is some(coin) {
+      if scene.performance is some(performance) and @place is some(coin) {
         <Heard performance={performance} coin={coin}/>
       }
     </Staff>
-    if stage.latest is some(performance)
+    if scene.performance is some(performance)
         and @place is some(coin)
-        and stage.tick >= span
+        and scene.tick >= span
         and performance.run.endings[coin] > span {
       <span class="running-on">"runs on →"</span>
     }
-    if stage.latest is some(performance)
+    if scene.performance is some(performance)
         and @place is some(coin)
-        and performance.ending_by(coin, stage.tick) is some(ending) {
-      <Verdict ending={ending} knocks={performance.run.knocks_on(coin, stage.tick).size}/>
+        and performance.ending_by(coin, scene.tick) is some(ending) {
+      <Verdict ending={ending} knocks={performance.run.knocks_on(coin, scene.tick).size}/>
     }
   </li>
 }
@@ -61,12 +67,12 @@ view Hairpin(toss: Toss) {
 }
 
 view Heard(performance: Frozen<Performance>, coin: Int) {
-  <polygon class="rattle" points={outline(performance.run, coin, stage.tick)}/>
-  for i, tick in performance.run.knocks_on(coin, stage.tick) key i {
+  <polygon class="rattle" points={outline(performance.run, coin, scene.tick)}/>
+  for i, tick in performance.run.knocks_on(coin, scene.tick) key i {
     <path class="knock-halo" d="M {tick} 0 h 0"/>
     <path class="knock" d="M {tick} 0 h 0"/>
   }
-  if performance.ending_by(coin, stage.tick) is some(ending) {
+  if performance.ending_by(coin, scene.tick) is some(ending) {
     if ending.beat is some(beat) { <path class="miss" d="M {ending.tick} 0 H {tick_of(beat)}"/> }
     <path class="ending" d="M {ending.tick} -9 v 18"/>
   }

@@ -8,6 +8,7 @@
 }
 .by-hand { min-width: 7.25rem; background: #2a1d1214; touch-action: manipulation; }
 .by-hand.armed { background: #f4b81f; font-weight: 600; }
+.study[aria-pressed="true"] { background: #2a1d12; color: #fff6e6; }
 .next { background: #2a1d12; color: #fff6e6; }
 
 .notice {
@@ -39,4 +40,11 @@
   .notice strong, .notice :global(.stars) { font-size: 1.25rem; }
   .next { order: 3; }
   .next span { position: absolute; clip-path: inset(50%); }
+}
+
+/* Four buttons share a phone's row only without their icons. */
+@media (max-width: 30rem) {
+  .podium { column-gap: 0.25rem; }
+  .podium > button:not(.next) { padding-inline: 0.5rem; }
+  .podium > button:not(.next) :global(svg) { display: none; }
 }

@@ -2,13 +2,15 @@
 import icons { Icon }
 import ../rules/meter { ticks_per_beat }
 import ../rules/score { Points }
+import ../scene
 import ../setup
 import ../stage
+import ../studying
 import ./stars { Stars }
 import ./words
 
 pub view Podium() {
-  live points = if stage.is_demonstrating { none } else { stage.points }
+  live points = if scene.is_house { none } else { stage.points }
 
   <div class="podium">
     <button
@@ -25,6 +27,14 @@ pub view Podium() {
     <HandButton/>
     <button class="ghost" on.click={stage.demonstrate(setup.piece)}>
       <Icon name={icons.eye}/>"Show me"
+    </button>
+    <button
+      class="ghost study"
+      aria-pressed={studying.is_open}
+      disabled={not studying.is_open and not studying.can_open}
+      on.click={studying.toggle()}
+    >
+      <Icon name={icons.search}/>"Study"
     </button>
     <p class="notice" role="status">
       if @points is some(points) { <Result points={points}/> } else { {advice()} }
@@ -78,10 +88,11 @@ table reception(points: Points) -> Str {
 }
 
 fn advice() -> Text {
-  if stage.is_demonstrating { return "This is how the house plays it." }
+  if scene.is_house { return "This is how the house plays it." }
   if stage.next_cue is some(cue) { return "Let go on {words.beat_name(cue / ticks_per_beat)}." }
   if stage.is_playing { return "Listen…" }
-  if setup.is_changed and shows_verdict() { return "Before your changes" }
+  if setup.is_changed and (studying.is_open or shows_verdict()) { return "Before your changes" }
+  if studying.is_open { return "This take was stopped early, so it has no total." }
   if setup.plan.targets.is_empty() { return "Hang a bell for a coin to aim at." }
   missing = setup.plan.targets.size - setup.plan.tosses.size
   if missing > 0 { return "Each bell needs a coin, so add {missing} more." }

@@ -4,15 +4,17 @@ import ../rules/meter { Beat, beats_per_bar, tick_of }
 import ../rules/mint { Kind }
 import ../rules/pieces
 import ../rules/score
+import ../scene
 import ../setup
 import ../stage
+import ../studying
 import ./lane { Lane }
 import ./words
 
 pub view Sheet() {
   live beats = setup.piece.beats()
-  live tosses = setup.shown.tosses
-  live targets = setup.shown.targets
+  live tosses = scene.plan.tosses
+  live targets = scene.plan.targets
 
   <div class="sheet" class.roomy={setup.piece.bars <= 5} class.editable={setup.piece == :encore}>
     <div class="ruler">
@@ -28,9 +30,11 @@ pub view Sheet() {
         </div>
       }
       for beat in @targets { <Target beat={beat} beats={@beats}/> }
-      if setup.piece == :encore and not stage.is_demonstrating { <Hooks beats={@beats}/> }
-      if stage.is_playing {
-        <div class="playhead" style.left="{percent(stage.tick, @beats)}%"></div>
+      if setup.piece == :encore and not stage.is_demonstrating and not studying.is_open {
+        <Hooks beats={@beats}/>
+      }
+      if scene.is_in_take {
+        <div class="playhead" style.left="{percent(scene.tick, @beats)}%"></div>
       }
     </div>
     <ol aria-label="Coins on the drum">
@@ -52,7 +56,9 @@ view Unfilled() {
   }
 
   <li class="unfilled">
-    <button class="plain" on.click={add_smallest()}><Icon name={icons.plus}/>"Add a coin"</button>
+    if not studying.is_open {
+      <button class="plain" on.click={add_smallest()}><Icon name={icons.plus}/>"Add a coin"</button>
+    }
   </li>
 }
 
@@ -80,13 +86,13 @@ view Hooks(beats: Int) {
 }
 
 view Target(beat: Beat, beats: Int) {
-  live ending = stage.latest?.claim_on(beat, stage.tick)
+  live ending = scene.performance?.claim_on(beat, scene.tick)
 
   <div
     class="target"
     class.claimed={@ending is not none}
     class.perfect={@ending is some(ending) and score.points_of(ending) == 100}
-    class.ringing={stage.is_playing and 0 <= stage.tick - tick_of(beat) < 60}
+    class.ringing={scene.is_in_take and 0 <= scene.tick - tick_of(beat) < 60}
     style.left="{percent(tick_of(beat), beats)}%"
     style.width="{percent(tick_of(1), beats)}%"
     role="img"

@@ -3,8 +3,8 @@
 import ../rules/coin { usual_lifetime }
 import ../rules/meter { ms_per_tick, tick_of, ticks_per_beat }
 import ../rules/toss { Toss, least_spin, most_spin, spin_step }
+import ../scene
 import ../setup
-import ../stage
 
 // `toss` is as it was when the pointer went down at tick `from`.
 data Grip { pointer: Int, from: F64, toss: Toss, is_sliding: Bool }
@@ -16,7 +16,7 @@ pub view Staff(toss: Toss, span: Int, children: view()) {
   fn tick_under(event: PointerEvent) -> F64 { event.x / event.width * F64(span) }
 
   fn press(event: PointerEvent) {
-    if event.button != 0 or stage.is_playing { return }
+    if event.button != 0 or scene.is_in_take { return }
     from = tick_under(event)
     is_sliding = setup.piece.last_cue > 0 and from < F64(toss.landing + usual_lifetime(toss) / 2)
     @grip = Grip { pointer: event.id, from, toss, is_sliding }
@@ -25,7 +25,7 @@ pub view Staff(toss: Toss, span: Int, children: view()) {
 
   fn drag(event: PointerEvent) {
     held = @grip else return
-    if held.pointer != event.id or stage.is_playing { return }
+    if held.pointer != event.id or scene.is_in_take { return }
     ticks = tick_under(event) - held.from
     setup.adjust(if held.is_sliding { slid(held.toss, ticks) } else { stretched(held.toss, ticks) })
   }

@@ -1,6 +1,5 @@
 import ../rules/events { events_of }
 import ../rules/house
-import ../rules/mint { Kind }
 import ../rules/toss { Spot, Toss }
 
 fn lines(tosses: List<Toss>) -> List<Text> {
