@@ -97,6 +97,10 @@
   .paper { padding: 0.6rem; }
 }
 
+@media (min-width: 70rem) {
+  .floor:has(.logbook) { grid-template-columns: 22rem minmax(0, 1fr) 24rem; }
+}
+
 /* A small laptop should still show the drum and the whole score together. */
 @media (min-width: 52rem) and (max-height: 47rem) {
   :root { --font-size: 13.5px; --spacing: 3.5px; font-size: 82.5%; }

@@ -8,6 +8,7 @@ import ./studying
 import ./views/coins
 import ./views/desk { Desk }
 import ./views/drum { Drum }
+import ./views/logbook { Logbook }
 import ./views/podium { Podium }
 import ./views/program { Program }
 import ./views/transport { Transport }
@@ -36,6 +37,7 @@ view Page() {
           if studying.is_open { <Transport/> }
           <Sheet/>
         </section>
+        if studying.is_open { <Logbook/> }
       </tabs.Panel>
     </main>
     <tooltips.Tooltips/>

@@ -43,3 +43,22 @@ pub fn Study.go_to(edit self, tick: Int) {
 
   @moment = tick.clamp(0, @end)
 }
+
+// The tick of the nearest event before the moment.
+pub fn Study.previous(self) -> Int? {
+  claim if result is some(tick) { tick < @moment and any event in @events { event.tick == tick } }
+  claim every event in @events { event.tick >= @moment or (result is some(tick) and event.tick <= tick) }
+
+  @events.map(event => event.tick).filter(tick => tick < @moment).max()
+}
+
+// The tick of the nearest event after the moment.
+pub fn Study.next(self) -> Int? {
+  claim if result is some(tick) { tick > @moment and any event in @events { event.tick == tick } }
+  claim every event in @events { event.tick <= @moment or (result is some(tick) and event.tick >= tick) }
+
+  @events.map(event => event.tick).filter(tick => tick > @moment).min()
+}
+
+// The place in the list of the last event that has happened by the moment.
+pub fn Study.latest_event(self) -> Size? { @events.find_last_where(event => event.tick <= @moment) }

@@ -76,7 +76,7 @@ pub view Drum() {
     if @grip?.pointer == some(event.id) { @grip = none }
   }
 
-  <div class="drum">
+  <div id="drum" class="drum">
     <Snare/>
     <svg
       class="head"

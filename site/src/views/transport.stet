@@ -1,4 +1,5 @@
 // The controls for moving about in a study.
+import icons { Icon }
 import ../rules/meter { ticks_per_beat }
 import ../studying
 import ./slider { Slider }
@@ -12,6 +13,12 @@ pub view Transport() {
   live end = studying.study?.end else 0
   live reading = "{words.duration(@moment)}, {words.beat_name(@moment / ticks_per_beat)}"
 
+  // On a phone, either of these may have been off the screen as the study opened.
+  task come_into_sight {
+    await next_draw()
+    for id in ["drum", "transport"] { Window.scroll_into_view(id) }
+  }
+
   fn nudge(event: KeyEvent) {
     direction = match event.key {
       "ArrowLeft" | "ArrowDown" => -1
@@ -23,7 +30,12 @@ pub view Transport() {
     studying.go_to(@moment + direction * ticks_per_key)
   }
 
-  <div class="transport" role="group" aria-label="Study controls">
+  <div id="transport" class="transport" role="group" aria-label="Study controls">
+    <div class="steps">
+      <Step label="Previous" icon={icons.skip_back} to={studying.study?.previous()}/>
+      <Step label="Next" icon={icons.skip_forward} to={studying.study?.next()}/>
+    </div>
+    <p class="moment">{@reading}</p>
     <div class="track" on.keydown={nudge(event)}>
       <Slider
         id="moment"
@@ -36,6 +48,25 @@ pub view Transport() {
       />
       <span class="end">{words.duration(@end)}</span>
     </div>
-    <p class="moment">{@reading}</p>
+    <p class="latest">{latest_line()}</p>
   </div>
+}
+
+// With nowhere to go it isn't quite disabled, since it would then lose the focus.
+view Step(label: Str, icon: icons.Drawing, to: Int?) {
+  <button
+    class="icon"
+    aria-label={label}
+    data-tip="{label} event"
+    aria-disabled={to is none}
+    on.click={if to is some(tick) { studying.go_to(tick) }}
+  >
+    <Icon name={icon}/>
+  </button>
+}
+
+fn latest_line() -> Text {
+  study = studying.study else return ""
+  at = study.latest_event() else return "No coin has landed yet."
+  words.event_line(study.performance.run, study.events[at])
 }
