@@ -9,6 +9,7 @@ import ../setup
 import ../stage
 import ../studying
 import ./lane { Lane }
+import ./scrubber { Scrubber }
 import ./words
 
 pub view Sheet() {
@@ -43,6 +44,7 @@ pub view Sheet() {
         <Unfilled/>
       }
     </ol>
+    if studying.is_open { <Scrubber span={tick_of(@beats)}/> }
   </div>
 }
 

@@ -1,0 +1,8 @@
+.scrubber {
+  position: absolute;
+  z-index: 2;
+  inset: 0 var(--verdicts) 0 var(--names);
+  cursor: col-resize;
+  touch-action: pan-y;
+  user-select: none;
+}
