@@ -19,6 +19,19 @@ pub fn Parts.of(performance: Performance) -> Parts {
   Parts { notes: band.notes_of(performance), wobbles }
 }
 
+// Just what sounds from the tick `from` until the tick `until`.
+pub fn Parts.between(self, from: Int, until: Int) -> Parts {
+  claim every note in result.notes { from <= note.tick < until }
+  claim identical(result.notes, @notes.filter(note => from <= note.tick < until))
+  claim result.wobbles.size == @wobbles.size
+  claim every i, wobble in result.wobbles { wobble.is_part_of(@wobbles[i], from, until) }
+
+  Parts {
+    notes: @notes.filter(note => from <= note.tick < until),
+    wobbles: @wobbles.map(wobble => wobble.between(from, until)),
+  }
+}
+
 // `now` is in ticks, and the notes before `first_tick` were over when it began. `spent` has those
 // that were struck or skipped since, and `upcoming` has the next note last. `checked_at` is what
 // `now` was when it was last compared with the picture.

@@ -278,6 +278,43 @@ test "a rattle that has been heard to end doesn't start again when a press saves
   expect heard[954] and not heard[955..].has(true)
 }
 
+test "a part of a rattle is heard just within it, however early the mixer starts" {
+  // The ducat spins from tick 100 to tick 475.
+  whole = rattles_of([light_toss(:ducat, 0, 0, landing: 100)])
+  (from, until) = (each(0, 100, 101, 300, 475, 500), each(100, 400, 475, 900))
+  var mixer = mixer_of(whole.between(from, until), rate)
+  heard = stretches(edit mixer, rate, 900)
+  if max(from, 100) >= min(until, 475) {
+    expect heard.is_empty()
+  } else {
+    // A coin that's already spinning is first heard at its next strike, within 0.1 s.
+    [(start, end)] = heard else panic("heard {heard.size} stretches")
+    expect end == min(until, 475)
+      and if from <= 100 { start == 100 } else { from <= start <= from + 20 }
+  }
+}
+
+test "a rattle that's joined partway has no thump, and strikes just when the whole one does" (
+  late: u8,
+) {
+  whole = rattles_of([light_toss(:ducat, -60, 0)])
+  from = 1 + Int(late)
+  var joined = mixer_of(whole.between(from, 999), rate, tick: from), steady = mixer_of(whole, rate)
+  thump = peaks(edit steady, from)[0]
+  for _ in 0..60 {
+    expect peaks(edit joined, 1)[0] < 0.8 * thump
+    _ = peaks(edit steady, 1)
+    expect joined.rattles[0].strikes == steady.rattles[0].strikes
+  }
+}
+
+test "a part that begins at a knock has that knock's clinks first, and no note from before" {
+  whole = Parts.of(Performance(:cutting_in, [3, 9], house.solution(:cutting_in)))
+  var mixer = mixer_of(whole.between(417, 444), rate, tick: 307)
+  expect stretches(edit mixer, rate, 300)[0].0 == 110
+  expect mixer.spent.map(note => (note.tick, note.instrument)) == [(417, :clink), (417, :clink)]
+}
+
 fn bells_on(ticks: [Int]) -> Parts {
   Parts { notes: ticks.map(tick => Note { tick, instrument: :bell, hz: 880.0, gain: 0.26 }) }
 }

@@ -64,6 +64,28 @@ pub fn Wobble.of(run: Take, coin: Int) -> Wobble {
   Wobble { kind: toss.kind, landing: toss.landing, samples }
 }
 
+// The part of it that sounds from the tick `from` until the tick `until`. If the coin is already
+// spinning by then, that part's `landing` is just where it begins.
+pub fn Wobble.between(self, from: Int, until: Int) -> Wobble {
+  claim result.is_part_of(self, from, until)
+
+  (first, last) = (max(from - @landing, 0), min(until - @landing, @samples.size - 1))
+  samples = if first < last { @samples[first..last + 1] } else { [] }
+  Wobble { kind: @kind, landing: @landing + first, samples }
+}
+
+// It's the same as `whole` in those ticks, and silent in all others.
+pub spec fn Wobble.is_part_of(self, whole: Wobble, from: Int, until: Int) -> Bool {
+  skipped = @landing - whole.landing
+  @kind == whole.kind
+    and (every tick: Int {
+      @is_sounding(tick) == (whole.is_sounding(tick) and from <= tick < until)
+    })
+    and every i, sample in @samples {
+      0 <= skipped + i < whole.samples.size and identical(sample, whole.samples[skipped + i])
+    }
+}
+
 // A coin on edge only ticks. As it leans over, more of its rim meets the head.
 fn sample_of(coin: Coin) -> Sample {
   lean = 1.0 - (F64(coin.tilt()) / F64(upright)).sqrt()
@@ -78,7 +100,7 @@ pub type Rattle {
   pub readonly wobble: Wobble,
   resonators: List<Resonator>,
   snares: Hiss,
-  pub readonly strikes: Int = -1,
+  pub readonly strikes: Int,
   pub readonly has_ended: Bool = false,
 }
 
@@ -88,7 +110,10 @@ pub fn Rattle.new(take wobble: Wobble, rate: F64) -> Rattle {
   metal = metal_partials.map(partial => Resonator(pitch_of(wobble.kind), partial, rate))
   head = head_partials.map(partial => Resonator(head_hz, partial, rate))
   snares = Hiss(0.012, rate, seed: Size(Int(wobble.kind)))
-  Rattle { wobble, resonators: metal + head, snares }
+
+  // Strike 0 is the landing. A wobble that begins later has left that one behind, with its thump.
+  next_strike = (wobble.samples.first()?.strikes else 0.0).ceil().to_int_clamped()
+  Rattle { wobble, resonators: metal + head, snares, strikes: next_strike - 1 }
 }
 
 // Goes on with another version of its wobble, without a break in the sound.
