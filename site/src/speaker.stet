@@ -1,12 +1,14 @@
-// Plays the stage's performance through Web Audio. The stage keeps the time, so the game goes on
-// just the same in a browser that has no sound.
+// Plays the stage's performance, or a study, through Web Audio. Those keep the time, so the game goes
+// on just the same in a browser that has no sound.
 import browser
 import sound
+import worker { Kept }
 import ./progress
 import ./rules/meter { ms_per_tick }
 import ./sound/drift { reading_interval }
 import ./sound/mixer { Mixer, Parts }
 import ./stage
+import ./studying
 
 // This is long enough for the last chord to fade.
 const ring_out = 4s
@@ -26,18 +28,15 @@ pub fn toggle_mute() {
   wake()
 }
 
+// A study opens in silence, so it cuts off whatever is still ringing.
 task play {
-  run while not @is_muted
+  run while not @is_muted and not studying.is_open
   restart on stage.first_beat_at
 
   context = @audio else return
   first_beat_at = stage.first_beat_at else return
   if not stage.is_playing { return }
-  await context.resume() catch _ { return }
-  rate = context.sample_rate
-  var (node, mixer) =
-    await sound.keep(context, () => Mixer(F64(rate)), Mixer.fill, channels: 2) else return
-  node.connect(context.destination)
+  var mixer = await connect_mixer(context) else return
   tick = tick_due(context, first_beat_at)
   await mixer.run((edit it) => it.seek(tick))
 
@@ -53,6 +52,41 @@ task play {
 
   await mixer.run((edit it) => it.load(Parts {}))
   await sleep(ring_out)
+}
+
+// Each Play has a mixer of its own, which falls silent when this stops.
+task play_study {
+  run while not @is_muted
+  restart on studying.playback
+
+  context = @audio else return
+  playback = studying.playback else return
+  study = studying.study else return
+  var mixer = await connect_mixer(context) else return
+  whole = Parts.of(study.performance)
+  tick = tick_due(context, playback.first_beat_at)
+
+  // If the sound was muted at first, it joins later.
+  parts = whole.between(max(playback.from, tick.ceil().to_int_clamped()), study.end)
+  await mixer.run((edit it) => {
+    it.seek(tick)
+    it.load(parts)
+  })
+
+  loop {
+    due = tick_due(context, playback.first_beat_at)
+    if due >= F64(study.end) { return }
+    await mixer.run((edit it) => it.keep_step(due))
+    await sleep(reading_interval)
+  }
+}
+
+fn connect_mixer(context: AudioContext) -> Kept<Mixer>? {
+  await context.resume() catch _ { return none }
+  rate = context.sample_rate
+  (node, mixer) = try await sound.keep(context, () => Mixer(F64(rate)), Mixer.fill, channels: 2)
+  node.connect(context.destination)
+  mixer
 }
 
 fn is_current(revision: Int) -> Bool { stage.is_playing and stage.revision == revision }

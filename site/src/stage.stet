@@ -154,7 +154,7 @@ fn advance_to(now: Int) {
   if not was_scored { record_score() }
 }
 
-fn ticks_in(ms: F64) -> Int { (ms / F64(ms_per_tick)).floor().to_int_clamped() }
+pub fn ticks_in(ms: F64) -> Int { (ms / F64(ms_per_tick)).floor().to_int_clamped() }
 
 fn last_tick() -> Int { tick_of(@latest?.final_beat() else 0) + bow_ticks }
 

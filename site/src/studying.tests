@@ -196,3 +196,96 @@ test "by hand or not, each moment of a study shows just what the take had then" 
     expect picture(tab) == seen[frame]
   }
 }
+
+test "Play goes on from the moment within 0.6 s, pauses at the end, and then starts over" {
+  set_time_limit(2m)
+  tab = study_cutting_in()
+  tab.set_frame_rate(20)
+  tab.type("Moment", "1500")
+  tab.click("Play")
+  wait(500ms)
+  expect tab.value("Moment") == "1500" and tab.is_visible("Pause")
+  wait(100ms)
+  expect tab.value("Moment") == "1510"
+  wait(1400ms)
+  expect tab.value("Moment") == "1790" and tab.is_visible("Pause")
+  wait(1s)
+  expect moment_of(tab) == "9.00 s, bar 5, beat 1"
+  tab.click("Play")
+  wait(1550ms)
+  expect moment_of(tab) == "1.00 s, bar 1, beat 2"
+}
+
+test "Pause, Space, or choosing another moment pauses a study" {
+  set_time_limit(2m)
+  tab = study_cutting_in()
+  tab.press_in("Moment", "space")
+  wait(1s)
+  match each(0..5) {
+    0 => tab.click("Pause")
+    1 => tab.press("space")
+    2 => tab.press("left")
+    3 => tab.click("Next")
+    else => tab.click(css(".scrubber"))
+  }
+
+  paused_at = moment_of(tab)
+  wait(1s)
+  expect tab.is_visible("Play") and moment_of(tab) == paused_at and tab.value("Moment") != "0"
+}
+
+test "playing a stopped take pauses at its stop, and earns no total and no best" {
+  set_time_limit(2m)
+  tab = study_stopped_partners()
+  tab.set_frame_rate(4)
+  before = saved_text(tab)
+  tab.click("Play")
+  expect moment_of(tab) == "0.00 s, bar 1, beat 1"
+  wait(12s)
+  expect moment_of(tab) == "4.50 s, bar 3, beat 1" and tab.is_visible("Play")
+  expect tab.count(css(".notice strong, .record")) == 0 and saved_text(tab) == before
+}
+
+test "playing the house's take to its end earns no stars" {
+  set_time_limit(2m)
+  tab = open_with("cutting_in", [cutting_florin])
+  play_through(tab)
+  before = saved_text(tab)
+  tab.click("Show me")
+  wait(2s)
+  tab.click("Study")
+  tab.click("Play")
+  wait(10s)
+  expect moment_of(tab) == "9.00 s, bar 5, beat 1" and tab.count(css(".notice strong")) == 0
+  tab.press("escape")
+  expect tab.texts(css(".notice strong, .miss-by")) == ["0 points", "0.94 s late"]
+  expect tab.count(css(".earned")) == 0 and saved_text(tab) == before
+}
+
+test "Space plays a take by hand with no count-in, and then pauses it and lets no coin go" {
+  set_time_limit(2m)
+  tab = open_with("first_spin", [middle_ducat])
+  tab.set_frame_rate(20)
+  tab.click("By hand")
+  wait(3150ms)
+  tab.press("space")
+  wait(8s)
+  tab.press("s")
+  tab.press("space")
+  wait(750ms)
+  tab.press("space")
+  wait(1s)
+  expect moment_of(tab) == "0.20 s, bar 1, beat 1"
+  expect tab.count(css(".coin.held")) == 1 and tab.count(css(".count")) == 0
+}
+
+test "a study that's ended while it plays opens again paused at its first beat" {
+  set_time_limit(2m)
+  tab = study_cutting_in()
+  tab.click("Play")
+  wait(2s)
+  tab.press("escape")
+  tab.press("s")
+  wait(1s)
+  expect moment_of(tab) == "0.00 s, bar 1, beat 1" and tab.is_visible("Play")
+}

@@ -112,7 +112,11 @@ function installStudio({ rate, latencies, changes, seconds, saved }) {
     for (const [id, { run, due }] of [...timers]) if (due <= now && timers.delete(id)) run()
     for (const [id, run] of [...frameRequests]) if (frameRequests.delete(id)) run(now)
     await settle()
-    frames.push({ time: now, isSpinning: document.querySelector(".ripples") !== null })
+    frames.push({
+      time: now,
+      isSpinning: document.querySelector(".ripples") !== null,
+      studyTick: document.querySelector("#moment")?.valueAsNumber,
+    })
   }
 
   window.studio = {

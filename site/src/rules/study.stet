@@ -44,6 +44,9 @@ pub fn Study.go_to(edit self, tick: Int) {
   @moment = tick.clamp(0, @end)
 }
 
+// From its end, a study plays from the top.
+pub fn Study.start_of_play(self) -> Int { if @moment == @end { 0 } else { @moment } }
+
 // The tick of the nearest event before the moment.
 pub fn Study.previous(self) -> Int? {
   claim if result is some(tick) { tick < @moment and any event in @events { event.tick == tick } }

@@ -148,3 +148,29 @@ test "a finger still sets a slider, by a tap or a slide, and a scroll from one s
   tab.finger_up()
   expect tab.value("Spin") == "1000" and tab.is_visible("Stop")
 }
+
+test "a swipe from a study's slider leaves it playing, and a tap or a slide chooses a moment" {
+  set_time_limit(2m)
+  tab = open_on_phone()
+  tab.set_frame_rate(4)
+  tab.click("Show me")
+  wait(1s)
+  tab.tap("Study")
+  tab.tap("Play")
+  slider = css("#moment")
+  box = tab.bounding_box(slider)
+  y = box.height / 2.0
+  tab.finger_down(slider, box.width - 2.0, y)
+  tab.finger_move(slider, box.width - 2.0, y - 80.0)
+  tab.finger_up()
+  wait(2s)
+  expect tab.is_visible("Pause") and 300 < (tab.value("Moment").to_int() else 0) < 800
+
+  tab.finger_down(slider, 2.0, y)
+  if each(false, true) { tab.finger_move(slider, -20.0, y) }
+  tab.finger_up()
+  expect tab.value("Moment") == "0"
+  tab.tap("Play")
+  wait(2s)
+  expect tab.value("Moment") != "0"
+}

@@ -6,13 +6,14 @@
   scroll-margin-bottom: 0.5rem;
   font-variant-numeric: tabular-nums;
 }
-.track { display: flex; flex: 1 1 8rem; align-items: center; gap: 0.5rem; }
+.track { display: flex; flex: 1 1 7rem; align-items: center; gap: 0.5rem; }
 .track :global(input) { flex: 1; width: 0; min-width: 0; }
 .end { margin: 0; color: #76634a; font-size: 0.85rem; }
 .moment { width: 11em; margin: 0; font-weight: 600; white-space: nowrap; }
 .latest { width: 23em; margin: 0; color: #5c4a33; }
 .steps { display: flex; gap: 0.25rem; }
 .steps :global(button) { background: #2a1d1214; touch-action: manipulation; }
+.steps .play { width: 4.25rem; padding-inline: 0; background: #2a1d12; color: #fff6e6; }
 .steps :global([aria-disabled="true"]) { opacity: 0.4; }
 
 /* On a wide screen the score is held to the bottom, so this goes on top, and moves no button. */

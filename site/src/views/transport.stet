@@ -33,6 +33,9 @@ pub view Transport() {
   <div id="transport" class="transport" role="group" aria-label="Study controls">
     <div class="steps">
       <Step label="Previous" icon={icons.skip_back} to={studying.study?.previous()}/>
+      <button class="play" on.click={studying.play_or_pause()}>
+        if studying.is_playing { "Pause" } else { "Play" }
+      </button>
       <Step label="Next" icon={icons.skip_forward} to={studying.study?.next()}/>
     </div>
     <p class="moment">{@reading}</p>
