@@ -289,3 +289,11 @@ test "a study that's ended while it plays opens again paused at its first beat" 
   wait(1s)
   expect moment_of(tab) == "0.00 s, bar 1, beat 1" and tab.is_visible("Play")
 }
+
+test "the help explains studying, and closing it with Escape leaves the study open" {
+  tab = study_cutting_in()
+  tab.click("How to play")
+  expect tab.is_visible("Studying a take") and tab.is_visible("Study the latest take")
+  tab.press("escape")
+  expect not tab.is_visible("Studying a take") and is_studying(tab)
+}
