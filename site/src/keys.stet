@@ -8,7 +8,11 @@ import ./studying
 pub type Action = release | play_by_hand | study | stop | mute
 
 pub const commands = [
-  Command { id: Action.release, label: "Release the coins, let the next one go, or play or pause a study", keys: "space" },
+  Command {
+    id: Action.release,
+    label: "Release the coins, let the next one go, or play or pause a study",
+    keys: "space",
+  },
   Command { id: Action.play_by_hand, label: "Play by hand", keys: "h" },
   Command { id: Action.study, label: "Study the latest take", keys: "s" },
   Command { id: Action.stop, label: "Stop, or end the study", keys: "escape" },

@@ -1,5 +1,5 @@
-// Plays the stage's performance, or a study, through Web Audio. Those keep the time, so the game goes
-// on just the same in a browser that has no sound.
+// Plays the stage's performance, or a study, through Web Audio. Those keep the time, so the game
+// goes on just the same in a browser that has no sound.
 import browser
 import sound
 import worker { Kept }

@@ -25,6 +25,23 @@ pub fn events_of(run: Take, until: Int) -> List<Event> {
   claim every i in 1..result.size { result[i - 1].tick <= result[i].tick }
   claim is_permutation(result, all_events(run).filter(event => event.tick <= until))
 
+  // None is left out.
+  claim every coin, toss in run.tosses {
+    toss.landing > until or result.has(Event { tick: toss.landing, incident: :landing(coin) })
+  }
+
+  claim every timed in run.knocks {
+    timed.tick > until or result.has(Event {
+      tick: timed.tick,
+      incident: :knock(timed.knock.first, timed.knock.second),
+    })
+  }
+
+  claim every coin, tick in run.endings {
+    tick > until
+      or result.has(Event { tick, incident: :ending(coin, Take([run.tosses[coin]]).endings[0]) })
+  }
+
   all_events(run).filter(event => event.tick <= until).sorted_by(place_in_list)
 }
 

@@ -45,20 +45,32 @@ pub fn Study.go_to(edit self, tick: Int) {
 }
 
 // From its end, a study plays from the top.
-pub fn Study.start_of_play(self) -> Int { if @moment == @end { 0 } else { @moment } }
+pub fn Study.start_of_play(self) -> Int {
+  if @moment == @end { 0 } else { @moment }
+}
 
 // The tick of the nearest event before the moment.
 pub fn Study.previous(self) -> Int? {
-  claim if result is some(tick) { tick < @moment and any event in @events { event.tick == tick } }
-  claim every event in @events { event.tick >= @moment or (result is some(tick) and event.tick <= tick) }
+  claim if result is some(tick) {
+    tick < @moment and any event in @events { event.tick == tick }
+  }
+
+  claim every event in @events {
+    event.tick >= @moment or (result is some(tick) and event.tick <= tick)
+  }
 
   @events.map(event => event.tick).filter(tick => tick < @moment).max()
 }
 
 // The tick of the nearest event after the moment.
 pub fn Study.next(self) -> Int? {
-  claim if result is some(tick) { tick > @moment and any event in @events { event.tick == tick } }
-  claim every event in @events { event.tick <= @moment or (result is some(tick) and event.tick >= tick) }
+  claim if result is some(tick) {
+    tick > @moment and any event in @events { event.tick == tick }
+  }
+
+  claim every event in @events {
+    event.tick <= @moment or (result is some(tick) and event.tick >= tick)
+  }
 
   @events.map(event => event.tick).filter(tick => tick > @moment).min()
 }

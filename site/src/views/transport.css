@@ -3,7 +3,7 @@
   flex-wrap: wrap;
   align-items: center;
   gap: 0 0.75rem;
-  scroll-margin-bottom: 0.5rem;
+  scroll-margin-bottom: 0.25rem;
   font-variant-numeric: tabular-nums;
 }
 .track { display: flex; flex: 1 1 7rem; align-items: center; gap: 0.5rem; }
@@ -22,5 +22,6 @@
 }
 
 @media (max-width: 52rem) {
-  .moment, .latest { order: 1; width: 100%; font-size: 0.9rem; line-height: 1.3; }
+  .track { flex-basis: calc(100% - 11.5rem); }
+  .moment, .latest { order: 1; max-width: 100%; font-size: 0.9rem; line-height: 1.3; }
 }
