@@ -297,3 +297,14 @@ test "the help explains studying, and closing it with Escape leaves the study op
   tab.press("escape")
   expect not tab.is_visible("Studying a take") and is_studying(tab)
 }
+
+test "one Escape ends a study, whichever of its controls has the pointer and the focus" {
+  set_time_limit(2m)
+  tab = study_cutting_in()
+  control = each("Next", "Play", "Moment")
+  tab.hover(control)
+  tab.focus(control)
+  wait(2s)
+  tab.press("escape")
+  expect not is_studying(tab)
+}

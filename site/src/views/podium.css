@@ -39,12 +39,17 @@
   }
   .notice strong, .notice :global(.stars) { font-size: 1.25rem; }
   .next { order: 3; }
+}
+
+/* This leaves room for the longest result, on the buttons' line. */
+@media (max-width: 72rem) {
   .next span { position: absolute; clip-path: inset(50%); }
+  .ghost :global(svg) { display: none; }
 }
 
 /* Four buttons share a phone's row only without their icons. */
 @media (max-width: 30rem) {
   .podium { column-gap: 0.25rem; }
-  .podium > button:not(.next) { padding-inline: 0.5rem; }
+  .podium > button:not(.next) { padding-inline: 0.5rem; font-size: min(1rem, 4.2vw); }
   .podium > button:not(.next) :global(svg) { display: none; }
 }

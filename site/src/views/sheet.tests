@@ -194,3 +194,12 @@ test "a rattle that ends within the score isn't marked, though another runs on" 
   play_through(tab)
   expect tab.count(css(".running-on")) == 1 and tab.count(css(".florin .running-on")) == 1
 }
+
+test "a result and its buttons take no more room than the advice did, at any width" {
+  set_time_limit(2m)
+  tab = open_with("first_spin", [`{"kind":"ducat","spin":720,"spot":{"x":0,"y":0}}`])
+  tab.resize(each(390, 1000, 1160), 800)
+  before = tab.bounding_box(css(".podium")).height
+  play_through(tab)
+  expect tab.is_visible("Next piece") and tab.bounding_box(css(".podium")).height == before
+}

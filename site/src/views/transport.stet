@@ -49,8 +49,8 @@ pub view Transport() {
         setting={@moment}
         on.slide={studying.go_to(value)}
       />
-      <span class="end">{words.duration(@end)}</span>
     </div>
+    <span class="end">{words.duration(@end)}</span>
     <p class="latest">{latest_line()}</p>
   </div>
 }
@@ -58,13 +58,12 @@ pub view Transport() {
 // With nowhere to go it isn't quite disabled, since it would then lose the focus.
 view Step(label: Str, icon: icons.Drawing, to: Int?) {
   <button
-    class="icon"
     aria-label={label}
-    data-tip="{label} event"
     aria-disabled={to is none}
     on.click={if to is some(tick) { studying.go_to(tick) }}
   >
     <Icon name={icon}/>
+    <span class="word">{label}</span>
   </button>
 }
 
