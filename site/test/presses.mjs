@@ -104,13 +104,17 @@ test("in a study, only the main button or a true tap chooses a moment", async ()
   await tab.press(" ")
   await tab.evaluate("studio.wait(2000)")
   await tab.press("s")
-  const moment = () => tab.evaluate(`studio.wait(1).then(() => document.querySelector(".moment").textContent)`)
+  const moment = () =>
+    tab.evaluate(`studio.wait(1).then(() => document.querySelector(".moment").textContent)`)
   const before = await moment()
   await click(tab, ".logbook button", 0, "left")
   const start = await moment()
   assert.notEqual(start, before)
   for (const button of ["right", "middle"]) await click(tab, ".scrubber", 0, button)
-  for (const selector of [".scrubber", "#moment"]) await tab.evaluate(`(${stopCoasting})("${selector}")`)
+  for (const selector of [".scrubber", "#moment"]) {
+    await tab.evaluate(`(${stopCoasting})("${selector}")`)
+  }
+
   assert.equal(await moment(), start)
   await click(tab, ".scrubber", 0, "left")
   assert.equal(await moment(), before)

@@ -30,6 +30,11 @@
 
 /* With room to spare, the list stands beside the drum, and scrolls so that it's no taller. */
 @media (min-width: 70rem) {
-  .logbook { grid-area: 1 / 1; order: 0; contain: size; padding-top: clamp(0rem, 25dvh - 10.5rem, 9rem); }
+  .logbook {
+    contain: size;
+    grid-area: 1 / 1;
+    order: 0;
+    padding-top: clamp(0rem, 25dvh - 10.5rem, 9rem);
+  }
   .logbook ol { overflow-y: auto; }
 }
