@@ -197,3 +197,8 @@ pub fn Take.knocks_on(self, coin: Int, now: Int) -> List<Int> {
     .filter(timed => timed.tick <= until and timed.knock.involves(coin))
     .map(timed => timed.tick)
 }
+
+// By `now`, a coin has been seen to outlast a score that's `span` ticks long.
+pub fn Take.runs_on(self, coin: Int, span: Int, now: Int) -> Bool {
+  now >= span and @endings[coin] > span
+}
