@@ -40,6 +40,9 @@ pub fn open_whole_purse() -> BrowserTab {
 pub const cutting_florin = `{"kind":"florin","spin":320,"spot":{"x":-58,"y":0},"turning":"counter"}`
 pub const cutting_thaler = `{"kind":"thaler","spin":755,"spot":{"x":23,"y":47}}`
 
+// It falls 2.50 s after it lands.
+pub const middle_ducat = `{"kind":"ducat","spin":400,"spot":{"x":0,"y":0}}`
+
 // It falls at 10.32 s on First Spin, whose score ends at 9.00 s.
 pub const lasting_florin = `{"kind":"florin","spin":1000,"spot":{"x":105,"y":0}}`
 

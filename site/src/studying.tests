@@ -1,12 +1,10 @@
 import test_tabs { BrowserTab, css, open_tab, wait }
 import ./helpers {
-  cutting_florin, cutting_thaler, drumhead, moment_of, open_piece, open_with, play_through,
-  saved_text, study_cutting_in, study_stopped_partners,
+  cutting_florin, cutting_thaler, drumhead, middle_ducat, moment_of, open_piece, open_with,
+  play_through, saved_text, study_cutting_in, study_stopped_partners,
 }
 
 with test_tabs
-
-const middle_ducat = `{"kind":"ducat","spin":400,"spot":{"x":0,"y":0}}`
 
 fn is_studying(tab: BrowserTab) -> Bool { tab.is_visible("Moment") }
 

@@ -22,7 +22,7 @@
 
 .name:disabled { opacity: 1; }
 
-path { fill: none; vector-effect: non-scaling-stroke; }
+path, .pencil-rattle { fill: none; vector-effect: non-scaling-stroke; }
 .handles { stroke: var(--tarnish); stroke-width: 5; stroke-linecap: round; }
 .leeway { fill: color-mix(in srgb, var(--metal) 70%, var(--tarnish)); opacity: 0.25; }
 .hairpin { stroke: var(--tarnish); stroke-width: 1.25; }
@@ -32,7 +32,15 @@ path { fill: none; vector-effect: non-scaling-stroke; }
 .miss { stroke: #2a1d12; stroke-width: 2; stroke-dasharray: 2 3; }
 .ending { stroke: var(--tarnish); stroke-width: 3; }
 
-.running-on {
+.pencil { --lead: #5f5b57; }
+.pencil-rattle { stroke: var(--lead); stroke-width: 0.75; opacity: 0.6; }
+.hatching { stroke: var(--lead); stroke-width: 100; stroke-dasharray: 1 2; opacity: 0.45; }
+.pencil-knock { stroke: #c2261b; stroke-width: 8; stroke-linecap: round; }
+.hollow { stroke: #fff6e6; stroke-width: 5; stroke-linecap: round; }
+.pencil-miss { stroke: var(--lead); stroke-width: 2; stroke-dasharray: 2 3; opacity: 0.55; }
+.pencil-ending { stroke: var(--lead); stroke-width: 3; opacity: 0.55; }
+
+.running-on, .pencil-running-on {
   position: absolute;
   top: 50%;
   right: calc(var(--verdicts) + 0.3rem);
@@ -47,7 +55,7 @@ path { fill: none; vector-effect: non-scaling-stroke; }
   pointer-events: none;
 }
 
-.verdict {
+.verdict, .pencil-verdict {
   display: flex;
   align-items: baseline;
   gap: 0.5rem;
@@ -59,11 +67,15 @@ path { fill: none; vector-effect: non-scaling-stroke; }
 .verdict small { color: #a3231a; }
 .verdict b { margin-left: auto; }
 .verdict.perfect { color: #1f6350; font-weight: 600; }
+.pencil-running-on, .pencil-verdict { color: var(--lead); font-style: italic; font-weight: 400; }
+.pencil-running-on { outline: 1px dashed var(--lead); outline-offset: -1px; }
 
 @media (max-width: 52rem) {
   .name { padding: 0 0.2rem; }
   .name span { display: none; }
-  .verdict { flex-wrap: wrap; gap: 0; padding: 0 0 0 0.3rem; font-size: 0.75rem; line-height: 1.2; }
+  .verdict, .pencil-verdict { padding: 0 0 0 0.3rem; font-size: 0.75rem; line-height: 1.2; }
+  .verdict { flex-wrap: wrap; gap: 0; }
+  .pencil-verdict { white-space: normal; }
   .miss-by { width: 100%; }
   .verdict small { font-size: 0.7rem; }
 }

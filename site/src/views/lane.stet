@@ -1,10 +1,11 @@
 // One coin's line of the score. Its plan is a crescendo's hairpin, and the rattle that was really
-// heard is inked in over that.
+// heard is inked in over that. In a study, what's still to come is in pencil.
 import ../rules/coin { lifetime_alone, upright, usual_lifetime }
 import ../rules/matching { Ending }
 import ../rules/meter { tick_of }
 import ../rules/performance { Performance }
 import ../rules/score
+import ../rules/study { Pencil }
 import ../rules/take { Take }
 import ../rules/toss { Toss }
 import ../scene
@@ -19,6 +20,7 @@ const ticks_per_stroke = 10
 // The lane is `span` ticks long.
 pub view Lane(toss: Toss, span: Int) {
   live place = scene.performance?.place_of(toss.kind)
+  live pencil = if @place is some(coin) { studying.study?.pencil(coin, span) } else { none }
 
   // A study can show a coin that has since been put back, and picking that would bring it out.
   fn select() {
@@ -39,19 +41,24 @@ pub view Lane(toss: Toss, span: Int) {
     <Staff toss={toss} span={span}>
       <Hairpin toss={toss}/>
       if scene.performance is some(performance) and @place is some(coin) {
-        <Heard performance={performance} coin={coin}/>
+        <Heard performance={performance} coin={coin} pencil={@pencil}/>
       }
     </Staff>
     if scene.performance is some(performance)
         and @place is some(coin)
-        and scene.tick >= span
-        and performance.run.endings[coin] > span {
+        and performance.run.runs_on(coin, span, scene.tick) {
       <span class="running-on">"runs on →"</span>
+    }
+    if @pencil is some(pencil) and pencil.runs_on {
+      <span class="pencil pencil-running-on">"runs on →"</span>
     }
     if scene.performance is some(performance)
         and @place is some(coin)
         and performance.ending_by(coin, scene.tick) is some(ending) {
       <Verdict ending={ending} knocks={performance.run.knocks_on(coin, scene.tick).size}/>
+    }
+    if @pencil?.ending is some(ending) {
+      <p class="pencil pencil-verdict">"({words.verdict(ending)})"</p>
     }
   </li>
 }
@@ -66,25 +73,62 @@ view Hairpin(toss: Toss) {
   <path class="handles" d="M {toss.landing} 0 h 0 M {@end} -7 h 0 m 0 14 h 0"/>
 }
 
-view Heard(performance: Frozen<Performance>, coin: Int) {
-  <polygon class="rattle" points={outline(performance.run, coin, scene.tick)}/>
+// Pencil marks lie over the inked rattle, as they will in ink, but under the marks that are inked.
+view Heard(performance: Frozen<Performance>, coin: Int, pencil: Pencil?) {
+  live landing = performance.run.tosses[coin].landing
+  live heard_until = min(scene.tick, performance.run.endings[coin])
+
+  <polygon class="rattle" points={outline(performance.run, coin, @landing, @heard_until)}/>
+  if pencil is some(coming) {
+    <Coming performance={performance} coin={coin} pencil={coming}/>
+  }
   for i, tick in performance.run.knocks_on(coin, scene.tick) key i {
-    <path class="knock-halo" d="M {tick} 0 h 0"/>
-    <path class="knock" d="M {tick} 0 h 0"/>
+    <path class="knock-halo" d={dot(tick)}/>
+    <path class="knock" d={dot(tick)}/>
   }
   if performance.ending_by(coin, scene.tick) is some(ending) {
-    if ending.beat is some(beat) { <path class="miss" d="M {ending.tick} 0 H {tick_of(beat)}"/> }
-    <path class="ending" d="M {ending.tick} -9 v 18"/>
+    if ending.beat is some(beat) { <path class="miss" d={line_to_bell(ending.tick, beat)}/> }
+    <path class="ending" d={upright_mark(ending.tick)}/>
   }
 }
 
-// A rattle's shape so far, which swells as the coin leans over.
-fn outline(run: Take, coin: Int, now: Int) -> Text {
-  (first, last) = (run.tosses[coin].landing, min(now, run.endings[coin]))
+view Coming(performance: Frozen<Performance>, coin: Int, pencil: Pencil) {
+  <g class="pencil">
+    if pencil.rattle is some((first, last)) {
+      points = outline(performance.run, coin, first, last)
+
+      // The hatching is one thick dashed line, since a pattern would be stretched with the lane.
+      <clipPath id="to-come-{coin}"><polygon points={points}/></clipPath>
+      <path class="hatching" clip-path="url(#to-come-{coin})" d="M 0 0 H {last}"/>
+      <polygon class="pencil-rattle" points={points}/>
+    }
+    for i, tick in pencil.knocks key i {
+      <path class="pencil-knock" d={dot(tick)}/>
+      <path class="hollow" d={dot(tick)}/>
+    }
+    if pencil.ending is some(ending) {
+      if ending.beat is some(beat) {
+        <path class="pencil-miss" d={line_to_bell(ending.tick, beat)}/>
+      }
+      <path class="pencil-ending" d={upright_mark(ending.tick)}/>
+    }
+  </g>
+}
+
+fn dot(tick: Int) -> Text { "M {tick} 0 h 0" }
+
+fn line_to_bell(tick: Int, beat: Int) -> Text { "M {tick} 0 H {tick_of(beat)}" }
+
+fn upright_mark(tick: Int) -> Text { "M {tick} -9 v 18" }
+
+// The shape of a stretch of a rattle, which swells as the coin leans over. Its strokes are counted
+// from the landing, so that the pencil's are the ink's.
+fn outline(run: Take, coin: Int, first: Int, last: Int) -> Text {
   if last < first { return "" }
+  start = first - (first - run.tosses[coin].landing) % ticks_per_stroke
   ticks = List.filled_by(
-    (last - first).ceil_div(ticks_per_stroke) + 1,
-    i => min(first + i * ticks_per_stroke, last),
+    (last - start).ceil_div(ticks_per_stroke) + 1,
+    i => (start + i * ticks_per_stroke).clamp(first, last),
   )
   above = ticks.map(tick => "{tick},{(-swell(run, coin, tick)).to_fixed(1)}")
   below = ticks.reversed().map(tick => "{tick},{swell(run, coin, tick).to_fixed(1)}")
