@@ -101,7 +101,8 @@
   .floor:has(.logbook) { grid-template-columns: 22rem minmax(0, 1fr) 24rem; }
 }
 
-/* A small laptop should still show the drum and the whole score together. */
-@media (min-width: 52rem) and (max-height: 47rem) {
+/* A small laptop should still show the drum and the whole score together, with a study's controls.
+   It's the same out of a study, or the desk would jump under the press that ends one. */
+@media (min-width: 52rem) and (max-height: 49.5rem) {
   :root { --font-size: 13.5px; --spacing: 3.5px; font-size: 82.5%; }
 }
