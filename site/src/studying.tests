@@ -21,6 +21,14 @@ test "Study is off until a take has reached its first beat" {
   expect is_studying(tab) and not tab.is_visible("Stop")
 }
 
+test "starting a take replaces the last one, even if it's stopped before its first beat" {
+  tab = study_cutting_in()
+  tab.click("Release")
+  wait(300ms)
+  tab.click("Stop")
+  expect tab.is_disabled("Study") and tab.count(css(".verdict")) == 0
+}
+
 test "a study opens at the first beat, runs to the last chord, and keeps the total on show" {
   tab = study_cutting_in()
   expect moment_of(tab) == "0.00 s, bar 1, beat 1" and tab.texts(css(".end")) == ["9.00 s"]
@@ -292,6 +300,7 @@ test "the help explains studying, and closing it with Escape leaves the study op
   tab = study_cutting_in()
   tab.click("How to play")
   expect tab.is_visible("Studying a take") and tab.is_visible("Study the latest take")
+  expect tab.has_text(css(".help"), "What's still to come is in pencil")
   tab.press("escape")
   expect not tab.is_visible("Studying a take") and is_studying(tab)
 }

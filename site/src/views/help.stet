@@ -37,6 +37,11 @@ pub view Help(on.close) {
       "Choose a moment on the score or with the slider, and Play to listen on from it."
     </p>
     <p>
+      "What's still to come is in pencil: a faint rattle and ending, a hollow dot for each knock, and the verdict in brackets. "
+      "Each is inked in as the moment reaches it. "
+      "If you stopped the take before its last coin fell, the pencil stops there too."
+    </p>
+    <p>
       "The list says who knocked whom, and how much sooner or later each coin fell than it would have alone. "
       "Press a line to go there, or step through them with Previous and Next. "
       "Studying changes no coin or score, and Study again ends it."
