@@ -5,6 +5,7 @@ import { mkdtemp, readFile, rm } from "node:fs/promises"
 import { createServer } from "node:http"
 import { tmpdir } from "node:os"
 import { extname, join } from "node:path"
+import { setTimeout as sleep } from "node:timers/promises"
 
 const types = { ".html": "text/html", ".js": "text/javascript", ".svg": "image/svg+xml" }
 const names = ["chromium", "chromium-browser", "google-chrome"]
@@ -62,21 +63,33 @@ export async function openBrowser(folder) {
   const send = connect(child)
   const server = await serve(folder)
 
-  // The tab runs `prelude` before any of the page's own code.
-  async function openTab(prelude) {
+  // The tab runs `prelude` before any of the page's own code. `device` has the commands that set
+  // the tab up, each with its parameters.
+  async function openTab(prelude, { device = {} } = {}) {
     const { targetId } = await send("Target.createTarget", { url: "about:blank" })
     const { sessionId } = await send("Target.attachToTarget", { targetId, flatten: true })
     const command = (method, params) => send(method, params, sessionId)
     await command("Page.enable")
+    for (const [method, params] of Object.entries(device)) await command(method, params)
     await command("Page.addScriptToEvaluateOnNewDocument", { source: prelude })
     await command("Page.navigate", { url: `http://127.0.0.1:${server.address().port}/` })
 
+    async function evaluate(expression) {
+      const { result, exceptionDetails } =
+        await command("Runtime.evaluate", { expression, awaitPromise: true, returnByValue: true })
+      if (exceptionDetails) throw new Error(exceptionDetails.exception.description)
+      return result.value
+    }
+
     return {
-      async evaluate(expression) {
-        const { result, exceptionDetails } =
-          await command("Runtime.evaluate", { expression, awaitPromise: true, returnByValue: true })
-        if (exceptionDetails) throw new Error(exceptionDetails.exception.description)
-        return result.value
+      command,
+      evaluate,
+      async waitFor(expression) {
+        const deadline = Date.now() + 30_000
+        while (!await evaluate(`Boolean(${expression})`)) {
+          if (Date.now() > deadline) throw new Error(`${expression} never became true`)
+          await sleep(20)
+        }
       },
       async press(key) {
         for (const type of ["keyDown", "keyUp"]) {
