@@ -73,6 +73,7 @@ async function stopCoasting(selector) {
     bubbles: true,
     pointerType: "touch",
     pointerId: 1,
+    isPrimary: true,
     clientX: x + width / 2,
     clientY: y + height / 2 + downPx,
   }))

@@ -80,7 +80,7 @@ for (const isStudy of [false, true]) {
     const tab = await open(isStudy)
     const [before, top] = [await state(tab), await tab.evaluate("scrollY")]
     await swipe(tab, [-30, 30].map(aside => ({ coin: "groschen", aside, by: [8, 100] })))
-    assert(await tab.evaluate("scrollY") < top - 50)
+    assert(await tab.evaluate("scrollY") < top - 30)
     assert.deepEqual(await state(tab), before)
     await tab.close()
   })

@@ -10,10 +10,12 @@ import ../studying
 import ./camera { Point, ring_mm }
 import ./coins
 import ./dance { Dance, Trails }
+import ./fingers
 import ./snare { Snare }
 
-// A coin that's being dragged. `offset` leads from the pointer to its spot.
-data Grip { pointer: Int, kind: Kind, offset: Point }
+// A coin that's being dragged away from the spot `home`. `offset` leads from the pointer to its
+// spot.
+data Grip { pointer: Int, kind: Kind, home: Spot, offset: Point }
 
 pub view Drum() {
   var grip: Grip? = none
@@ -26,19 +28,27 @@ pub view Drum() {
     @touched = none
     if event.button != 0 or studying.is_open { return }
     if stage.is_playing { return stage.let_go(event.time_stamp) }
+    if fingers.are_several { return }
     point = point_under(event)
     if camera.toss_under(point, setup.plan.tosses) is some(toss) {
       setup.pick(toss.kind)
       @grip = Grip {
         pointer: event.id,
         kind: toss.kind,
+        home: toss.spot,
         offset: camera.point_of_spot(toss.spot) - point,
       }
     } else if camera.is_on_head(point) and setup.selected is some(toss) {
       if event.touch or event.pen {
         @touched = camera.spot_at(point)
       } else {
-        @grip = Grip { pointer: event.id, kind: toss.kind, offset: Point { x: 0.0, y: 0.0 } }
+        @grip = Grip {
+          pointer: event.id,
+          kind: toss.kind,
+          home: toss.spot,
+          offset: Point { x: 0.0, y: 0.0 },
+        }
+
         drag(event)
       }
     }
@@ -74,6 +84,15 @@ pub view Drum() {
 
   fn let_go(event: PointerEvent) {
     if @grip?.pointer == some(event.id) { @grip = none }
+  }
+
+  task undo_for_second_finger {
+    run while fingers.are_several
+
+    @touched = none
+    held = @grip.take() else return
+    toss = setup.plan.toss_of(held.kind) else return
+    setup.adjust(Toss { ..toss, spot: held.home })
   }
 
   <div id="drum" class="drum">

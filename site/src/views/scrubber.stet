@@ -1,12 +1,15 @@
 // Lies over the score during a study, and chooses the moment that's pressed or dragged to.
 import browser
+import ../scene
 import ../studying
+import ./fingers
 
 // A finger has to go this many pixels sideways before it counts as dragging.
 const least_drag = 10.0
 
-// A finger that isn't dragging yet may be tapping, or about to scroll the page.
-data Grip { pointer: Int, from_x: F64, from_y: F64, is_dragging: Bool }
+// A finger that isn't dragging yet may be tapping, or about to scroll the page. The study was at
+// `moment` as it landed.
+data Grip { pointer: Int, from_x: F64, from_y: F64, moment: Int, is_dragging: Bool }
 
 // The score is `span` ticks wide. A drag past its end goes on, for a study that's longer.
 pub view Scrubber(span: Int) {
@@ -19,12 +22,13 @@ pub view Scrubber(span: Int) {
 
   fn press(event: PointerEvent) {
     @touched = none
-    if event.button != 0 { return }
+    if event.button != 0 or fingers.are_several { return }
     is_finger = event.touch or event.pen
     @grip = Grip {
       pointer: event.id,
       from_x: event.client_x,
       from_y: event.client_y,
+      moment: scene.tick,
       is_dragging: not is_finger,
     }
 
@@ -48,6 +52,13 @@ pub view Scrubber(span: Int) {
   // A finger clicks only if it wasn't scrolling.
   fn tap() {
     if @touched.take() is some(tick) { studying.go_to(tick) }
+  }
+
+  task undo_for_second_finger {
+    run while fingers.are_several
+
+    @touched = none
+    if @grip.take() is some(held) and held.is_dragging { studying.go_to(held.moment) }
   }
 
   <div

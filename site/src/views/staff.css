@@ -1,7 +1,7 @@
 .staff {
   height: calc(var(--lane) - 1px);
   cursor: ew-resize;
-  touch-action: pan-y;
+  touch-action: pan-y pinch-zoom;
   user-select: none;
 }
 

@@ -5,6 +5,7 @@ import ../rules/meter { ms_per_tick, tick_of, ticks_per_beat }
 import ../rules/toss { Toss, least_spin, most_spin, spin_step }
 import ../scene
 import ../setup
+import ./fingers
 
 // `toss` is as it was when the pointer went down at tick `from`.
 data Grip { pointer: Int, from: F64, toss: Toss, is_sliding: Bool }
@@ -16,7 +17,7 @@ pub view Staff(toss: Toss, span: Int, children: view()) {
   fn tick_under(event: PointerEvent) -> F64 { event.x / event.width * F64(span) }
 
   fn press(event: PointerEvent) {
-    if event.button != 0 or scene.is_in_take { return }
+    if event.button != 0 or scene.is_in_take or fingers.are_several { return }
     from = tick_under(event)
     is_sliding = setup.piece.last_cue > 0 and from < F64(toss.landing + usual_lifetime(toss) / 2)
     @grip = Grip { pointer: event.id, from, toss, is_sliding }
@@ -34,10 +35,15 @@ pub view Staff(toss: Toss, span: Int, children: view()) {
     if @grip?.pointer == some(event.id) { @grip = none }
   }
 
-  // A finger that turns out to be scrolling the page shouldn't have changed the coin.
-  fn cancel(event: PointerEvent) {
-    if @grip is some(held) and held.pointer == event.id { setup.adjust(held.toss) }
-    let_go(event)
+  // A finger that turns out to be scrolling or zooming the page shouldn't have changed the coin.
+  fn undo() {
+    if @grip.take() is some(held) { setup.adjust(held.toss) }
+  }
+
+  task undo_for_second_finger {
+    run while fingers.are_several
+
+    undo()
   }
 
   <div
@@ -45,7 +51,7 @@ pub view Staff(toss: Toss, span: Int, children: view()) {
     on.pointerdown={press(event)}
     on.pointermove={drag(event)}
     on.pointerup={let_go(event)}
-    on.pointercancel={cancel(event)}
+    on.pointercancel={if @grip?.pointer == some(event.id) { undo() }}
   >
     <svg viewBox="0 -10 {span} 20" preserveAspectRatio="none" aria-hidden="true">children()</svg>
   </div>
