@@ -7,8 +7,9 @@ pub fn open_muted() -> BrowserTab {
   tab
 }
 
-// Opens a piece, muted, with these coins on the drum. Each is written as it's saved.
-pub fn open_with(piece: Str, tosses: [Str], is_phone: Bool = false) -> BrowserTab {
+// Opens a piece, muted, with these coins on the drum. Each is written as it's saved, and so are
+// `records`, which are more fields of the save.
+pub fn open_with(piece: Str, tosses: [Str], is_phone: Bool = false, records: Str = `"bests":{}`) -> BrowserTab {
   tab = open_blank_tab()
   if is_phone {
     tab.add_touch_screen()
@@ -19,7 +20,7 @@ pub fn open_with(piece: Str, tosses: [Str], is_phone: Bool = false) -> BrowserTa
   tab.store(
     :local,
     "coins-on-a-snare",
-    "\{\"piece\":\"{piece}\",\"is_muted\":true,\"plans\":{plans}}",
+    "\{\"piece\":\"{piece}\",\"is_muted\":true,\"plans\":{plans},{records}}",
   )
   tab.visit("/")
   tab

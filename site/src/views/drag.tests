@@ -1,0 +1,53 @@
+import test_tabs { BrowserTab, css }
+import ../helpers { drumhead, open_with, play_through, spot_of }
+
+with test_tabs
+
+// Drags the coin that's at this place on the head 10 px straight right, with the page at its top.
+fn nudge_right(tab: BrowserTab, x_mm: F64, y_mm: F64) {
+  tab.scroll_by(css(".podium"), 0.0, -2000.0)
+  drum = tab.bounding_box(drumhead())
+  scale = drum.width / 720.0
+  (x, y) = (drum.x + scale * (360.0 + x_mm * 2.4), drum.y + scale * (258.0 + y_mm * 2.4 * 0.64))
+  tab.finger_down(css(".hall"), x, y)
+  tab.finger_move(css(".hall"), x + 10.0, y)
+  tab.finger_up()
+  expect tab.bounding_box(drumhead()) == drum
+}
+
+test "the first drag after a best take goes straight" {
+  tab = open_with(
+    "first_spin",
+    [`{"kind":"ducat","spin":700,"spot":{"x":0,"y":0}}`],
+    is_phone: true,
+  )
+  play_through(tab)
+  expect tab.texts(css(".record")) == ["Best 89"]
+  nudge_right(tab, 0.0, 0.0)
+  expect spot_of(tab, "Ducat") == "8 mm right and 0 mm forward"
+}
+
+test "so it does under a long title, where the best is then in sight to go back to" {
+  set_time_limit(2m)
+  (width, height, by_hand) = each((375, 667, 100), (320, 568, 0))
+  tab = open_with(
+    "long_goodbye",
+    [
+      `{"kind":"kreuzer","spin":760,"spot":{"x":17,"y":78}}`,
+      `{"kind":"groschen","spin":985,"spot":{"x":58,"y":-67},"landing":300}`,
+      `{"kind":"thaler","spin":890,"spot":{"x":-70,"y":-46},"landing":300}`,
+    ],
+    is_phone: true,
+    records: "\"bests_by_hand\":\{\"long_goodbye\":{by_hand}}",
+  )
+  tab.resize(width, height)
+  play_through(tab)
+  expect tab.texts(css(".notice strong")) == ["100 points"]
+  nudge_right(tab, 17.0, 78.0)
+  expect spot_of(tab, "Kreuzer")
+    == "{if width == 375 { 25 } else { 27 }} mm right and 78 mm forward"
+  button = tab.bounding_box("Go back to my best")
+  expect button.x + button.width <= F64(width) and 0.0 <= button.y < F64(height) - button.height
+  tab.tap("Go back to my best")
+  expect spot_of(tab, "Kreuzer") == "17 mm right and 78 mm forward"
+}
