@@ -1,5 +1,6 @@
-import test_tabs { BrowserTab, css }
-import ../helpers { drumhead, open_with, play_through, spot_of }
+import test_tabs { BrowserTab, css, wait }
+import ../helpers { drumhead, open_with, play_through, point_at_mm, spot_of }
+import ../rules/pieces { Piece }
 
 with test_tabs
 
@@ -50,4 +51,60 @@ test "so it does under a long title, where the best is then in sight to go back 
   expect button.x + button.width <= F64(width) and 0.0 <= button.y < F64(height) - button.height
   tab.tap("Go back to my best")
   expect spot_of(tab, "Kreuzer") == "17 mm right and 78 mm forward"
+}
+
+const widths = [320, 360, 390, 430, 700, 840, 1024, 1366]
+
+// Changes the coin and changes it back, in windows of every size, at the page's top and its bottom.
+fn expect_still_drum(tab: BrowserTab, coin: Str) {
+  for width in widths {
+    tab.resize(width, if width < 840 { 800 } else { 600 })
+    for scroll in [-2000.0, 2000.0] {
+      tab.focus("{coin}'s landing spot")
+      tab.scroll_by(css(".podium"), 0.0, scroll)
+      drum = tab.bounding_box(drumhead())
+      for key in ["right", "left"] {
+        tab.press(key)
+        expect tab.bounding_box(drumhead()) == drum
+      }
+    }
+  }
+}
+
+test "in any piece and window, and whatever its bests, changing a coin leaves the drum still" {
+  set_time_limit(3m)
+  piece = each(Piece.all[..8])
+  coin = pieces.purse(piece)[0]
+  toss = "\{\"kind\":\"{coin.name}\",\"spin\":600,\"spot\":\{\"x\":0,\"y\":0}}"
+  best = "\"bests\":\{\"{piece.name}\":\{\"points\":100,\"tosses\":[{toss}]}}"
+  by_hand = "\"bests_by_hand\":\{\"{piece.name}\":{each(0, 100)}}"
+  expect_still_drum(open_with(piece.name, [toss], records: "{best},{by_hand}"), coin.label)
+}
+
+test "so it does after a take, whatever the audience made of it" {
+  set_time_limit(3m)
+  spin = each(400, 680, 700, 710, 720)
+  tab = open_with("first_spin", [
+    "\{\"kind\":\"ducat\",\"spin\":{spin},\"spot\":\{\"x\":0,\"y\":0}}",
+  ])
+  play_through(tab)
+  expect_still_drum(tab, "Ducat")
+}
+
+test "if the drum does move during a drag, the coin still goes only as far as the pointer" {
+  tab = open_with("first_spin", [`{"kind":"ducat","spin":700,"spot":{"x":0,"y":0}}`])
+  tab.resize(390, 664)
+  point_at_mm(tab, 0.0, 0.0)
+  tab.pointer_down()
+  drum = tab.bounding_box(drumhead())
+  tab.scroll_by(drumhead(), 0.0, 40.0)
+  wait(1s)
+  expect tab.bounding_box(drumhead()).y == drum.y - 40.0
+  tab.point_at(
+    css(".hall"),
+    drum.x + drum.width / 2.0 + 10.0,
+    drum.y + drum.height * 258.0 / 590.0 + 40.0,
+  )
+  tab.pointer_up()
+  expect spot_of(tab, "Ducat") == "8 mm right and 0 mm forward"
 }
