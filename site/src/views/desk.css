@@ -16,6 +16,9 @@
   color: var(--gold);
   font-size: 0.95rem;
 }
+.best { display: flex; align-items: center; gap: 0.4rem; }
+.best button { margin-block: -0.125rem; }
+.needless { visibility: hidden; transition: none; }
 
 .purse { --token-size: 3.1rem; display: flex; gap: 0.15rem; }
 .purse button {

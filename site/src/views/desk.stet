@@ -33,18 +33,21 @@ pub view Desk() {
   </aside>
 }
 
+// The button keeps its room while there's nothing to go back from. On a phone this is above the
+// drum, which would otherwise drop as a drag begins.
 view Record(best: progress.Best) {
-  <small class="record">"Best {best.points}"</small>
-  if best.tosses != setup.plan.tosses {
+  <div class="best">
+    <small class="record">"Best {best.points}"</small>
     <button
       class="ghost icon small"
+      class.needless={best.tosses == setup.plan.tosses}
       aria-label="Go back to my best"
       data-tip="Go back to my best"
       on.click={setup.restore(best)}
     >
       <Icon name={icons.undo_2}/>
     </button>
-  }
+  </div>
 }
 
 view Purse() {

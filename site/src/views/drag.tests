@@ -46,7 +46,7 @@ test "so it does under a long title, where the best is then in sight to go back 
   expect tab.texts(css(".notice strong")) == ["100 points"]
   nudge_right(tab, 17.0, 78.0)
   expect spot_of(tab, "Kreuzer")
-    == "{if width == 375 { 25 } else { 27 }} mm right and 78 mm forward"
+    == "{if width == 375 { 26 } else { 27 }} mm right and 78 mm forward"
   button = tab.bounding_box("Go back to my best")
   expect button.x + button.width <= F64(width) and 0.0 <= button.y < F64(height) - button.height
   tab.tap("Go back to my best")

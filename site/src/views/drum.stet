@@ -13,9 +13,18 @@ import ./dance { Dance, Trails }
 import ./fingers
 import ./snare { Snare }
 
-// A coin that's being dragged away from the spot `home`. `offset` leads from the pointer to its
-// spot.
-data Grip { pointer: Int, kind: Kind, home: Spot, offset: Point }
+// A coin that's being dragged away from the spot `home`. It's at `start` in the picture while the
+// pointer is at `from` in the window, so it goes only as far as the pointer does, even if the drum
+// moves.
+data Grip { pointer: Int, kind: Kind, home: Spot, start: Point, from: Point }
+
+fn Grip.new(event: PointerEvent, toss: Toss, start: Point) -> Grip {
+  Grip { pointer: event.id, kind: toss.kind, home: toss.spot, start, from: in_window(event) }
+}
+
+fn Grip.spot_for(self, event: PointerEvent) -> Spot {
+  camera.spot_at(@start + (in_window(event) - @from) * (camera.width / event.width))
+}
 
 pub view Drum() {
   var grip: Grip? = none
@@ -32,23 +41,12 @@ pub view Drum() {
     point = point_under(event)
     if camera.toss_under(point, setup.plan.tosses) is some(toss) {
       setup.pick(toss.kind)
-      @grip = Grip {
-        pointer: event.id,
-        kind: toss.kind,
-        home: toss.spot,
-        offset: camera.point_of_spot(toss.spot) - point,
-      }
+      @grip = Grip(event, toss, camera.point_of_spot(toss.spot))
     } else if camera.is_on_head(point) and setup.selected is some(toss) {
       if event.touch or event.pen {
         @touched = camera.spot_at(point)
       } else {
-        @grip = Grip {
-          pointer: event.id,
-          kind: toss.kind,
-          home: toss.spot,
-          offset: Point { x: 0.0, y: 0.0 },
-        }
-
+        @grip = Grip(event, toss, point)
         drag(event)
       }
     }
@@ -78,7 +76,7 @@ pub view Drum() {
     held = @grip else return
     toss = setup.plan.toss_of(held.kind) else return
     if held.pointer == event.id and not studying.is_open {
-      setup.adjust(Toss { ..toss, spot: camera.spot_at(point_under(event) + held.offset) })
+      setup.adjust(Toss { ..toss, spot: held.spot_for(event) })
     }
   }
 
@@ -138,6 +136,8 @@ fn focus_ring(kind: Kind) {
 fn point_under(event: PointerEvent) -> Point {
   Point { x: event.x, y: event.y } * (camera.width / event.width)
 }
+
+fn in_window(event: PointerEvent) -> Point { Point { x: event.client_x, y: event.client_y } }
 
 view Arrangement() {
   live back_to_front = setup.plan.tosses.sorted_by(toss => toss.spot.y)

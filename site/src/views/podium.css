@@ -53,3 +53,11 @@
   .podium > button:not(.next) { padding-inline: 0.5rem; font-size: min(1rem, 4.2vw); }
   .podium > button:not(.next) :global(svg) { display: none; }
 }
+
+/* Here a result may wrap, so it has room for both its wordings. If a change to a coin made the page
+   shorter, one that's scrolled to the bottom would move. */
+@media (max-width: 30rem) {
+  .reception { display: grid; align-items: center; }
+  .reception > span, .reception::after { grid-area: 1 / 1; }
+  .reception::after { content: attr(data-unsaid); visibility: hidden; }
+}

@@ -72,11 +72,15 @@ view HandButton() {
 }
 
 view Result(points: Points) {
-  <span class="reception">
-    if setup.is_changed { "Before your changes:" } else { {reception(points)} }
+  <span class="reception" data-unsaid={wording(points, not setup.is_changed)}>
+    <span>{wording(points, setup.is_changed)}</span>
   </span>
   <strong>{Int(points).with_noun("point")}</strong>
   <Stars points={points}/>
+}
+
+fn wording(points: Points, is_changed: Bool) -> Text {
+  if is_changed { "Before your changes:" } else { reception(points) }
 }
 
 table reception(points: Points) -> Str {
