@@ -89,3 +89,16 @@ test("Space silences a study, which is heard in step after a stall or Mute", asy
   assert(!isSilent(presses[5], presses[5] + latencyMs))
   assert(isSilent(presses[5] + latencyMs + 1, presses[5] + 1000))
 })
+
+test("a coin that lands on one that's moving away is heard to clink", async () => {
+  const cutting_in = [
+    { kind: "florin", spin: 505, spot: { x: -24, y: 2 }, turning: "counter", landing: 300 },
+    { kind: "thaler", spin: 750, spot: { x: -20, y: 6 }, landing: 150 },
+  ]
+  const { presses, frames, levelOf } = await record(
+    [" ", 3000, "s", 500, { tick: 301 }, 100, " ", 1000, { tick: 302 }, 500, " ", 1000],
+    { plans: { cutting_in } },
+  )
+  const [clink, rest] = presses.slice(2).map(press => levelOf(1714, startOf(frames, press) - 10))
+  assert(clink > 0.02 && rest < clink / 4, `the levels were ${clink} and ${rest}`)
+})

@@ -143,3 +143,35 @@ test "a study opens with the drum and its controls on one screen, wherever the p
 
   expect not tab.overflows_horizontally(css("html, .podium, .podium button, .transport"))
 }
+
+test "a coin that lands on one that's moving away knocks it" {
+  tab = open_with("cutting_in", [
+    `{"kind":"florin","spin":505,"spot":{"x":-24,"y":2},"turning":"counter","landing":300}`,
+    `{"kind":"thaler","spin":750,"spot":{"x":-20,"y":6},"landing":150}`,
+  ])
+  play_through(tab)
+  expect tab.texts(css(".miss-by, .verdict small"))
+    == ["1.60 s late", "1 knock", "1.72 s early", "1 knock"]
+  expect [".florin .knock", ".thaler .knock", ".scuff"].all(mark => tab.count(css(mark)) == 1)
+  tab.click("Study")
+  expect lines(tab) == [
+    "0.75 s: Thaler lands at 750 rpm",
+    "1.50 s: Florin lands at 505 rpm",
+    "1.51 s: Florin and Thaler knock",
+    "3.85 s: Florin falls, 2.28 s sooner than alone",
+    "5.04 s: Thaler falls, 3.46 s sooner than alone",
+  ]
+}
+
+test "coins that meet with no blow keep their later knocks, and their points" {
+  tab = open_with("cutting_in", [
+    `{"kind":"florin","spin":600,"spot":{"x":20,"y":0}}`,
+    `{"kind":"thaler","spin":800,"spot":{"x":30,"y":0},"landing":150}`,
+  ])
+  play_through(tab)
+  expect tab.texts(css(".miss-by, .verdict small, .notice strong"))
+    == ["50 points", "1.27 s late", "3 knocks", "On the beat!", "4 knocks"]
+  tab.click("Study")
+  expect lines(tab).filter(line => line.contains("knock")).map(line => line.cut(':').0.text())
+    == ["0.76 s", "1.22 s", "3.52 s", "5.11 s"]
+}
