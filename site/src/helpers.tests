@@ -9,7 +9,12 @@ pub fn open_muted() -> BrowserTab {
 
 // Opens a piece, muted, with these coins on the drum. Each is written as it's saved, and so are
 // `records`, which are more fields of the save.
-pub fn open_with(piece: Str, tosses: [Str], is_phone: Bool = false, records: Str = `"bests":{}`) -> BrowserTab {
+pub fn open_with(
+  piece: Str,
+  tosses: [Str],
+  is_phone: Bool = false,
+  records: Str = `"bests":{}`,
+) -> BrowserTab {
   tab = open_blank_tab()
   if is_phone {
     tab.add_touch_screen()

@@ -54,7 +54,7 @@ spec fn has_paid(before: Coin, after: Coin) -> Bool {
 }
 
 // The coin at `at` touches another.
-spec fn is_touched(coins: [Coin], at: Int) -> Bool {
+pub spec fn is_touched(coins: [Coin], at: Int) -> Bool {
   any other in 0..coins.size { other != at and are_touching(coins[at], coins[other]) }
 }
 

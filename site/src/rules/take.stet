@@ -1,7 +1,9 @@
 // A take is one whole run of the drum, worked out before it's played. The picture, the sound and
 // the score are all read from it, so they can't disagree.
 import ./coin { Coin, full_wobble, rattle_only_rises, whirl }
-import ./contact { Knock, is_only_slowed, is_settled, settle_contacts, total_energy }
+import ./contact {
+  Knock, are_touching, is_only_slowed, is_touched, is_settled, settle_contacts, total_energy,
+}
 import ./toss { Toss }
 
 // Each tick takes at least 1 from a coin's wait or its wobble, so no take has this many frames.
@@ -28,6 +30,41 @@ pub type Take {
   claim every tick in 1..@frames.size { runs_down(@frames[tick - 1], @frames[tick]) }
   claim every i, toss in @tosses { @frames[0][i] == Coin(toss) }
   claim every tick in 1..@frames.size { is_one_tick_on(@frames[tick - 1], @frames[tick]) }
+  // Whenever two coins begin to touch, there's a knock.
+  claim every tick in 1..@frames.size { has_each_meeting(@frames, @knocks, tick) }
+
+spec fn has_each_meeting(frames: [List<Coin>], knocks: [TimedKnock], tick: Int) -> Bool {
+  require 0 < tick < frames.size
+
+  every second in 0..frames[tick - 1].size {
+    every first in 0..second { is_kept(frames, knocks, tick, first, second) }
+  }
+}
+
+// A knock's tick is the first that shows what the touch did, so the coins met in the frame before.
+spec fn is_kept(
+  frames: [List<Coin>],
+  knocks: [TimedKnock],
+  tick: Int,
+  first: Int,
+  second: Int,
+) -> Bool {
+  if touch_in(frames, tick - 1, first, second) and not touch_in(frames, tick - 2, first, second) {
+    has_knock(knocks, tick, first, second)
+  }
+}
+
+spec fn touch_in(frames: [List<Coin>], tick: Int, first: Int, second: Int) -> Bool {
+  0 <= tick < frames.size
+    and 0 <= first < second < frames[tick].size
+    and are_touching(frames[tick][first], frames[tick][second])
+}
+
+spec fn has_knock(knocks: [TimedKnock], tick: Int, first: Int, second: Int) -> Bool {
+  any timed in knocks {
+    timed.tick == tick and timed.knock.first == first and timed.knock.second == second
+  }
+}
 
 // A tick settles every contact, and then moves each coin on. It does nothing else.
 spec fn is_one_tick_on(before: [Coin], after: [Coin]) -> Bool {
@@ -90,6 +127,55 @@ pub proof fn rattle_never_slows(run: Take, coin: Int, tick: Int) {
   prove follows(run.frames[tick][coin], run.frames[tick + 1][coin])
   prove follows(run.frames[tick + 1][coin], run.frames[tick + 2][coin])
   prove run.frames[tick + 2][coin].is_spinning()  // So it rolled in both ticks.
+}
+
+// A coin whose lane has no knock ends just as it would alone.
+pub proof fn unknocked_ends_as_alone(run: Take, coin: Int) {
+  require 0 <= coin < run.tosses.size and run.knocks_on(coin, run.last_tick()).is_empty()
+  claim run.endings[coin] == Take([run.tosses[coin]]).endings[0]
+
+  spec alone = Take([run.tosses[coin]])
+  goes_as_alone(run, coin, alone, min(run.endings[coin], alone.endings[0]))
+}
+
+proof fn goes_as_alone(run: Take, coin: Int, alone: Take, tick: Int) {
+  require 0 <= coin < run.tosses.size and run.knocks_on(coin, run.last_tick()).is_empty()
+  require alone.tosses == [run.tosses[coin]]
+  require 0 <= tick <= min(run.endings[coin], alone.endings[0])
+  claim run.frames[tick][coin] == alone.frames[tick][0]
+
+  if tick > 0 {
+    goes_as_alone(run, coin, alone, tick - 1)
+    prove every other in 0..run.tosses.size {
+      other == coin or not are_touching(run.frames[tick - 1][coin], run.frames[tick - 1][other])
+    } by {
+      never_touch(run, coin, min(coin, other), max(coin, other), tick - 1)
+    }
+
+    only_advances(run, coin, tick)
+    only_advances(alone, 0, tick)
+  }
+}
+
+// Any touch goes back to a beginning, which would have been a knock.
+proof fn never_touch(run: Take, coin: Int, first: Int, second: Int, tick: Int) {
+  require 0 <= coin < run.tosses.size and run.knocks_on(coin, run.last_tick()).is_empty()
+  require (coin == first or coin == second) and tick < run.endings[coin]
+  claim not touch_in(run.frames, tick, first, second)
+
+  if tick >= 0 {
+    never_touch(run, coin, first, second, tick - 1)
+    prove has_each_meeting(run.frames, run.knocks, tick + 1)
+    prove not has_knock(run.knocks, tick + 1, first, second)
+  }
+}
+
+proof fn only_advances(run: Take, coin: Int, tick: Int) {
+  require 0 <= coin < run.tosses.size and 0 < tick < run.frames.size
+  require not is_touched(run.frames[tick - 1], coin)
+  claim run.frames[tick][coin] == advanced(run.frames[tick - 1][coin])
+
+  prove is_one_tick_on(run.frames[tick - 1], run.frames[tick])
 }
 
 pub fn Take.new(take tosses: List<Toss>) -> Take {

@@ -95,13 +95,53 @@ test "six coins that are all leaning low still bounce off each other" {
   expect deepest_overlap(run) < 2000
 }
 
-test "a take keeps each blow, at the tick that first shows it" (seed: u32) {
-  run = crowded_take(seed)
-  var blows = List<TimedKnock>()
-  for tick in 1..run.frames.size {
-    var coins = run.frames[tick - 1].list()
-    for knock in settle_contacts(edit coins) { blows.push(TimedKnock { tick, knock }) }
+// These land over twelve beats, so they often come down on one that's moving or fallen.
+fn staggered_take(seed: u32) -> Take {
+  var rng = random.new(seed), tosses = List<Toss>()
+  for kind in Kind.all {
+    tosses.push(Toss {
+      kind,
+      spin: 300 + rng.below(300),
+      spot: Spot.toward(rng.below(141) - 70, rng.below(141) - 70),
+      turning: Turning.all[rng.below(2)],
+      landing: 150 * rng.below(12),
+    })
   }
 
-  expect run.knocks == blows
+  Take(tosses)
+}
+
+// This is README.md's rule, written out again so that it shares nothing with the take's own code.
+fn seem_to_touch(a: Coin, b: Coin) -> Bool {
+  (across, along) = (a.position.x - b.position.x, a.position.y - b.position.y)
+  reach = 1000 * (a.kind.radius_mm + b.kind.radius_mm)
+  a.wait + b.wait == 0
+    and a.wobble + b.wobble > 0
+    and across * across + along * along <= reach * reach
+}
+
+test "a take's knocks are its blows, and one for each other touch as it begins" (seed: u32) {
+  for run in [crowded_take(seed), staggered_take(seed)] {
+    var expected = List<TimedKnock>(), were_touching = List.filled(36, false)
+    for tick in 1..run.frames.size {
+      before = run.frames[tick - 1]
+      var coins = before.list()
+      blows = settle_contacts(edit coins)
+      for knock in blows { expected.push(TimedKnock { tick, knock }) }
+      for second, b in before {
+        for first, a in before[..second] {
+          was_touching = replace(edit were_touching[6 * first + second], seem_to_touch(a, b))
+          if was_touching or not seem_to_touch(a, b) { continue }
+          if blows.any(blow => blow.involves(first) and blow.involves(second)) { continue }
+          place = a.position.plus(
+            b.position.minus(a.position)
+              .scaled(a.kind.radius_mm, a.kind.radius_mm + b.kind.radius_mm)
+          )
+          expected.push(TimedKnock { tick, knock: Knock { first, second, place, speed: 0 } })
+        }
+      }
+    }
+
+    expect run.knocks == expected
+  }
 }

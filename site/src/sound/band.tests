@@ -1,6 +1,7 @@
 import ../rules/house
+import ../rules/mint { Kind }
 import ../rules/pieces { Piece }
-import ../rules/toss { Spot, Toss }
+import ../rules/toss { Spin, Spot, Toss }
 import ./instruments { Instrument }
 
 fn ticks_of(instrument: Instrument, performance: Performance) -> List<Int> {
@@ -47,4 +48,18 @@ test "a knock rings both coins, each at its own pitch" {
 test "each of six coins slaps the head once, at its own ending" {
   performance = Performance(:grand_waltz, [6], house.solution(:grand_waltz))
   expect ticks_of(:slap, performance) == [-450, -300, -150] + performance.run.endings.sorted()
+}
+
+test "every knock in a heap of coins can be heard, from both of them" (spin: Spin, gap: u8) {
+  heap = List.filled_by(3, i => Toss {
+    kind: Kind.all[2 * i],
+    spin,
+    spot: Spot { x: 20 + 5 * i, y: 0 },
+    landing: i * gap,
+  })
+
+  performance = Performance(:grand_waltz, [6], heap)
+  heard = notes_of(performance).filter(note => note.instrument == :clink and note.gain >= 0.075)
+  expect heard.map(note => note.tick)
+    == performance.run.knocks.flat_map(timed => [timed.tick, timed.tick].list())
 }
