@@ -6,11 +6,11 @@ import ./vector { Vector }
 const unit = 1000
 
 // Spinning rims fling each other apart at this speed, and by up to `upright_kick` more.
-const least_kick = 30_000
+pub const least_kick = 30_000
 const upright_kick = 60_000
 
 // Two coins met. They're given by their places in the list, and `speed` is how much the blow
-// changed the speed between them.
+// changed the speed between them. That's 0 if they met with no blow.
 pub data Knock { first: Int, second: Int, place: Vector, speed: Int }
 
 pub fn Knock.involves(self, coin: Int) -> Bool { @first == coin or @second == coin }
@@ -193,7 +193,7 @@ fn direction(from: Vector, to: Vector) -> Vector {
   if gap.length() == 0 { Vector { x: unit } } else { gap.scaled(unit, gap.length()) }
 }
 
-fn meeting_place(a: Coin, b: Coin) -> Vector {
+pub fn meeting_place(a: Coin, b: Coin) -> Vector {
   gap = b.position.minus(a.position)
   a.position.plus(gap.scaled(a.kind.radius_mm, a.kind.radius_mm + b.kind.radius_mm))
 }

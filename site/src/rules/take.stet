@@ -2,7 +2,8 @@
 // the score are all read from it, so they can't disagree.
 import ./coin { Coin, full_wobble, rattle_only_rises, whirl }
 import ./contact {
-  Knock, are_touching, is_only_slowed, is_touched, is_settled, settle_contacts, total_energy,
+  Knock, are_touching, is_only_slowed, is_touched, is_settled, meeting_place, settle_contacts,
+  total_energy,
 }
 import ./toss { Toss }
 
@@ -186,7 +187,7 @@ pub fn Take.new(take tosses: List<Toss>) -> Take {
   var coins = tosses.map(toss => Coin(toss))
   var frames: List<List<Coin>> = [coins]
   var endings = List.filled(coins.size, 1)
-  var knocks = List<TimedKnock>()
+  var blows = List<TimedKnock>()
   while not coins.all(coin => coin.is_flat()) {
     invariant frames.size > 0 and identical(frames[frames.size - 1], coins)
     invariant endings.size == tosses.size and every frame in frames { frame.size == tosses.size }
@@ -217,12 +218,87 @@ pub fn Take.new(take tosses: List<Toss>) -> Take {
     decreases never_reached - frames.size
 
     tick = frames.size
-    for knock in step(edit coins) { knocks.push(TimedKnock { tick, knock }) }
+    for knock in step(edit coins) { blows.push(TimedKnock { tick, knock }) }
     frames.push(coins)
     put_off(edit endings, coins, tick + 1)
   }
 
+  knocks = with_meetings(frames, blows)
   Take { tosses, frames, endings, knocks }
+}
+
+// Coins that are already parting as they begin to touch trade no blow, as when one lands on another
+// that's rolling away. The touch still costs them both, so it's a knock too.
+fn with_meetings(frames: [List<Coin>], blows: [TimedKnock]) -> List<TimedKnock> {
+  proved require every frame in frames { frame.size == frames[0].size }
+  claim every tick in 1..frames.size { has_each_meeting(frames, result, tick) }
+  claim terminates
+  claim never panics
+
+  var knocks = blows.list()
+  for tick in 1..frames.size {
+    invariant every past in 1..tick { has_each_meeting(frames, knocks, past) }
+
+    spec before = knocks
+    add_meetings(edit knocks, frames, tick)
+    prove every past in 1..tick { has_each_meeting(frames, knocks, past) } by {
+      keeps_meetings(frames, before, knocks, past)
+    }
+  }
+
+  spec unsorted = knocks
+  knocks.sort_by(timed => timed.tick)
+  prove every tick in 1..frames.size { has_each_meeting(frames, knocks, tick) } by {
+    keeps_meetings(frames, unsorted, knocks, tick)
+  }
+
+  knocks
+}
+
+proof fn keeps_meetings(
+  frames: [List<Coin>],
+  some_knocks: [TimedKnock],
+  more: [TimedKnock],
+  tick: Int,
+) {
+  require 0 < tick < frames.size and has_each_meeting(frames, some_knocks, tick)
+  require every timed in some_knocks { more.has(timed) }
+  claim has_each_meeting(frames, more, tick)
+}
+
+fn add_meetings(edit knocks: List<TimedKnock>, frames: [List<Coin>], tick: Int) {
+  proved require 0 < tick < frames.size and every frame in frames { frame.size == frames[0].size }
+  claim has_each_meeting(frames, knocks, tick)
+  claim every timed in old knocks { knocks.has(timed) }
+
+  for second, b in frames[tick - 1] {
+    invariant every timed in old knocks { knocks.has(timed) }
+    invariant every later in 0..second {
+      every first in 0..later { is_kept(frames, knocks, tick, first, later) }
+    }
+
+    for first in 0..second {
+      invariant every timed in old knocks { knocks.has(timed) }
+      invariant every later in 0..second {
+        every earlier in 0..later { is_kept(frames, knocks, tick, earlier, later) }
+      }
+
+      invariant every earlier in 0..first { is_kept(frames, knocks, tick, earlier, second) }
+
+      a = frames[tick - 1][first]
+      if not are_touching(a, b) { continue }
+      if tick > 1 and are_touching(frames[tick - 2][first], frames[tick - 2][second]) { continue }
+      is_blow = knocks.any(
+        timed => timed.tick == tick and timed.knock.first == first and timed.knock.second == second
+      )
+      if not is_blow {
+        knocks.push(TimedKnock {
+          tick,
+          knock: Knock { first, second, place: meeting_place(a, b), speed: 0 },
+        })
+      }
+    }
+  }
 }
 
 // A coin that's still up can't end before `tick`.

@@ -1,4 +1,5 @@
 // Arranges all the notes of a performance: the waltz, the bells, and the coins' knocks and falls.
+import ../rules/contact { least_kick }
 import ../rules/matching { Ending }
 import ../rules/meter { beats_per_bar, tick_of }
 import ../rules/performance { Performance }
@@ -82,8 +83,9 @@ fn last_chord(bar: Bar, tick: Int) -> List<Note> {
     + [oom(bar, tick)]
 }
 
+// Coins that meet with no blow ring as they would for the lightest.
 fn clinks(run: Take, timed: TimedKnock) -> List<Note> {
-  gain = min(F64(timed.knock.speed) / 400_000.0, 0.4)
+  gain = min(F64(max(timed.knock.speed, least_kick)) / 400_000.0, 0.4)
   [timed.knock.first, timed.knock.second].map(coin => Note {
     tick: timed.tick,
     instrument: :clink,
