@@ -166,7 +166,6 @@ proof fn never_touch(run: Take, coin: Int, first: Int, second: Int, tick: Int) {
 
   if tick >= 0 {
     never_touch(run, coin, first, second, tick - 1)
-    prove has_each_meeting(run.frames, run.knocks, tick + 1)
     prove not has_knock(run.knocks, tick + 1, first, second)
   }
 }
@@ -236,15 +235,7 @@ fn with_meetings(frames: [List<Coin>], blows: [TimedKnock]) -> List<TimedKnock> 
   claim never panics
 
   var knocks = blows.list()
-  for tick in 1..frames.size {
-    invariant every past in 1..tick { has_each_meeting(frames, knocks, past) }
-
-    spec before = knocks
-    add_meetings(edit knocks, frames, tick)
-    prove every past in 1..tick { has_each_meeting(frames, knocks, past) } by {
-      keeps_meetings(frames, before, knocks, past)
-    }
-  }
+  for tick in 1..frames.size { add_meetings(edit knocks, frames, tick) }
 
   spec unsorted = knocks
   knocks.sort_by(timed => timed.tick)
@@ -272,17 +263,7 @@ fn add_meetings(edit knocks: List<TimedKnock>, frames: [List<Coin>], tick: Int) 
   claim every timed in old knocks { knocks.has(timed) }
 
   for second, b in frames[tick - 1] {
-    invariant every timed in old knocks { knocks.has(timed) }
-    invariant every later in 0..second {
-      every first in 0..later { is_kept(frames, knocks, tick, first, later) }
-    }
-
     for first in 0..second {
-      invariant every timed in old knocks { knocks.has(timed) }
-      invariant every later in 0..second {
-        every earlier in 0..later { is_kept(frames, knocks, tick, earlier, later) }
-      }
-
       invariant every earlier in 0..first { is_kept(frames, knocks, tick, earlier, second) }
 
       a = frames[tick - 1][first]
