@@ -10,8 +10,14 @@ import { setTimeout as sleep } from "node:timers/promises"
 const types = { ".html": "text/html", ".js": "text/javascript", ".svg": "image/svg+xml" }
 const names = ["chromium", "chromium-browser", "google-chrome"]
 
-async function serve(folder) {
+// Chromium is told that this name is the loopback address, but doesn't trust it as it does that.
+export const plainHost = "coins.test"
+
+// `network.state` is "up", "down" to break each connection, or "stuck" to leave each unanswered.
+async function serve(folder, network) {
   const server = createServer(async (request, response) => {
+    if (network.state === "down") request.socket.destroy()
+    if (network.state !== "up") return
     const path = new URL(request.url, "http://127.0.0.1").pathname
     const file = join(folder, path === "/" ? "index.html" : path)
     const body = await readFile(file).catch(() => null)
@@ -25,6 +31,7 @@ async function serve(folder) {
 // Chromium exits by itself when its pipe closes, so it can't outlive this script.
 async function launch(profile) {
   const flags = ["--headless", "--remote-debugging-pipe", `--user-data-dir=${profile}`]
+  flags.push(`--host-resolver-rules=MAP ${plainHost} 127.0.0.1`, "--no-proxy-server")
   if (process.env.STET_NO_BROWSER_SANDBOX === "1") flags.push("--no-sandbox")
   const chosen = process.env.CHROME_PATH ?? process.env.CHROME
   for (const name of chosen ? [chosen] : names) {
@@ -61,18 +68,19 @@ export async function openBrowser(folder) {
   const child = await launch(profile)
   const exited = once(child, "exit")
   const send = connect(child)
-  const server = await serve(folder)
+  const network = { state: "up" }
+  const server = await serve(folder, network)
 
   // The tab runs `prelude` before any of the page's own code. `device` has the commands that set
   // the tab up, each with its parameters.
-  async function openTab(prelude, { device = {} } = {}) {
+  async function openTab(prelude, { device = {}, host = "127.0.0.1" } = {}) {
     const { targetId } = await send("Target.createTarget", { url: "about:blank" })
     const { sessionId } = await send("Target.attachToTarget", { targetId, flatten: true })
     const command = (method, params) => send(method, params, sessionId)
     await command("Page.enable")
     for (const [method, params] of Object.entries(device)) await command(method, params)
     await command("Page.addScriptToEvaluateOnNewDocument", { source: prelude })
-    await command("Page.navigate", { url: `http://127.0.0.1:${server.address().port}/` })
+    await command("Page.navigate", { url: `http://${host}:${server.address().port}/` })
 
     async function evaluate(expression) {
       const { result, exceptionDetails } =
@@ -107,10 +115,11 @@ export async function openBrowser(folder) {
 
   async function close() {
     server.close()
+    server.closeAllConnections()
     await Promise.race([send("Browser.close").catch(() => {}), exited])
     await exited
     await rm(profile, { recursive: true, force: true, maxRetries: 5 })
   }
 
-  return { openTab, close }
+  return { network, openTab, close }
 }
