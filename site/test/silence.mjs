@@ -27,12 +27,34 @@ function listen(saved) {
   }
 }
 
+// So does this. While `trouble` names one of these, the browser's audio has it.
+function breakable() {
+  const Working = AudioContext
+  const Broken = class extends Working {
+    constructor() {
+      if (window.trouble === "throws") throw new DOMException("", "NotSupportedError")
+      super()
+    }
+
+    resume() {
+      if (window.trouble === "refuses") return Promise.reject(new DOMException("", "AbortError"))
+      return window.trouble === "never answers" ? new Promise(() => {}) : super.resume()
+    }
+  }
+
+  window.setTrouble = trouble => {
+    window.trouble = trouble
+    window.AudioContext = Broken
+    if (trouble === "is missing") delete window.AudioContext
+  }
+}
+
 // This coin earns 0 points, 2.5 s after it lands.
 const plans = { first_spin: [{ kind: "ducat", spin: 400, spot: { x: 0, y: 0 } }] }
 
-async function open({ host, isMuted = false } = {}) {
+async function open({ host, saved = { plans } } = {}) {
   browser.network.state = "up"
-  const prelude = `(${listen})(${JSON.stringify({ plans, is_muted: isMuted })})`
+  const prelude = `(${listen})(${JSON.stringify(saved)}); (${breakable})()`
   const tab = await browser.openTab(prelude, { host })
   await tab.waitFor(`document.querySelector(".drum")`)
   return tab
@@ -44,7 +66,9 @@ const says = shows("The sound couldn't start.")
 // A key that the DevTools protocol presses doesn't let a page make sound, but a click does.
 async function click(tab, selector) {
   await tab.click(await tab.evaluate(`{
-    const { x, y, width, height } = document.querySelector('${selector}').getBoundingClientRect();
+    const control = document.querySelector('${selector}')
+    control.scrollIntoView({ block: "center" })
+    const { x, y, width, height } = control.getBoundingClientRect();
     ({ x: x + width / 2, y: y + height / 2 })
   }`), "left")
 }
@@ -58,7 +82,7 @@ test("a take with no connection says so and scores, and the next one is heard", 
   await release(tab)
   await tab.waitFor(says)
   browser.network.state = "up"
-  await tab.waitFor(`${shows("0 points")} && ${shows("Release")}`)
+  await tab.waitFor(`${shows("0 points")} && !${shows("Stop")}`)
   assert(await tab.evaluate(`${says} && !wasHeard`))
   await release(tab)
   await tab.waitFor("wasHeard")
@@ -77,9 +101,100 @@ test("over plain http, Release brings the message, and Mute clears it", async ()
 })
 
 test("a muted page never has the message", async () => {
-  const tab = await open({ host: plainHost, isMuted: true })
+  const tab = await open({ host: plainHost, saved: { plans, is_muted: true } })
   await release(tab)
   await tab.waitFor(`${says} || ${shows("0 points")}`)
   assert(!await tab.evaluate(says))
   await tab.close()
 })
+
+const windows = [[320, 568], [390, 664], [664, 390], [1024, 768], [1366, 768]]
+
+// The boxes of all that a selector matches, in each of those.
+async function boxesOf(tab, selector) {
+  const found = []
+  for (const [width, height] of windows) {
+    await tab.command("Emulation.setDeviceMetricsOverride",
+      { width, height, deviceScaleFactor: 1, mobile: true })
+    found.push(await tab.evaluate(`[...document.querySelectorAll("${selector}")]
+      .map(it => it.getBoundingClientRect().toJSON())`))
+  }
+
+  return found
+}
+
+for (const saved of [{ plans }, "unreadable"]) {
+  const where = saved.plans ? "by itself" : "beside the one about the save"
+  test(`${where}, the message is in sight, and moves and covers no coin or control`, async () => {
+    const tab = await open({ host: plainHost, saved })
+    const controls = ".head, button, input, .ring, .staff"
+    const before = await boxesOf(tab, controls)
+    await tab.press(" ")
+    await tab.waitFor(says)
+    await tab.press("Escape")
+    assert.deepEqual(await boxesOf(tab, controls), before)
+    const [drums, buttons] = [await boxesOf(tab, ".head"), await boxesOf(tab, "button, input")]
+    for (const [i, messages] of (await boxesOf(tab, ".spotlight [role=alert]")).entries()) {
+      assert.equal(messages.length, saved.plans ? 1 : 2)
+      for (const { left, top, right, bottom } of messages) {
+        assert(left >= 0 && right <= windows[i][0] && bottom <= windows[i][1])
+
+        // A coin's ring reaches no lower than 458 of the picture's 590 units.
+        assert(top > drums[i][0].top + drums[i][0].height * 458 / 590)
+        assert(buttons[i].every(
+          it => it.left >= right || it.right <= left || it.top >= bottom || it.bottom <= top))
+      }
+    }
+
+    await tab.close()
+  })
+}
+
+const troubles = [
+  ["connection", "down"],
+  ["connection", "stuck"],
+  ...["is missing", "throws", "refuses", "never answers"].map(how => ["audio", how]),
+]
+
+async function setTrouble(tab, part, how) {
+  if (part === "connection") browser.network.state = how ?? "up"
+  else await tab.evaluate(`setTrouble(${JSON.stringify(how)})`)
+}
+
+// Each is a way to ask for sound. It's used twice, and nothing is playing before either time.
+const requests = {
+  "Release": release,
+  "By hand": tab => click(tab, ".by-hand"),
+  "Show me": tab => click(tab, ".podium .ghost:not(.study)"),
+  async "unmuting a take"(tab) {
+    for (const press of [mute, release, mute]) await press(tab)
+  },
+  async "a study's Play"(tab) {
+    await mute(tab)
+    await requests["Show me"](tab)
+    await tab.waitFor(`!document.querySelector(".study").disabled`)
+    await tab.press("s")
+    await tab.waitFor(shows("Events"))
+    await mute(tab)
+    await click(tab, ".transport .play")
+  },
+}
+
+// Trying every pair would take minutes, and it's only a study's sound that has code of its own.
+for (const [i, [part, how]] of troubles.entries()) {
+  for (const name of [Object.keys(requests)[i % 4], "a study's Play"]) {
+    test(`${part} ${how}: ${name} says so, and is heard once that's over`, async () => {
+      const tab = await open()
+      await setTrouble(tab, part, how)
+      await requests[name](tab)
+      await tab.waitFor(`${says} && (${shows("Stop")} || ${shows("Pause")})`)
+      await tab.press("Escape")
+      assert(await tab.evaluate(`${says} && !wasHeard`))
+      await setTrouble(tab, part, null)
+      await requests[name](tab)
+      await tab.waitFor("wasHeard")
+      assert(!await tab.evaluate(says))
+      await tab.close()
+    })
+  }
+}
