@@ -61,10 +61,9 @@
 }
 
 /* This lies over the drum's shell and takes no room, since it may go in the middle of a drag. */
-.unread {
+.troubles {
   position: absolute;
   bottom: 0;
-  margin: 0;
   padding: 0.3rem 0.8rem;
   border: 1px solid var(--gold);
   border-radius: 0.5rem;
@@ -73,6 +72,11 @@
   text-align: center;
   pointer-events: none;
 }
+.troubles:empty { display: none; }
+.troubles p { margin: 0; line-height: inherit; }
+
+/* Two at once have to fit below the coins too. */
+.troubles:has(p + p) { padding-block: 0.1rem; font-size: 0.8rem; line-height: 1.15; }
 
 .paper {
   position: relative;

@@ -4,6 +4,7 @@ import ./views/tools { Tools }
 import ./views/sheet { Sheet }
 import ./keys
 import ./progress
+import ./speaker
 import ./studying
 import ./views/coins
 import ./views/desk { Desk }
@@ -25,11 +26,14 @@ view Page() {
       <tabs.Panel id="program" class="floor">
         <div class="spotlight">
           <Drum/>
-          if progress.is_unreadable {
-            <p class="unread" role="alert">
-              "Your saved coins and scores couldn't be read, so this is a fresh start."
-            </p>
-          }
+          <div class="troubles">
+            if progress.is_unreadable {
+              <p role="alert">
+                "Your saved coins and scores couldn't be read, so this is a fresh start."
+              </p>
+            }
+            if speaker.has_failed { <p role="alert">"The sound couldn't start."</p> }
+          </div>
         </div>
         <Desk/>
         <section class="paper light" aria-label="The score">

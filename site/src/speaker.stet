@@ -13,13 +13,38 @@ import ./studying
 // This is long enough for the last chord to fade.
 const ring_out = 4s
 
+// A sound that takes longer than this to start has failed for now, though it may yet come.
+const patience = 2s
+
+// How the latest try at starting the sound came out.
+type Start = untried | started | failed
+
 var audio: AudioContext? = none
+var start = Start.untried
+var is_connecting = false
 pub var is_muted = progress.was_muted()
+
+pub live has_failed = @start == :failed and not @is_muted
 
 // A browser allows sound only in answer to a click or a key, so a handler has to call this.
 pub fn wake() {
-  if @is_muted or @audio is not none { return }
-  if window.supports("AudioContext") { @audio = AudioContext() }
+  if @is_muted or @start == :started { return }
+
+  // A context never tries again to load a script that it couldn't, so it's kept only once it works.
+  if @audio.take() is some(stale) { close(stale) }
+  @audio = new_context()
+  if @audio is none { @start = :failed }
+}
+
+fn new_context() -> AudioContext? {
+  if not window.supports("AudioContext") { return none }
+  AudioContext() catch _ { return none }
+}
+
+action close(context: AudioContext) {
+  overlap if running
+
+  await context.close() catch _ { return }  // The browser has closed it already.
 }
 
 pub fn toggle_mute() {
@@ -82,6 +107,22 @@ task play_study {
 }
 
 fn connect_mixer(context: AudioContext) -> Kept<Mixer>? {
+  @is_connecting = true
+  mixer = await try_to_connect(context)
+  @is_connecting = false
+  @start = if mixer is none { :failed } else { :started }
+  mixer
+}
+
+// A connection or a device may never answer at all.
+task lose_patience {
+  run while @is_connecting and not @is_muted and (stage.is_playing or studying.is_playing)
+
+  await sleep(patience)
+  @start = :failed
+}
+
+fn try_to_connect(context: AudioContext) -> Kept<Mixer>? {
   await context.resume() catch _ { return none }
   rate = context.sample_rate
   (node, mixer) = try await sound.keep(context, () => Mixer(F64(rate)), Mixer.fill, channels: 2)
