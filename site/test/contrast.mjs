@@ -1,0 +1,104 @@
+#!/usr/bin/env node
+// Looks at the built page's pixels with forced colors, which a page test can't turn on.
+//
+//     stet build --dev && SITE=site/tmp/site site/test/contrast.mjs
+import assert from "node:assert/strict"
+import { readFile } from "node:fs/promises"
+import { after, test } from "node:test"
+import { openBrowser } from "./chromium.mjs"
+
+const studio = await readFile(new URL("studio.js", import.meta.url), "utf8")
+const browser = await openBrowser(process.env.SITE)
+after(() => browser.close())
+
+// Plays a take to its end. The screen has two pixels across each of the page's.
+async function play(theme, saved) {
+  const settings = { rate: 4000, latencies: {}, saved: { ...saved, is_muted: true } }
+  const features = [
+    { name: "forced-colors", value: "active" },
+    { name: "prefers-color-scheme", value: theme },
+    { name: "prefers-reduced-motion", value: "reduce" },
+  ]
+  const device = {
+    "Emulation.setEmulatedMedia": { features },
+    "Emulation.setDeviceMetricsOverride":
+      { width: 1366, height: 768, deviceScaleFactor: 2, mobile: false },
+  }
+  const tab = await browser.openTab(`${studio}\ninstallStudio(${JSON.stringify(settings)})`, { device })
+  await tab.evaluate("studio.loaded()")
+  await tab.press(" ")
+  await tab.evaluate("studio.wait(20_000)")
+  return tab
+}
+
+// Runs in the tab. It counts the pixels where two pictures have a contrast of 3 to 1 or more.
+async function countContrasts(pictures) {
+  const linear = byte => byte <= 10 ? byte / 3295 : ((byte / 255 + 0.055) / 1.055) ** 2.4
+  const [first, second] = await Promise.all(pictures.map(async picture => {
+    const image = await createImageBitmap(new Blob([Uint8Array.fromBase64(picture)]))
+    const pen = new OffscreenCanvas(image.width, image.height).getContext("2d")
+    pen.drawImage(image, 0, 0)
+    const { data } = pen.getImageData(0, 0, image.width, image.height)
+    return Array.from({ length: data.length / 4 }, (_, i) =>
+      [0.2126, 0.7152, 0.0722].reduce((sum, part, at) => sum + part * linear(data[4 * i + at]), 0.05))
+  }))
+  return first.filter((light, i) => Math.max(light / second[i], second[i] / light) >= 3).length
+}
+
+// For each match, its size and its `ink`, which is the area that would plainly change if it went.
+async function look(tab, selector) {
+  const all = `document.querySelectorAll(${JSON.stringify(selector)})`
+  const boxes = await tab.evaluate(`[...${all}].map(it => it.getBoundingClientRect().toJSON())`)
+  assert(boxes.length > 0, `there's no ${selector}`)
+  for (const [i, box] of boxes.entries()) {
+    const clip = { x: box.x - 5, y: box.y - 5, width: box.width + 10, height: box.height + 10, scale: 1 }
+    const pictures = []
+    for (const opacity of ["0", ""]) {
+      await tab.evaluate(`${all}[${i}].style.opacity = "${opacity}"`)
+      pictures.push((await tab.command("Page.captureScreenshot", { clip })).data)
+    }
+
+    box.ink = await tab.evaluate(`(${countContrasts})(${JSON.stringify(pictures)})`) / 4
+  }
+
+  return boxes
+}
+
+// A solid star covers about a fifth of a square that's as wide as its type is high.
+async function starsIn(tab, selector) {
+  const type = await tab.evaluate(
+    `parseFloat(getComputedStyle(document.querySelector("${selector} .stars")).fontSize)`)
+  const shares = (await look(tab, `${selector} .stars > *`)).map(({ ink }) => ink / type ** 2)
+  return shares.map(share => share > 0.16 ? "★" : share < 0.12 ? "☆" : share).join("")
+}
+
+async function assertBellsShow(tab) {
+  // A bell is a shape within its box, and not the box.
+  for (const { ink, width, height } of await look(tab, ".target svg")) {
+    assert(0.15 < ink / (width * height) && ink / (width * height) < 0.6, `a bell's ink is ${ink}`)
+  }
+
+  // Its line lies over the beat's, so it has to be wider than that.
+  for (const { ink, height } of await look(tab, ".target")) {
+    assert(ink > 2 * height, `a line's ink is ${ink}`)
+  }
+}
+
+const ducat = spin => ({ plans: { first_spin: [{ kind: "ducat", spin, spot: { x: 0, y: 0 } }] } })
+
+for (const theme of ["dark", "light"]) {
+  test(`in a ${theme} theme, 0 points has no solid star, and the bell and its line show`, async () => {
+    const tab = await play(theme, {})
+    assert.equal(await starsIn(tab, ".notice"), "☆☆☆")
+    assert.equal(await starsIn(tab, "[role=tab]:nth-of-type(-n + 2)"), "☆☆☆☆☆☆")
+    await assertBellsShow(tab)
+    await tab.close()
+  })
+
+  test(`in a ${theme} theme, 89 points has two solid stars, there and on its tab`, async () => {
+    const tab = await play(theme, ducat(700))
+    assert.equal(await starsIn(tab, ".notice"), "★★☆")
+    assert.equal(await starsIn(tab, "[role=tab]:first-of-type"), "★★☆")
+    await tab.close()
+  })
+}
