@@ -24,7 +24,8 @@ async function play(theme, saved) {
     "Emulation.setDeviceMetricsOverride":
       { width: 1366, height: 768, deviceScaleFactor: 2, mobile: false },
   }
-  const tab = await browser.openTab(`${studio}\ninstallStudio(${JSON.stringify(settings)})`, { device })
+  const prelude = `${studio}\ninstallStudio(${JSON.stringify(settings)})`
+  const tab = await browser.openTab(prelude, { device })
   await tab.evaluate("studio.loaded()")
   await tab.press(" ")
   await tab.evaluate("studio.wait(20_000)")
@@ -51,7 +52,8 @@ async function look(tab, selector) {
   const boxes = await tab.evaluate(`[...${all}].map(it => it.getBoundingClientRect().toJSON())`)
   assert(boxes.length > 0, `there's no ${selector}`)
   for (const [i, box] of boxes.entries()) {
-    const clip = { x: box.x - 5, y: box.y - 5, width: box.width + 10, height: box.height + 10, scale: 1 }
+    const { x, y, width, height } = box
+    const clip = { x: x - 5, y: y - 5, width: width + 10, height: height + 10, scale: 1 }
     const pictures = []
     for (const opacity of ["0", ""]) {
       await tab.evaluate(`${all}[${i}].style.opacity = "${opacity}"`)
@@ -84,7 +86,29 @@ async function assertBellsShow(tab) {
   }
 }
 
+// A mark has to cover a dot's area at least, or with `share`, that much of its box.
+async function assertMarksShow(tab, selectors, share = 0) {
+  for (const selector of selectors.split(", ")) {
+    const marks = await look(tab, selector)
+    const shown = marks.filter(({ ink, width, height }) => ink > Math.max(10, share * width * height))
+    assert(shown.length > 0, `${selector} has an ink of ${marks.map(({ ink }) => ink)}`)
+  }
+}
+
 const ducat = spin => ({ plans: { first_spin: [{ kind: "ducat", spin, spot: { x: 0, y: 0 } }] } })
+
+// Its bells end up perfect, claimed and free, and the encore's hooks lie over them.
+const busyEncore = {
+  piece: "encore",
+  encore_targets: [6, 12, 20],
+  bests_by_hand: { first_spin: 59, partners: 60, oom_pah_pah: 80, cutting_in: 95 },
+  plans: {
+    encore: [
+      { kind: "kreuzer", spin: 760, spot: { x: 17, y: 78 } },
+      { kind: "thaler", spin: 890, spot: { x: -70, y: -46 }, landing: 300 },
+    ],
+  },
+}
 
 for (const theme of ["dark", "light"]) {
   test(`in a ${theme} theme, 0 points has no solid star, and the bell and its line show`, async () => {
@@ -99,6 +123,25 @@ for (const theme of ["dark", "light"]) {
     const tab = await play(theme, ducat(700))
     assert.equal(await starsIn(tab, ".notice"), "★★☆")
     assert.equal(await starsIn(tab, "[role=tab]:first-of-type"), "★★☆")
+    await tab.close()
+  })
+
+  test(`in a ${theme} theme, each tab has just the stars that it has earned`, async () => {
+    const tab = await play(theme, busyEncore)
+    assert.equal(await starsIn(tab, "[role=tab]:nth-of-type(-n + 4)"), "☆☆☆★☆☆★★☆★★★")
+    await tab.close()
+  })
+
+  test(`in a ${theme} theme, every kind of mark on the score shows, in a study too`, async () => {
+    const tab = await play(theme, busyEncore)
+    await assertBellsShow(tab)
+    await assertMarksShow(tab, ".hairpin, .knock, .miss, .ending, .hook:last-of-type")
+    await tab.press("s")
+    await tab.evaluate("studio.wait(1)")
+    await assertBellsShow(tab)
+    await assertMarksShow(tab, ".playhead, .pencil-rattle, .pencil-knock, .pencil-miss")
+    await assertMarksShow(tab, ".pencil-ending")
+    await assertMarksShow(tab, ".purse [aria-pressed=true], .logbook [aria-current=true]", 0.04)
     await tab.close()
   })
 }
