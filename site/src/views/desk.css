@@ -89,3 +89,7 @@
   .purse { justify-content: center; }
   .vacant { min-height: 0; }
 }
+
+@media (forced-colors: active) {
+  .purse button[aria-pressed="true"] { background: Highlight; color: HighlightText; }
+}

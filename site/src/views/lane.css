@@ -79,3 +79,11 @@ path, .pencil-rattle { fill: none; vector-effect: non-scaling-stroke; }
   .miss-by { width: 100%; }
   .verdict small { font-size: 0.7rem; }
 }
+
+/* A drawing keeps its own colors when they're forced, though the paper may have turned black. */
+@media (forced-colors: active) {
+  .handles, .hairpin, .miss, .ending, .pencil-knock { stroke: CanvasText; }
+  .hollow { stroke: Canvas; }
+  .rattle { opacity: 0.75; }
+  .pencil { --lead: CanvasText; }
+}

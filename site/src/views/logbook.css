@@ -38,3 +38,7 @@
   }
   .logbook ol { overflow-y: auto; }
 }
+
+@media (forced-colors: active) {
+  .logbook button[aria-current="true"] { background: Highlight; color: HighlightText; }
+}

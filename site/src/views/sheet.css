@@ -84,3 +84,15 @@
   .sheet, .sheet.roomy { --names: 1.9rem; --verdicts: 4.9rem; --lane: 2.2rem; --bells: 1.3rem; }
   .target.ringing :global(svg) { scale: 1 1.3; rotate: none; }
 }
+
+/* Forced colors would wipe out the lines and the shading, and lay a pressed hook over its bell. */
+@media (forced-colors: active) {
+  .window, .target { forced-color-adjust: none; }
+  .window { background: color-mix(in srgb, CanvasText 10%, transparent); }
+  .target { color: CanvasText; }
+  .target::before { inset-inline: calc(50% - 2px); background: LinkText; }
+  .target :global(svg) { background: Canvas; }
+  .target.claimed :global(svg) { fill: color-mix(in srgb, CanvasText 35%, transparent); }
+  .target.perfect :global(svg) { fill: CanvasText; }
+  .hook[aria-pressed="true"], .hook[aria-pressed="true"]:enabled:hover { background: none; }
+}
