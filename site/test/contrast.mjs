@@ -40,8 +40,8 @@ async function countContrasts(pictures) {
     const pen = new OffscreenCanvas(image.width, image.height).getContext("2d")
     pen.drawImage(image, 0, 0)
     const { data } = pen.getImageData(0, 0, image.width, image.height)
-    return Array.from({ length: data.length / 4 }, (_, i) =>
-      [0.2126, 0.7152, 0.0722].reduce((sum, part, at) => sum + part * linear(data[4 * i + at]), 0.05))
+    return Array.from({ length: data.length / 4 }, (_, i) => [0.2126, 0.7152, 0.0722]
+      .reduce((sum, part, at) => sum + part * linear(data[4 * i + at]), 0.05))
   }))
   return first.filter((light, i) => Math.max(light / second[i], second[i] / light) >= 3).length
 }
@@ -86,12 +86,12 @@ async function assertBellsShow(tab) {
   }
 }
 
-// A mark has to cover a dot's area at least, or with `share`, that much of its box.
+// Of each kind, some mark has to cover a dot's area, and `share` of its own box.
 async function assertMarksShow(tab, selectors, share = 0) {
   for (const selector of selectors.split(", ")) {
     const marks = await look(tab, selector)
-    const shown = marks.filter(({ ink, width, height }) => ink > Math.max(10, share * width * height))
-    assert(shown.length > 0, `${selector} has an ink of ${marks.map(({ ink }) => ink)}`)
+    const shows = ({ ink, width, height }) => ink > Math.max(10, share * width * height)
+    assert(marks.some(shows), `${selector} has an ink of ${marks.map(({ ink }) => ink)}`)
   }
 }
 
@@ -111,7 +111,7 @@ const busyEncore = {
 }
 
 for (const theme of ["dark", "light"]) {
-  test(`in a ${theme} theme, 0 points has no solid star, and the bell and its line show`, async () => {
+  test(`in a ${theme} theme, 0 points has no solid star, and the bell shows`, async () => {
     const tab = await play(theme, {})
     assert.equal(await starsIn(tab, ".notice"), "☆☆☆")
     assert.equal(await starsIn(tab, "[role=tab]:nth-of-type(-n + 2)"), "☆☆☆☆☆☆")
@@ -132,7 +132,7 @@ for (const theme of ["dark", "light"]) {
     await tab.close()
   })
 
-  test(`in a ${theme} theme, every kind of mark on the score shows, in a study too`, async () => {
+  test(`in a ${theme} theme, each kind of mark on the score shows, in a study too`, async () => {
     const tab = await play(theme, busyEncore)
     await assertBellsShow(tab)
     await assertMarksShow(tab, ".hairpin, .knock, .miss, .ending, .hook:last-of-type")

@@ -42,7 +42,8 @@ const frames = tab =>
 // Each finger lands on a coin's lane, `aside` pixels right of its middle, and moves by `by`.
 async function swipe(tab, fingers) {
   const middles = await Promise.all(fingers.map(({ coin }) => tab.evaluate(`{
-    const { x, y, width, height } = document.querySelector(".${coin} .staff").getBoundingClientRect();
+    const lane = document.querySelector(".${coin} .staff")
+    const { x, y, width, height } = lane.getBoundingClientRect();
     [x + width / 2, y + height / 2]
   }`)))
   const at = part => fingers.map(({ aside, by }, id) =>
