@@ -1,4 +1,47 @@
+import json { Json }
 import test_tabs { BrowserTab, becomes_true, css, open_blank_tab, open_tab, role, wait }
+import ./progress { Best }
+import ./rules/mint { Kind }
+import ./rules/pieces { Piece }
+import ./rules/toss { Landing, Offset, Spin, Spot, Toss, Turning }
+
+pub const save_key = "coins-on-a-snare"
+
+// What the page saves, for a test to begin from. The maps' keys are the pieces' names.
+pub data Save {
+  piece: Piece = :first_spin,
+  plans: Map<Text, List<Toss>> = Map(),
+  bests: Map<Text, Best> = Map(),
+  bests_by_hand: Map<Text, Int> = Map(),
+  is_muted: Bool = true,
+}
+
+pub Save is Json
+
+// This piece is open, with these coins on the drum and these bests.
+pub fn Save.of(piece: Piece, tosses: [Toss], best: Best? = none, by_hand: Int? = none) -> Save {
+  var save = Save { piece }
+  save.plans[piece.name] = tosses.list()
+  if best is some(record) { save.bests[piece.name] = record }
+  if by_hand is some(points) { save.bests_by_hand[piece.name] = points }
+  save
+}
+
+pub fn Save.text(self) -> Text { json.encode(self) }
+
+pub fn saved_text(tab: BrowserTab) -> Text? { tab.stored(:local, save_key) }
+
+// `x` and `y` are in millimeters right and forward from the middle of the head.
+pub fn tossed(
+  kind: Kind,
+  spin: Spin,
+  x: Offset = 0,
+  y: Offset = 0,
+  turning: Turning = :clockwise,
+  landing: Landing = 0,
+) -> Toss {
+  Toss { kind, spin, spot: Spot { x, y }, turning, landing }
+}
 
 // A page that makes sound has to run in Chromium, which is far slower than the simulated browser.
 pub fn open_muted() -> BrowserTab {
@@ -7,34 +50,27 @@ pub fn open_muted() -> BrowserTab {
   tab
 }
 
-// Opens a piece, muted, with these coins on the drum. Each is written as it's saved, and so are
-// `records`, which are more fields of the save.
-pub fn open_with(
-  piece: Str,
-  tosses: [Str],
-  is_phone: Bool = false,
-  records: Str = `"bests":{}`,
-) -> BrowserTab {
+pub fn open_saved(text: Str, is_phone: Bool = false) -> BrowserTab {
   tab = open_blank_tab()
   if is_phone {
     tab.add_touch_screen()
     tab.resize(390, 664)
   }
 
-  plans = "\{\"{piece}\":[{tosses.join(",")}]}"
-  tab.store(
-    :local,
-    "coins-on-a-snare",
-    "\{\"piece\":\"{piece}\",\"is_muted\":true,\"plans\":{plans},{records}}",
-  )
+  tab.store(:local, save_key, text)
   tab.visit("/")
   tab
+}
+
+// Opens a piece, muted, with these coins on the drum.
+pub fn open_with(piece: Piece, tosses: [Toss], is_phone: Bool = false) -> BrowserTab {
+  open_saved(Save.of(piece, tosses).text(), is_phone: is_phone)
 }
 
 // The Grand Waltz on a phone, with the whole purse added from the smallest up, and left as it
 // comes.
 pub fn open_whole_purse() -> BrowserTab {
-  tab = open_with("grand_waltz", [], is_phone: true)
+  tab = open_with(:grand_waltz, [], is_phone: true)
   for coin in ["Heller", "Kreuzer", "Ducat", "Groschen", "Florin", "Thaler"] {
     tab.click("Add the {coin}")
   }
@@ -43,14 +79,14 @@ pub fn open_whole_purse() -> BrowserTab {
 }
 
 // These two are the house's coins for Cutting In.
-pub const cutting_florin = `{"kind":"florin","spin":320,"spot":{"x":-58,"y":0},"turning":"counter"}`
-pub const cutting_thaler = `{"kind":"thaler","spin":755,"spot":{"x":23,"y":47}}`
+pub const cutting_florin = tossed(:florin, 320, x: -58, turning: :counter)
+pub const cutting_thaler = tossed(:thaler, 755, x: 23, y: 47)
 
 // It falls 2.50 s after it lands.
-pub const middle_ducat = `{"kind":"ducat","spin":400,"spot":{"x":0,"y":0}}`
+pub const middle_ducat = tossed(:ducat, 400)
 
 // It falls at 10.32 s on First Spin, whose score ends at 9.00 s.
-pub const lasting_florin = `{"kind":"florin","spin":1000,"spot":{"x":105,"y":0}}`
+pub const lasting_florin = tossed(:florin, 1000, x: 105)
 
 pub fn drumhead() -> Text { role(:group, "The drumhead") }
 
@@ -77,14 +113,12 @@ pub fn center_the_ducat(tab: BrowserTab, spin: Int) {
   tab.type("Spin", "{spin}")
 }
 
-pub fn saved_text(tab: BrowserTab) -> Text? { tab.stored(:local, "coins-on-a-snare") }
-
 // The moment that a study is at, as the page gives it.
 pub fn moment_of(tab: BrowserTab) -> Text { tab.texts(css(".moment")).join(" and ") }
 
 // Plays the house's coins for Cutting In as the player's own, and opens the study.
 pub fn study_cutting_in() -> BrowserTab {
-  tab = open_with("cutting_in", [cutting_florin, cutting_thaler])
+  tab = open_with(:cutting_in, [cutting_florin, cutting_thaler])
   play_through(tab)
   tab.click("Study")
   tab
@@ -93,9 +127,9 @@ pub fn study_cutting_in() -> BrowserTab {
 // Releases two coins on Partners, and opens the study 4.5 s after the first beat. Only the Kreuzer
 // has fallen.
 pub fn study_stopped_partners() -> BrowserTab {
-  tab = open_with("partners", [
-    `{"kind":"kreuzer","spin":800,"spot":{"x":-40,"y":0}}`,
-    `{"kind":"ducat","spin":800,"spot":{"x":40,"y":0},"turning":"counter","landing":150}`,
+  tab = open_with(:partners, [
+    tossed(:kreuzer, 800, x: -40),
+    tossed(:ducat, 800, x: 40, turning: :counter, landing: 150),
   ])
   tab.set_frame_rate(50)
   tab.click("Release")

@@ -1,5 +1,8 @@
-import test_tabs { BrowserTab, css, open_blank_tab, open_tab, role, wait }
-import ./helpers { center_the_ducat, drumhead, open_muted, open_piece, play_through, spot_of }
+import test_tabs { BrowserTab, css, open_tab, role, wait }
+import ./helpers {
+  Save, center_the_ducat, drumhead, open_muted, open_piece, open_saved, play_through, save_key,
+  spot_of, tossed,
+}
 import ./rules/mint { Kind }
 
 with test_tabs
@@ -100,8 +103,8 @@ test "a change in one tab keeps the coins that were set up in another" {
 test "a tab that slept through a save doesn't undo it, by opening that piece or by changing it" {
   tab = open_muted()
   open_piece(tab, each(1, 2))
-  written = `{"plans":{"partners":[{"kind":"ducat","spin":500,"spot":{"x":0,"y":0}}]}}`
-  tab.store(:local, "coins-on-a-snare", written, is_heard: false)
+  written = Save { ..Save.of(:partners, [tossed(:ducat, 500)]), piece: :first_spin }.text()
+  tab.store(:local, save_key, written, is_heard: false)
   open_piece(tab, 2)
   tab.click("Add the Heller")
   expect tab.texts(css(".name span")) == ["Ducat", "Heller"]
@@ -150,31 +153,51 @@ test "whichever tab makes each change, both have them all" (turns: Turns) {
   }
 }
 
+// This is written out, so that it stays the same if the types that are saved should change.
+const todays_save = `{"piece":"encore","encore_targets":[5,9],"is_muted":true,"plans":{"encore":[`
+  + `{"kind":"heller","spin":500,"spot":{"x":-75,"y":10}},`
+  + `{"kind":"thaler","spin":755,"spot":{"x":23,"y":-47},"turning":"counter","landing":300}]},`
+  + `"bests":{"first_spin":{"points":89,"tosses":[`
+  + `{"kind":"ducat","spin":700,"spot":{"x":0,"y":0}}]}},"bests_by_hand":{"first_spin":35}}`
+
+test "every part of a save from today's page is read" {
+  tab = open_saved(todays_save)
+  expect tab.attribute("Mute", "aria-pressed") == "true" and tab.count(css(".target")) == 2
+  expect tab.is_visible(role(:img, "Bell on bar 2, beat 3"))
+  for (coin, spin, cue, spot, turning) in [
+    ("Heller", "500", "0", "75 mm left and 10 mm forward", "Clockwise"),
+    ("Thaler", "755", "2", "23 mm right and 47 mm back", "Counterclockwise"),
+  ] {
+    tab.click("Select the {coin}")
+    expect tab.value("Spin") == spin and tab.value("Lands on") == cue
+    expect spot_of(tab, coin) == spot and tab.attribute(turning, "aria-pressed") == "true"
+  }
+
+  open_piece(tab, 1)
+  expect tab.texts(css(".record")) == ["By hand 35", "Best 89"]
+  tab.click("Go back to my best")
+  expect tab.value("Spin") == "700"
+}
+
 test "saved text that can't be read gives a fresh start" {
-  tab = open_blank_tab()
-  tab.store(:local, "coins-on-a-snare", `{"plans":{"first_spin":[{"kind":"ducat","spin":-4}]}}`)
-  tab.visit("/")
+  tab = open_saved(`{"plans":{"first_spin":[{"kind":"ducat","spin":-4}]}}`)
   expect tab.value("Spin") == "500"
 }
 
 const unread_notice = "Your saved coins and scores couldn't be read, so this is a fresh start."
 
-// Its best on First Spin is 100, and its coin on Partners has this spin.
-fn save_with(spin: Int) -> Text {
-  toss = "\{\"kind\":\"heller\",\"spin\":{spin},\"spot\":\{\"x\":0,\"y\":0}}"
-  bests = `{"first_spin":{"points":100,"tosses":[]}}`
-  "\{\"piece\":\"partners\",\"bests\":{bests},\"plans\":\{\"partners\":[{toss}]}}"
+// Partners is open, and the best on First Spin is 100.
+fn good_save() -> Text {
+  var save = Save.of(:partners, [tossed(:heller, 500)])
+  save.bests["first_spin"] = Best { points: 100, tosses: [] }
+  save.text()
 }
 
-fn open_saved(text: Str) -> BrowserTab {
-  tab = open_blank_tab()
-  tab.store(:local, "coins-on-a-snare", text)
-  tab.visit("/")
-  tab
-}
+// No coin can spin this fast.
+fn bad_save() -> Text { good_save().replace("500", "1005") }
 
 test "the player is told of a save that can't be read, until fresh progress is saved" {
-  tab = open_saved(save_with(1005))
+  tab = open_saved(bad_save())
   expect tab.texts(css(".desk h2")) == ["First Spin"] and tab.count(css(".earned")) == 0
   expect tab.texts(role(:alert)) == [unread_notice]
   tab.reload()
@@ -183,16 +206,17 @@ test "the player is told of a save that can't be read, until fresh progress is s
   expect not tab.is_visible(unread_notice)
   tab.reload()
   expect tab.value("Spin") == "640" and not tab.is_visible(unread_notice)
-  expect tab.stored(:local, "coins-on-a-snare.unread") == save_with(1005)
+  expect tab.stored(:local, "coins-on-a-snare.unread") == bad_save()
 }
 
 test "whatever is wrong with a save, the page shows either its stars or the message" {
-  good = save_with(500)
+  good = good_save()
   values = [`"partners",`, `100`, `[]`, `"heller"`, `500`, `{"x":0,"y":0}`]
   text = if each(false, true) {
     good[..each(0, 1, 40, good.size - 1, good.size)].text()
   } else {
     value = each(values)
+    expect good.contains(value)
     other = each("null", "-1", "1e9", `"polka"`, `{"x":105,"y":105}`, "[7]")
     good.replace(value, if value.ends_with(",") { "{other}," } else { other.text() })
   }
@@ -202,7 +226,7 @@ test "whatever is wrong with a save, the page shows either its stars or the mess
 }
 
 test "the message is on the first screen, covers no coin or control, and moves nothing as it goes" {
-  tab = open_saved(save_with(1005))
+  tab = open_saved(bad_save())
   (width, height) = each((360, 640), (1280, 720))
   tab.resize(width, height)
   (message, drum) = (tab.bounding_box(role(:alert)), tab.bounding_box(drumhead()))

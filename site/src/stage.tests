@@ -1,6 +1,7 @@
 import test_tabs { BrowserTab, css, wait }
 import ./helpers {
   center_the_ducat, cutting_florin, drumhead, open_muted, open_piece, open_with, play_through,
+  tossed,
 }
 
 with test_tabs
@@ -79,7 +80,7 @@ test "a demonstration plays the house's coins, and leaves no score or change beh
 }
 
 test "the player's take is back after a demonstration that ends, is stopped, or is begun again" {
-  tab = open_with("cutting_in", [cutting_florin])
+  tab = open_with(:cutting_in, [cutting_florin])
   play_through(tab)
   before = tab.screen()
   expect tab.texts(css(".miss-by, .notice strong")) == ["0 points", "0.94 s late"]
@@ -94,7 +95,7 @@ test "the player's take is back after a demonstration that ends, is stopped, or 
 }
 
 test "a take that Show me interrupts comes back as far as it got, unless the piece has changed" {
-  tab = open_with("cutting_in", [cutting_florin])
+  tab = open_with(:cutting_in, [cutting_florin])
   tab.set_frame_rate(4)
   tab.click("Release")
   wait(2s)
@@ -152,10 +153,7 @@ test "the drumhead and the Enter key both let a coin go" {
 
 test "of two coins, the second falls first, and each has its own verdict before there's a score" {
   // The bells are at ticks 900 and 1350. The ducat ends at 1250, and the heller at 829.
-  tab = open_with("partners", [
-    `{"kind":"ducat","spin":1000,"spot":{"x":0,"y":0}}`,
-    `{"kind":"heller","spin":490,"spot":{"x":-100,"y":0},"landing":300}`,
-  ])
+  tab = open_with(:partners, [tossed(:ducat, 1000), tossed(:heller, 490, x: -100, landing: 300)])
   tab.set_frame_rate(10)
   tab.click("Release")
   wait(5500ms)
@@ -172,7 +170,7 @@ test "of two coins, the second falls first, and each has its own verdict before 
 }
 
 test "moving one of the encore's bells stops the take, and it keeps no score by hand either" {
-  tab = open_with("encore", [`{"kind":"ducat","spin":720,"spot":{"x":0,"y":0}}`])
+  tab = open_with(:encore, [tossed(:ducat, 720)])
   tab.set_frame_rate(10)
   tab.click("Release")
   tab.click("Hang a bell on bar 8, beat 1")
@@ -186,9 +184,9 @@ test "moving one of the encore's bells stops the take, and it keeps no score by 
 }
 
 test "a right click on Let go drops no coin, and a left click does" {
-  tab = open_with("partners", [
-    `{"kind":"heller","spin":500,"spot":{"x":-80,"y":0}}`,
-    `{"kind":"groschen","spin":500,"spot":{"x":80,"y":0},"landing":300}`,
+  tab = open_with(:partners, [
+    tossed(:heller, 500, x: -80),
+    tossed(:groschen, 500, x: 80, landing: 300),
   ])
   tab.set_frame_rate(10)
   tab.click("By hand")

@@ -9,7 +9,7 @@ with test_tabs
 fn is_studying(tab: BrowserTab) -> Bool { tab.is_visible("Moment") }
 
 test "Study is off until a take has reached its first beat" {
-  tab = open_with("cutting_in", [cutting_florin, cutting_thaler])
+  tab = open_with(:cutting_in, [cutting_florin, cutting_thaler])
   tab.set_frame_rate(20)
   expect tab.is_disabled("Study")
   tab.click(each("Release", "Show me"))
@@ -48,7 +48,7 @@ test "a study opens at the first beat, runs to the last chord, and keeps the tot
 }
 
 test "after Escape or Study again, the page and the save are as they were" {
-  tab = open_with("cutting_in", [cutting_florin, cutting_thaler])
+  tab = open_with(:cutting_in, [cutting_florin, cutting_thaler])
   play_through(tab)
   before = (tab.screen(), saved_text(tab))
   tab.press("s")
@@ -96,7 +96,7 @@ test "a take that's stopped for a study runs no further, and is shown as it was 
 }
 
 test "a take that's stopped once its last coin is down is studied to its last chord" {
-  tab = open_with("first_spin", [middle_ducat])
+  tab = open_with(:first_spin, [middle_ducat])
   tab.set_frame_rate(10)
   tab.click("Release")
   wait(3600ms)
@@ -112,7 +112,7 @@ test "a change from another tab marks the study, and leaves it open" {
 }
 
 test "the house's take is studied whole, with no total, and then the player's is back" {
-  tab = open_with("cutting_in", [cutting_florin])
+  tab = open_with(:cutting_in, [cutting_florin])
   play_through(tab)
   before = (tab.screen(), saved_text(tab))
   tab.click("Show me")
@@ -129,7 +129,7 @@ test "the house's take is studied whole, with no total, and then the player's is
 
 test "in a study, a press on the drum or the score changes no coin or bell" {
   set_time_limit(2m)
-  tab = open_with("encore", [middle_ducat])
+  tab = open_with(:encore, [middle_ducat])
   tab.set_frame_rate(4)
   tab.click("Release")
   wait(2s)
@@ -148,7 +148,7 @@ test "in a study, a press on the drum or the score changes no coin or bell" {
 }
 
 test "a drag that began before the study changes no coin in it" {
-  tab = open_with("first_spin", [middle_ducat])
+  tab = open_with(:first_spin, [middle_ducat])
   play_through(tab)
   part = css(each(".head", ".staff"))
   box = tab.bounding_box(part)
@@ -181,7 +181,7 @@ fn picture(tab: BrowserTab) -> Text {
 
 test "by hand or not, each moment of a study shows just what the take had then" {
   set_time_limit(2m)
-  tab = open_with("cutting_in", [cutting_florin, cutting_thaler])
+  tab = open_with(:cutting_in, [cutting_florin, cutting_thaler])
   tab.set_frame_rate(4)
   is_by_hand = each(false, true)
   tab.click(if is_by_hand { "By hand" } else { "Release" })
@@ -254,7 +254,7 @@ test "playing a stopped take pauses at its stop, and earns no total and no best"
 
 test "playing the house's take to its end earns no stars" {
   set_time_limit(2m)
-  tab = open_with("cutting_in", [cutting_florin])
+  tab = open_with(:cutting_in, [cutting_florin])
   play_through(tab)
   before = saved_text(tab)
   tab.click("Show me")
@@ -270,7 +270,7 @@ test "playing the house's take to its end earns no stars" {
 
 test "Space plays a take by hand with no count-in, and then pauses it and lets no coin go" {
   set_time_limit(2m)
-  tab = open_with("first_spin", [middle_ducat])
+  tab = open_with(:first_spin, [middle_ducat])
   tab.set_frame_rate(20)
   tab.click("By hand")
   wait(3150ms)

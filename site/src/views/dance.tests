@@ -1,13 +1,13 @@
 import test_tabs { BrowserTab, css, wait }
-import ../helpers { open_with, play_through }
+import ../helpers { open_with, play_through, tossed }
 
 with test_tabs
 
 // The florin lands in the middle, with its rim just touching the thaler's.
 fn touching_coins() -> BrowserTab {
-  florin = `{"kind":"florin","spin":300,"spot":{"x":0,"y":0}}`
-  thaler = `{"kind":"thaler","spin":300,"spot":{"x":39,"y":0}}`
-  open_with("cutting_in", [florin, thaler])
+  florin = tossed(:florin, 300)
+  thaler = tossed(:thaler, 300, x: 39)
+  open_with(:cutting_in, [florin, thaler])
 }
 
 // The numbers in an attribute such as "matrix(1 0 0 1 20 30)" or "1,2 3,4".

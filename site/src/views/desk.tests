@@ -1,5 +1,5 @@
 import test_tabs { BrowserTab, becomes_true, css, open_tab, role }
-import ../helpers { open_piece }
+import ../helpers { Save, open_piece, open_saved, tossed }
 
 with test_tabs
 
@@ -72,10 +72,8 @@ test "each piece has its own purse" {
 }
 
 fn open_with_records() -> BrowserTab {
-  tab = open_tab("/")
-  records = `{"bests_by_hand":{"first_spin":80},"bests":{"first_spin":{"points":9,"tosses":[]}}}`
-  tab.store(:local, "coins-on-a-snare", records)
-  tab
+  best = progress.Best { points: 9, tosses: [] }
+  open_saved(Save.of(:first_spin, [tossed(:ducat, 500)], best: best, by_hand: 80).text())
 }
 
 test "the keyboard can find out what the number by the hand is" {

@@ -1,5 +1,8 @@
 import test_tabs { BrowserTab, css, wait }
-import ../helpers { drumhead, open_with, play_through, point_at_mm, spot_of }
+import ../helpers {
+  Save, drumhead, open_saved, open_with, play_through, point_at_mm, spot_of, tossed,
+}
+import ../progress { Best }
 import ../rules/pieces { Piece }
 
 with test_tabs
@@ -17,11 +20,7 @@ fn nudge_right(tab: BrowserTab, x_mm: F64, y_mm: F64) {
 }
 
 test "the first drag after a best take goes straight" {
-  tab = open_with(
-    "first_spin",
-    [`{"kind":"ducat","spin":700,"spot":{"x":0,"y":0}}`],
-    is_phone: true,
-  )
+  tab = open_with(:first_spin, [tossed(:ducat, 700)], is_phone: true)
   play_through(tab)
   expect tab.texts(css(".record")) == ["Best 89"]
   nudge_right(tab, 0.0, 0.0)
@@ -31,16 +30,12 @@ test "the first drag after a best take goes straight" {
 test "so it does under a long title, where the best is then in sight to go back to" {
   set_time_limit(2m)
   (width, height, by_hand) = each((375, 667, 100), (320, 568, 0))
-  tab = open_with(
-    "long_goodbye",
-    [
-      `{"kind":"kreuzer","spin":760,"spot":{"x":17,"y":78}}`,
-      `{"kind":"groschen","spin":985,"spot":{"x":58,"y":-67},"landing":300}`,
-      `{"kind":"thaler","spin":890,"spot":{"x":-70,"y":-46},"landing":300}`,
-    ],
-    is_phone: true,
-    records: "\"bests_by_hand\":\{\"long_goodbye\":{by_hand}}",
-  )
+  tosses = [
+    tossed(:kreuzer, 760, x: 17, y: 78),
+    tossed(:groschen, 985, x: 58, y: -67, landing: 300),
+    tossed(:thaler, 890, x: -70, y: -46, landing: 300),
+  ]
+  tab = open_saved(Save.of(:long_goodbye, tosses, by_hand: by_hand).text(), is_phone: true)
   tab.resize(width, height)
   play_through(tab)
   expect tab.texts(css(".notice strong")) == ["100 points"]
@@ -75,24 +70,20 @@ test "in any piece and window, and whatever its bests, changing a coin leaves th
   set_time_limit(3m)
   piece = each(Piece.all[..8])
   coin = pieces.purse(piece)[0]
-  toss = "\{\"kind\":\"{coin.name}\",\"spin\":600,\"spot\":\{\"x\":0,\"y\":0}}"
-  best = "\"bests\":\{\"{piece.name}\":\{\"points\":100,\"tosses\":[{toss}]}}"
-  by_hand = "\"bests_by_hand\":\{\"{piece.name}\":{each(0, 100)}}"
-  expect_still_drum(open_with(piece.name, [toss], records: "{best},{by_hand}"), coin.label)
+  best = Best { points: 100, tosses: [tossed(coin, 600)] }
+  save = Save.of(piece, best.tosses, best: best, by_hand: each(0, 100))
+  expect_still_drum(open_saved(save.text()), coin.label)
 }
 
 test "so it does after a take, whatever the audience made of it" {
   set_time_limit(3m)
-  spin = each(400, 680, 700, 710, 720)
-  tab = open_with("first_spin", [
-    "\{\"kind\":\"ducat\",\"spin\":{spin},\"spot\":\{\"x\":0,\"y\":0}}",
-  ])
+  tab = open_with(:first_spin, [tossed(:ducat, each(400, 680, 700, 710, 720))])
   play_through(tab)
   expect_still_drum(tab, "Ducat")
 }
 
 test "if the drum does move during a drag, the coin still goes only as far as the pointer" {
-  tab = open_with("first_spin", [`{"kind":"ducat","spin":700,"spot":{"x":0,"y":0}}`])
+  tab = open_with(:first_spin, [tossed(:ducat, 700)])
   tab.resize(390, 664)
   point_at_mm(tab, 0.0, 0.0)
   tab.pointer_down()

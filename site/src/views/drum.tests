@@ -1,5 +1,5 @@
 import test_tabs { BrowserTab, css, open_tab }
-import ../helpers { drumhead, open_with, point_at_mm, spot_of }
+import ../helpers { drumhead, open_with, point_at_mm, spot_of, tossed }
 
 with test_tabs
 
@@ -25,10 +25,10 @@ test "a press on the head brings the selected coin, and a press off it doesn't" 
 }
 
 test "a press on a big coin takes hold of it, though a small one's middle is nearer" {
-  tab = open_with("grand_waltz", [
-    `{"kind":"heller","spin":500,"spot":{"x":0,"y":0}}`,
-    `{"kind":"thaler","spin":500,"spot":{"x":34,"y":0}}`,
-    `{"kind":"ducat","spin":500,"spot":{"x":-70,"y":50}}`,
+  tab = open_with(:grand_waltz, [
+    tossed(:heller, 500),
+    tossed(:thaler, 500, x: 34),
+    tossed(:ducat, 500, x: -70, y: 50),
   ])
   point_at_mm(tab, 16.0, 3.0)
   tab.pointer_down()
@@ -37,10 +37,7 @@ test "a press on a big coin takes hold of it, though a small one's middle is nea
 }
 
 test "where two rings overlap, the arrow keys go on with the coin that was dragged" {
-  tab = open_with("cutting_in", [
-    `{"kind":"florin","spin":500,"spot":{"x":0,"y":0}}`,
-    `{"kind":"thaler","spin":500,"spot":{"x":30,"y":0}}`,
-  ])
+  tab = open_with(:cutting_in, [tossed(:florin, 500), tossed(:thaler, 500, x: 30)])
   point_at_mm(tab, 12.0, 14.0)
   tab.pointer_down()
   point_at_mm(tab, -38.0, 14.0)
@@ -58,10 +55,10 @@ test "where two rings overlap, the arrow keys go on with the coin that was dragg
 
 test "wherever a press falls in a cluster, the settings, the pointer and the keys have one coin" {
   set_time_limit(2m)
-  tab = open_with("grand_waltz", [
-    `{"kind":"florin","spin":500,"spot":{"x":0,"y":0}}`,
-    `{"kind":"heller","spin":900,"spot":{"x":-20,"y":10}}`,
-    `{"kind":"thaler","spin":500,"spot":{"x":30,"y":0}}`,
+  tab = open_with(:grand_waltz, [
+    tossed(:florin, 500),
+    tossed(:heller, 900, x: -20, y: 10),
+    tossed(:thaler, 500, x: 30),
   ])
   spots = ["Florin", "Heller", "Thaler"].map(coin => (coin, spot_of(tab, coin)))
   point_at_mm(tab, each(-12.0, 12.0, 70.0), each(-10.0, 14.0))
@@ -107,12 +104,8 @@ test "the arrow at the front of a ring points left for a coin that turns clockwi
   expect tab.attribute(front, "transform") == "rotate(0) translate(0 18) scale(1 1)"
 }
 
-fn ducat_at(x: Int, y: Int) -> BrowserTab {
-  open_with("first_spin", ["\{\"kind\":\"ducat\",\"spin\":500,\"spot\":\{\"x\":{x},\"y\":{y}}}"])
-}
-
 test "the right arrow takes a coin out to 105 mm, and leaves it there" {
-  tab = ducat_at(each(100, 102), 0)
+  tab = open_with(:first_spin, [tossed(:ducat, 500, x: each(100, 102))])
   for _ in 0..3 {
     tab.press_in("Ducat's landing spot", "right")
     expect spot_of(tab, "Ducat") == "105 mm right and 0 mm forward"
@@ -120,7 +113,7 @@ test "the right arrow takes a coin out to 105 mm, and leaves it there" {
 }
 
 test "the up arrow leaves a coin that's 105 mm back where it is" {
-  tab = ducat_at(0, -105)
+  tab = open_with(:first_spin, [tossed(:ducat, 500, y: -105)])
   tab.press_in("Ducat's landing spot", each("up", "shift+up"))
   expect spot_of(tab, "Ducat") == "0 mm right and 105 mm back"
 }

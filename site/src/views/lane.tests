@@ -1,7 +1,7 @@
 import test_tabs { BrowserTab, css, wait }
 import ../helpers {
   cutting_florin, lasting_florin, middle_ducat, moment_of, open_whole_purse, open_with,
-  play_through, study_cutting_in, study_stopped_partners,
+  play_through, study_cutting_in, study_stopped_partners, tossed,
 }
 
 with test_tabs
@@ -75,7 +75,7 @@ test "each mark is inked in as the moment reaches it, and is pencil again on goi
 }
 
 test "the house's take has its own pencil in a study, and none while it plays" {
-  tab = open_with("cutting_in", [cutting_florin])
+  tab = open_with(:cutting_in, [cutting_florin])
   play_through(tab)
   tab.click("Study")
   expect brackets(tab) == ["(0.94 s late)"] and tab.count(css(".pencil-knock")) == 0
@@ -109,10 +109,7 @@ test "six lanes each have their own pencil" {
 }
 
 test "a coin with no beat left has a faint ending, and no line to a bell" {
-  tab = open_with("first_spin", [
-    `{"kind":"kreuzer","spin":400,"spot":{"x":-90,"y":0}}`,
-    `{"kind":"ducat","spin":500,"spot":{"x":90,"y":0}}`,
-  ])
+  tab = open_with(:first_spin, [tossed(:kreuzer, 400, x: -90), tossed(:ducat, 500, x: 90)])
   play_through(tab)
   tab.click("Study")
   expect brackets(tab) == ["(1.98 s early)", "(No beat left)"]
@@ -123,7 +120,7 @@ test "a coin with no beat left has a faint ending, and no line to a bell" {
 }
 
 test "by hand, the pencil starts where the coin was let go" {
-  tab = open_with("first_spin", [middle_ducat])
+  tab = open_with(:first_spin, [middle_ducat])
   tab.set_frame_rate(20)
   tab.press("h")
   wait(3150ms)
@@ -135,7 +132,7 @@ test "by hand, the pencil starts where the coin was let go" {
 }
 
 test "running on is in pencil until the score's end, and the next take has no pencil" {
-  tab = open_with("first_spin", [lasting_florin])
+  tab = open_with(:first_spin, [lasting_florin])
   play_through(tab)
   tab.click("Study")
   expect extent(tab, ".pencil-rattle") == some((0, 2064)) and brackets(tab) == ["(5.82 s late)"]
@@ -162,7 +159,7 @@ test "an unfinished take is pencilled up to its stop, and gives away nothing lat
 }
 
 test "a take that's stopped within the score doesn't give away that it would have run on" {
-  tab = open_with("first_spin", [lasting_florin])
+  tab = open_with(:first_spin, [lasting_florin])
   tab.set_frame_rate(4)
   tab.click("Release")
   wait(9s)
@@ -172,7 +169,7 @@ test "a take that's stopped within the score doesn't give away that it would hav
 }
 
 test "a coin that was still in the hand at the stop has no pencil" {
-  tab = open_with("first_spin", [middle_ducat])
+  tab = open_with(:first_spin, [middle_ducat])
   tab.set_frame_rate(20)
   tab.press("h")
   wait(3150ms)
@@ -230,7 +227,7 @@ test "on a phone, each verdict in brackets can be read whole" {
 
 test "on a phone, even a verdict of over ten seconds can be read whole in its brackets" {
   set_time_limit(2m)
-  tab = open_with("encore", [middle_ducat], is_phone: true)
+  tab = open_with(:encore, [middle_ducat], is_phone: true)
 
   // That leaves only the last bell, at 15.75 s.
   for bar in 3..=7 { tab.click("Hang a bell on bar {bar}, beat 1") }

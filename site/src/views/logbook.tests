@@ -1,7 +1,7 @@
 import test_tabs { BrowserTab, css, wait }
 import ../helpers {
-  lasting_florin, moment_of, open_whole_purse, open_with, play_through, study_cutting_in,
-  study_stopped_partners,
+  lasting_florin, middle_ducat, moment_of, open_whole_purse, open_with, play_through,
+  study_cutting_in, study_stopped_partners, tossed,
 }
 
 with test_tabs
@@ -40,7 +40,7 @@ test "a study lists its events, and a line, Previous and Next go to them" {
 }
 
 test "the house's take lists all its events, however soon it's opened" {
-  tab = open_with("cutting_in", [])
+  tab = open_with(:cutting_in, [])
   tab.set_frame_rate(4)
   tab.click("Show me")
   wait(2s)
@@ -65,7 +65,7 @@ test "a stopped take lists nothing after its stop, and keeps the lines of a coin
 }
 
 test "by hand, a coin's landing is listed when it was let go, and not at all if it wasn't" {
-  tab = open_with("first_spin", [`{"kind":"ducat","spin":400,"spot":{"x":0,"y":0}}`])
+  tab = open_with(:first_spin, [middle_ducat])
   tab.set_frame_rate(20)
   tab.press("h")
   wait(3150ms)
@@ -82,7 +82,7 @@ test "by hand, a coin's landing is listed when it was let go, and not at all if 
 }
 
 test "a study follows a rattle that runs on past the score" {
-  tab = open_with("first_spin", [lasting_florin])
+  tab = open_with(:first_spin, [lasting_florin])
   play_through(tab)
   tab.click("Study")
   expect tab.texts(css(".end")) == ["11.25 s"]
@@ -128,7 +128,7 @@ test "beside the drum, the list scrolls to keep the latest event in view" {
 
 test "a study opens with the drum and its controls on one screen, wherever the page was scrolled to" {
   set_time_limit(3m)
-  tab = open_with("cutting_in", [], is_phone: true)
+  tab = open_with(:cutting_in, [], is_phone: true)
   (width, height) = each((390, 664), (320, 568))
   tab.resize(width, height)
   tab.set_frame_rate(4)
@@ -145,9 +145,9 @@ test "a study opens with the drum and its controls on one screen, wherever the p
 }
 
 test "a coin that lands on one that's moving away knocks it" {
-  tab = open_with("cutting_in", [
-    `{"kind":"florin","spin":505,"spot":{"x":-24,"y":2},"turning":"counter","landing":300}`,
-    `{"kind":"thaler","spin":750,"spot":{"x":-20,"y":6},"landing":150}`,
+  tab = open_with(:cutting_in, [
+    tossed(:florin, 505, x: -24, y: 2, turning: :counter, landing: 300),
+    tossed(:thaler, 750, x: -20, y: 6, landing: 150),
   ])
   play_through(tab)
   expect tab.texts(css(".miss-by, .verdict small"))
@@ -164,9 +164,9 @@ test "a coin that lands on one that's moving away knocks it" {
 }
 
 test "coins that meet with no blow keep their later knocks, and their points" {
-  tab = open_with("cutting_in", [
-    `{"kind":"florin","spin":600,"spot":{"x":20,"y":0}}`,
-    `{"kind":"thaler","spin":800,"spot":{"x":30,"y":0},"landing":150}`,
+  tab = open_with(:cutting_in, [
+    tossed(:florin, 600, x: 20),
+    tossed(:thaler, 800, x: 30, landing: 150),
   ])
   play_through(tab)
   expect tab.texts(css(".miss-by, .verdict small, .notice strong"))

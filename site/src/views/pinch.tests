@@ -1,6 +1,6 @@
 import random
 import test_tabs { BrowserTab, css, wait }
-import ../helpers { drumhead, moment_of, open_whole_purse, open_with, saved_text, spot_of }
+import ../helpers { drumhead, moment_of, open_whole_purse, open_with, saved_text, spot_of, tossed }
 
 with test_tabs
 
@@ -29,7 +29,7 @@ fn lift_both(tab: BrowserTab) {
 
 // The Ducat's spot is at 216 and 258 in the drum's picture.
 fn open_lone_ducat() -> BrowserTab {
-  open_with("first_spin", [`{"kind":"ducat","spin":600,"spot":{"x":-60,"y":0}}`], is_phone: true)
+  open_with(:first_spin, [tossed(:ducat, 600, x: -60)], is_phone: true)
 }
 
 fn is_as_it_was(tab: BrowserTab) -> Bool {
@@ -94,10 +94,10 @@ data Move { right: Int, down: Int }
 // The encore has every kind of control, and this window is tall enough to show them all.
 fn open_encore() -> BrowserTab {
   tab = open_with(
-    "encore",
+    :encore,
     [
-      `{"kind":"heller","spin":500,"spot":{"x":-75,"y":10},"landing":900}`,
-      `{"kind":"florin","spin":900,"spot":{"x":45,"y":-65},"landing":300}`,
+      tossed(:heller, 500, x: -75, y: 10, landing: 900),
+      tossed(:florin, 900, x: 45, y: -65, landing: 300),
     ],
     is_phone: true,
   )

@@ -1,7 +1,7 @@
 import test_tabs { BrowserTab, css, role, wait }
 import ../helpers {
   center_the_ducat, lasting_florin, open_muted, open_piece, open_whole_purse, open_with,
-  play_through,
+  play_through, tossed,
 }
 
 with test_tabs
@@ -111,10 +111,7 @@ test "an empty lane adds the smallest coin that's left" {
 }
 
 test "a stopped take's verdict is marked for as long as the coins differ, and has no total" {
-  tab = open_with("partners", [
-    `{"kind":"groschen","spin":900,"spot":{"x":80,"y":0}}`,
-    `{"kind":"heller","spin":400,"spot":{"x":-80,"y":0}}`,
-  ])
+  tab = open_with(:partners, [tossed(:groschen, 900, x: 80), tossed(:heller, 400, x: -80)])
   tab.set_frame_rate(10)
   tab.click("Release")
   wait(3800ms)
@@ -128,10 +125,7 @@ test "a stopped take's verdict is marked for as long as the coins differ, and ha
 
 test "however a take ends, a verdict on show is marked just when the coins or bells have changed" {
   set_time_limit(3m)
-  tab = open_with("encore", [
-    `{"kind":"groschen","spin":500,"spot":{"x":80,"y":0}}`,
-    `{"kind":"heller","spin":400,"spot":{"x":-80,"y":0}}`,
-  ])
+  tab = open_with(:encore, [tossed(:groschen, 500, x: 80), tossed(:heller, 400, x: -80)])
   tab.set_frame_rate(4)
   if each(false, true) {
     tab.press("h")
@@ -175,7 +169,7 @@ test "on a phone, a lane shows its verdict, its knocks and its points, all withi
 }
 
 test "a rattle is marked as running on once it has outlasted the score" {
-  tab = open_with("first_spin", [lasting_florin])
+  tab = open_with(:first_spin, [lasting_florin])
   tab.set_frame_rate(10)
   tab.click("Release")
   wait(9500ms)
@@ -187,17 +181,14 @@ test "a rattle is marked as running on once it has outlasted the score" {
 }
 
 test "a rattle that ends within the score isn't marked, though another runs on" {
-  tab = open_with("first_spin", [
-    lasting_florin,
-    `{"kind":"kreuzer","spin":300,"spot":{"x":-105,"y":0}}`,
-  ])
+  tab = open_with(:first_spin, [lasting_florin, tossed(:kreuzer, 300, x: -105)])
   play_through(tab)
   expect tab.count(css(".running-on")) == 1 and tab.count(css(".florin .running-on")) == 1
 }
 
 test "a result and its buttons take no more room than the advice did, at any width" {
   set_time_limit(2m)
-  tab = open_with("first_spin", [`{"kind":"ducat","spin":720,"spot":{"x":0,"y":0}}`])
+  tab = open_with(:first_spin, [tossed(:ducat, 720)])
   tab.resize(each(390, 1000, 1160), 800)
   before = tab.bounding_box(css(".podium")).height
   play_through(tab)

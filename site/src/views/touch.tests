@@ -1,23 +1,21 @@
 import test_tabs { BrowserTab, css, wait }
-import ../helpers { drumhead, open_piece, open_with, spot_of }
+import ../helpers { drumhead, open_piece, open_with, saved_text, spot_of, tossed }
 
 with test_tabs
 
 // The Thaler is selected, and no coin is near the middle.
 fn open_on_phone() -> BrowserTab {
   tosses = [
-    `{"kind":"heller","spin":500,"spot":{"x":-75,"y":10}}`,
-    `{"kind":"florin","spin":900,"spot":{"x":45,"y":65},"landing":300}`,
-    `{"kind":"thaler","spin":600,"spot":{"x":35,"y":-70}}`,
+    tossed(:heller, 500, x: -75, y: 10),
+    tossed(:florin, 900, x: 45, y: 65, landing: 300),
+    tossed(:thaler, 600, x: 35, y: -70),
   ]
-  tab = open_with("grand_waltz", tosses, is_phone: true)
+  tab = open_with(:grand_waltz, tosses, is_phone: true)
 
   // This has the page write the save in its own words, so that it can be compared.
   for number in [1, 8] { open_piece(tab, number) }
   tab
 }
-
-fn saved(tab: BrowserTab) -> Text? { tab.stored(:local, "coins-on-a-snare") }
 
 fn top_of_page(tab: BrowserTab) -> F64 { tab.bounding_box(css(".hall")).y }
 
@@ -34,10 +32,10 @@ fn slide(tab: BrowserTab, x_mm: F64, y_mm: F64, right: F64, down: F64) {
 
 test "a swipe from the bare head or the shell scrolls the page, and changes no coin" {
   tab = open_on_phone()
-  before = saved(tab)
+  before = saved_text(tab)
   slide(tab, 0.0, each(0.0, 170.0), 0.0, -120.0)
   tab.finger_up()
-  expect top_of_page(tab) < -80.0 and saved(tab) == before
+  expect top_of_page(tab) < -80.0 and saved_text(tab) == before
   tab.reload()
   expect spot_of(tab, "Thaler") == "35 mm right and 70 mm back"
 }
@@ -55,7 +53,7 @@ test "a tap on the head brings the selected coin, and a finger on it drags it" {
 test "by hand, a finger lets a coin go as it lands, and moves none" {
   tab = open_on_phone()
   tab.set_frame_rate(10)
-  before = saved(tab)
+  before = saved_text(tab)
   tab.press("h")
   wait(2850ms)
   slide(tab, 0.0, 0.0, 0.0, 0.0)
@@ -64,21 +62,21 @@ test "by hand, a finger lets a coin go as it lands, and moves none" {
   // The finger is still down when the take stops.
   tab.press("escape")
   tab.finger_up()
-  expect saved(tab) == before
+  expect saved_text(tab) == before
 }
 
 test "a swipe in any direction, from anywhere on the drum but a coin, changes none" {
   set_time_limit(3m)
   tab = open_on_phone()
-  before = saved(tab)
+  before = saved_text(tab)
 
   // The last three are just outside the Heller's ring, on the hoop, and in the picture's corner.
   (x, y) = each((0.0, -100.0), (100.0, 0.0), (-58.0, 14.0), (-135.0, 0.0), (-125.0, 205.0))
   for (right, down) in [(30.0, 0.0), (0.0, 60.0), (-30.0, 20.0), (10.0, -60.0)] {
     slide(tab, x, y, right, down)
-    expect saved(tab) == before
+    expect saved_text(tab) == before
     tab.finger_up()
-    expect saved(tab) == before
+    expect saved_text(tab) == before
   }
 
   expect top_of_page(tab) < 0.0
@@ -105,7 +103,7 @@ test "a finger on a coin or its ring drags it in any direction, and the page sta
 test "a swipe that scrolls from any other control changes no coin" {
   set_time_limit(3m)
   tab = open_on_phone()
-  before = saved(tab)
+  before = saved_text(tab)
   control = css(
     each(
       "#spin",
@@ -123,7 +121,7 @@ test "a swipe that scrolls from any other control changes no coin" {
   tab.finger_down(control, x, y)
   tab.finger_move(control, x + 20.0, y + 40.0)
   tab.finger_up()
-  expect top_of_page(tab) > top and saved(tab) == before
+  expect top_of_page(tab) > top and saved_text(tab) == before
 }
 
 test "a finger still sets a slider, by a tap or a slide, and a scroll from one stops no take" {
