@@ -88,11 +88,43 @@ pub const middle_ducat = tossed(:ducat, 400)
 // It falls at 10.32 s on First Spin, whose score ends at 9.00 s.
 pub const lasting_florin = tossed(:florin, 1000, x: 105)
 
+pub fn whole_page() -> Text { css(".hall") }
+
 pub fn drumhead() -> Text { role(:group, "The drumhead") }
 
-// Points at a place on the head, in millimeters from its center.
-pub fn point_at_mm(tab: BrowserTab, x: F64, y: F64) {
-  tab.point_at(drumhead(), 360.0 + x * 2.4, 258.0 + y * 2.4 * 0.64)
+// The drum's picture is 720 units wide. This is where it has a place on the head, which is given in
+// millimeters from the middle. It shares nothing with the page's camera, which it's there to check.
+fn in_picture(x_mm: F64, y_mm: F64) -> (F64, F64) {
+  (360.0 + x_mm * 2.4, 258.0 + y_mm * 2.4 * 0.64)
+}
+
+// The same place in pixels from the corner of the page, where it stays even if the drum moves.
+pub fn on_page(tab: BrowserTab, x_mm: F64, y_mm: F64) -> (F64, F64) {
+  (drum, page) = (tab.bounding_box(drumhead()), tab.bounding_box(whole_page()))
+  (x, y) = in_picture(x_mm, y_mm)
+  (drum.x - page.x + x * drum.width / 720.0, drum.y - page.y + y * drum.width / 720.0)
+}
+
+pub fn point_at_mm(tab: BrowserTab, x_mm: F64, y_mm: F64) {
+  (x, y) = in_picture(x_mm, y_mm)
+  tab.point_at(drumhead(), x, y)
+}
+
+pub fn finger_down_at_mm(tab: BrowserTab, x_mm: F64, y_mm: F64, finger: Int = 1) {
+  (x, y) = in_picture(x_mm, y_mm)
+  tab.finger_down(drumhead(), x, y, finger: finger)
+}
+
+pub fn finger_move_to_mm(tab: BrowserTab, x_mm: F64, y_mm: F64, finger: Int = 1) {
+  (x, y) = in_picture(x_mm, y_mm)
+  tab.finger_move(drumhead(), x, y, finger: finger)
+}
+
+// Puts a finger on a place on the head, and slides it by so many pixels.
+pub fn slide(tab: BrowserTab, x_mm: F64, y_mm: F64, right: F64, down: F64) {
+  (x, y) = on_page(tab, x_mm, y_mm)
+  tab.finger_down(whole_page(), x, y)
+  tab.finger_move(whole_page(), x + right, y + down)
 }
 
 pub fn spot_of(tab: BrowserTab, coin: Str) -> Text {

@@ -47,21 +47,29 @@ test "a coin that's felled as it lands still rattles for a tick" {
   expect Take(walls + [toss_at(:heller, 0, spin: 300, landing: 2)]).endings[2] == 3
 }
 
-// Generated handfuls are mostly small, and seldom meet. These six are all spinning at once.
-fn crowded_take(seed: u32) -> Take {
+// Generated handfuls are mostly small, and seldom meet. This has all six coins, each up to
+// `reach_mm` from the middle either way, and landing on one of `cues` ticks that are `gap` apart.
+fn six_coins(seed: u32, reach_mm: Int, cues: Int, gap: Int) -> Take {
   var rng = random.new(seed), tosses = List<Toss>()
+  width_mm = 2 * reach_mm + 1
   for kind in Kind.all {
     tosses.push(Toss {
       kind,
       spin: 300 + rng.below(300),
-      spot: Spot.toward(rng.below(121) - 60, rng.below(121) - 60),
+      spot: Spot.toward(rng.below(width_mm) - reach_mm, rng.below(width_mm) - reach_mm),
       turning: Turning.all[rng.below(2)],
-      landing: rng.below(100),
+      landing: gap * rng.below(cues),
     })
   }
 
   Take(tosses)
 }
+
+// These are all spinning at once.
+fn crowded_take(seed: u32) -> Take { six_coins(seed, reach_mm: 60, cues: 100, gap: 1) }
+
+// These land over twelve beats, so they often come down on one that's moving or fallen.
+fn staggered_take(seed: u32) -> Take { six_coins(seed, reach_mm: 70, cues: 12, gap: 150) }
 
 // The furthest that any two rims go into each other, in micrometers. A coin that's dropped on top
 // of another counts only once they've parted.
@@ -93,22 +101,6 @@ test "six coins that are all leaning low still bounce off each other" {
   first_knock = run.knocks[0].tick
   expect run.frames[first_knock].all(coin => coin.is_spinning() and coin.tilt() < 400_000)
   expect deepest_overlap(run) < 2000
-}
-
-// These land over twelve beats, so they often come down on one that's moving or fallen.
-fn staggered_take(seed: u32) -> Take {
-  var rng = random.new(seed), tosses = List<Toss>()
-  for kind in Kind.all {
-    tosses.push(Toss {
-      kind,
-      spin: 300 + rng.below(300),
-      spot: Spot.toward(rng.below(141) - 70, rng.below(141) - 70),
-      turning: Turning.all[rng.below(2)],
-      landing: 150 * rng.below(12),
-    })
-  }
-
-  Take(tosses)
 }
 
 // This is README.md's rule, written out again so that it shares nothing with the take's own code.

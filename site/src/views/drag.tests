@@ -1,6 +1,7 @@
 import test_tabs { BrowserTab, css, wait }
 import ../helpers {
-  Save, drumhead, open_saved, open_with, play_through, point_at_mm, spot_of, tossed,
+  Save, drumhead, on_page, open_saved, open_with, play_through, point_at_mm, slide, spot_of, tossed,
+  whole_page,
 }
 import ../progress { Best }
 import ../rules/pieces { Piece }
@@ -11,10 +12,7 @@ with test_tabs
 fn nudge_right(tab: BrowserTab, x_mm: F64, y_mm: F64) {
   tab.scroll_by(css(".podium"), 0.0, -2000.0)
   drum = tab.bounding_box(drumhead())
-  scale = drum.width / 720.0
-  (x, y) = (drum.x + scale * (360.0 + x_mm * 2.4), drum.y + scale * (258.0 + y_mm * 2.4 * 0.64))
-  tab.finger_down(css(".hall"), x, y)
-  tab.finger_move(css(".hall"), x + 10.0, y)
+  slide(tab, x_mm, y_mm, 10.0, 0.0)
   tab.finger_up()
   expect tab.bounding_box(drumhead()) == drum
 }
@@ -87,15 +85,11 @@ test "if the drum does move during a drag, the coin still goes only as far as th
   tab.resize(390, 664)
   point_at_mm(tab, 0.0, 0.0)
   tab.pointer_down()
-  drum = tab.bounding_box(drumhead())
+  (drum, (x, y)) = (tab.bounding_box(drumhead()), on_page(tab, 0.0, 0.0))
   tab.scroll_by(drumhead(), 0.0, 40.0)
   wait(1s)
   expect tab.bounding_box(drumhead()).y == drum.y - 40.0
-  tab.point_at(
-    css(".hall"),
-    drum.x + drum.width / 2.0 + 10.0,
-    drum.y + drum.height * 258.0 / 590.0 + 40.0,
-  )
+  tab.point_at(whole_page(), x + 10.0, y + 40.0)
   tab.pointer_up()
   expect spot_of(tab, "Ducat") == "8 mm right and 0 mm forward"
 }

@@ -1,5 +1,5 @@
 import test_tabs { BrowserTab, css, open_tab }
-import ../helpers { drumhead, open_with, point_at_mm, spot_of, tossed }
+import ../helpers { finger_down_at_mm, finger_move_to_mm, open_with, point_at_mm, spot_of, tossed }
 
 with test_tabs
 
@@ -48,7 +48,7 @@ test "where two rings overlap, the arrow keys go on with the coin that was dragg
 
   // With a finger, the browser would move the focus as it lifts.
   for _ in 0..11 { tab.press("right") }
-  tab.finger_down(drumhead(), 389.0, 279.5)
+  finger_down_at_mm(tab, 12.0, 14.0)
   tab.finger_up()
   expect tab.texts(css("h3")) == ["Florin"]
 }
@@ -80,8 +80,8 @@ test "a coin that's dragged off the drum stops at the hoop" {
 
 test "a touch that's interrupted lets go of the coin" {
   tab = open_tab("/")
-  tab.finger_down(drumhead(), 180.0, 273.4)
-  tab.finger_move(drumhead(), 360.0, 258.0)
+  finger_down_at_mm(tab, -75.0, 10.0)
+  finger_move_to_mm(tab, 0.0, 0.0)
   tab.cancel_touch()
   point_at_mm(tab, 50.0, 50.0)
   expect spot_of(tab, "Ducat") == "0 mm right and 0 mm forward"

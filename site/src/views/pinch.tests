@@ -1,6 +1,9 @@
 import random
 import test_tabs { BrowserTab, css, wait }
-import ../helpers { drumhead, moment_of, open_whole_purse, open_with, saved_text, spot_of, tossed }
+import ../helpers {
+  drumhead, finger_down_at_mm, finger_move_to_mm, moment_of, open_whole_purse, open_with,
+  saved_text, spot_of, tossed, whole_page,
+}
 
 with test_tabs
 
@@ -27,7 +30,6 @@ fn lift_both(tab: BrowserTab) {
   for finger in [1, 2] { tab.finger_up(finger: finger) }
 }
 
-// The Ducat's spot is at 216 and 258 in the drum's picture.
 fn open_lone_ducat() -> BrowserTab {
   open_with(:first_spin, [tossed(:ducat, 600, x: -60)], is_phone: true)
 }
@@ -40,10 +42,10 @@ fn is_as_it_was(tab: BrowserTab) -> Bool {
 
 test "a pinch from a coin and the bare head leaves the coin where it was" {
   tab = open_lone_ducat()
-  tab.finger_down(drumhead(), 216.0, 258.0)
-  tab.finger_down(drumhead(), 420.0, 258.0, finger: 2)
-  tab.finger_move(drumhead(), 150.0, 220.0)
-  tab.finger_move(drumhead(), 500.0, 300.0, finger: 2)
+  finger_down_at_mm(tab, -60.0, 0.0)
+  finger_down_at_mm(tab, 25.0, 0.0, finger: 2)
+  finger_move_to_mm(tab, -88.0, -25.0)
+  finger_move_to_mm(tab, 58.0, 27.0, finger: 2)
   lift_both(tab)
   expect is_as_it_was(tab)
 }
@@ -64,8 +66,8 @@ test "a pinch from the slider's thumb leaves the spin as it was" {
 
 test "a second finger undoes the drag of a coin" {
   tab = open_lone_ducat()
-  tab.finger_down(drumhead(), 216.0, 258.0)
-  tab.finger_move(drumhead(), 276.0, 258.0)
+  finger_down_at_mm(tab, -60.0, 0.0)
+  finger_move_to_mm(tab, -35.0, 0.0)
   expect spot_of(tab, "Ducat") == "35 mm left and 0 mm forward"
   tab.finger_down(css(".billboard p"), 100.0, 10.0, finger: 2)
   lift_both(tab)
@@ -109,21 +111,21 @@ fn open_encore() -> BrowserTab {
 }
 
 fn middle_of(tab: BrowserTab, selector: Str) -> (F64, F64) {
-  (box, hall) = (tab.bounding_box(css(selector)), tab.bounding_box(css(".hall")))
+  (box, hall) = (tab.bounding_box(css(selector)), tab.bounding_box(whole_page()))
   (box.x + box.width / 2.0 - hall.x, box.y + box.height / 2.0 - hall.y)
 }
 
 fn move(tab: BrowserTab, from: (F64, F64), by: Move, finger: Int) {
-  tab.finger_move(css(".hall"), from.0 + F64(by.right), from.1 + F64(by.down), finger: finger)
+  tab.finger_move(whole_page(), from.0 + F64(by.right), from.1 + F64(by.down), finger: finger)
 }
 
 // The first finger makes the move `alone` before the second lands. They then make `moves` in turn,
 // and the one that's lifted last goes on by itself.
 fn use_two_fingers(tab: BrowserTab, selectors: [Str], alone: Move?, moves: [Move], last: Int) {
   points = selectors.map(selector => middle_of(tab, selector))
-  tab.finger_down(css(".hall"), points[0].0, points[0].1)
+  tab.finger_down(whole_page(), points[0].0, points[0].1)
   if alone is some(by) { move(tab, points[0], by, 1) }
-  tab.finger_down(css(".hall"), points[1].0, points[1].1, finger: 2)
+  tab.finger_down(whole_page(), points[1].0, points[1].1, finger: 2)
   for i, by in moves { move(tab, points[i], by, i + 1) }
   tab.finger_up(finger: 3 - last)
   if not moves.is_empty() {
@@ -169,11 +171,11 @@ test "a second finger undoes a drag of any kind at once, and afterward one finge
   (before, from) = (saved_text(tab), middle_of(tab, place.selector))
   other = middle_of(tab, each(Place.hint, Place.lane).selector)
   for is_undone in [true, false] {
-    tab.finger_down(css(".hall"), from.0, from.1)
+    tab.finger_down(whole_page(), from.0, from.1)
     move(tab, from, Move { right: -25, down: 0 }, 1)
     expect saved_text(tab) != before
     if is_undone {
-      tab.finger_down(css(".hall"), other.0, other.1, finger: 2)
+      tab.finger_down(whole_page(), other.0, other.1, finger: 2)
       expect saved_text(tab) == before
       tab.finger_up(finger: 2)
     }

@@ -1,5 +1,8 @@
 import test_tabs { BrowserTab, css, wait }
-import ../helpers { drumhead, open_piece, open_with, saved_text, spot_of, tossed }
+import ../helpers {
+  drumhead, finger_down_at_mm, finger_move_to_mm, open_piece, open_with, saved_text, slide, spot_of,
+  tossed, whole_page,
+}
 
 with test_tabs
 
@@ -17,18 +20,7 @@ fn open_on_phone() -> BrowserTab {
   tab
 }
 
-fn top_of_page(tab: BrowserTab) -> F64 { tab.bounding_box(css(".hall")).y }
-
-// Puts a finger on a place on the head, in millimeters from its center, and slides it by so many
-// pixels.
-fn slide(tab: BrowserTab, x_mm: F64, y_mm: F64, right: F64, down: F64) {
-  scale = tab.bounding_box(drumhead()).width / 720.0
-  (x, y) = (360.0 + x_mm * 2.4, 258.0 + y_mm * 2.4 * 0.64)
-  tab.finger_down(drumhead(), x, y)
-  if right != 0.0 or down != 0.0 {
-    tab.finger_move(drumhead(), x + right / scale, y + down / scale)
-  }
-}
+fn top_of_page(tab: BrowserTab) -> F64 { tab.bounding_box(whole_page()).y }
 
 test "a swipe from the bare head or the shell scrolls the page, and changes no coin" {
   tab = open_on_phone()
@@ -42,7 +34,7 @@ test "a swipe from the bare head or the shell scrolls the page, and changes no c
 
 test "a tap on the head brings the selected coin, and a finger on it drags it" {
   tab = open_on_phone()
-  slide(tab, 0.0, 0.0, 0.0, 0.0)
+  finger_down_at_mm(tab, 0.0, 0.0)
   tab.finger_up()
   expect spot_of(tab, "Thaler") == "0 mm right and 0 mm forward"
   slide(tab, 0.0, 0.0, 0.0, -60.0)
@@ -56,7 +48,7 @@ test "by hand, a finger lets a coin go as it lands, and moves none" {
   before = saved_text(tab)
   tab.press("h")
   wait(2850ms)
-  slide(tab, 0.0, 0.0, 0.0, 0.0)
+  finger_down_at_mm(tab, 0.0, 0.0)
   expect tab.texts(css(".notice")) == ["Let go on bar 1, beat 3."]
 
   // The finger is still down when the take stops.
@@ -95,7 +87,7 @@ test "a finger on a coin or its ring drags it in any direction, and the page sta
   ] {
     slide(tab, x, y, right, down)
     expect spot_of(tab, "Heller") == spot and top_of_page(tab) == 0.0
-    tab.finger_move(drumhead(), 360.0 + x * 2.4, 258.0 + y * 2.4 * 0.64)
+    finger_move_to_mm(tab, x, y)
     tab.finger_up()
   }
 }
