@@ -1,5 +1,9 @@
-import test_tabs { css, open_tab }
-import ./helpers { open_muted, open_piece, play_through }
+import test_tabs { BrowserTab, css, open_tab }
+import ./helpers {
+  Save, drumhead, open_muted, open_piece, open_saved, open_with, play_through, tossed,
+}
+import ./progress { Best }
+import ./rules/pieces { Piece }
 
 with test_tabs
 
@@ -50,4 +54,38 @@ test "at 1366 by 768, a study's drum, controls and six lanes are in sight, and n
   }
 
   expect tab.bounding_boxes(css(".desk button, .podium button")) == buttons
+}
+
+const widths = [320, 360, 390, 430, 700, 840, 1024, 1366]
+
+// Changes the coin and changes it back, in windows of every size, at the page's top and its bottom.
+fn expect_still_drum(tab: BrowserTab, coin: Str) {
+  for width in widths {
+    tab.resize(width, if width < 840 { 800 } else { 600 })
+    for scroll in [-2000.0, 2000.0] {
+      tab.focus("{coin}'s landing spot")
+      tab.scroll_by(css(".podium"), 0.0, scroll)
+      drum = tab.bounding_box(drumhead())
+      for key in ["right", "left"] {
+        tab.press(key)
+        expect tab.bounding_box(drumhead()) == drum
+      }
+    }
+  }
+}
+
+test "in any piece and window, and whatever its bests, changing a coin leaves the drum still" {
+  set_time_limit(3m)
+  piece = each(Piece.all[..8])
+  coin = pieces.purse(piece)[0]
+  best = Best { points: 100, tosses: [tossed(coin, 600)] }
+  save = Save.of(piece, best.tosses, best: best, by_hand: each(0, 100))
+  expect_still_drum(open_saved(save.text()), coin.label)
+}
+
+test "after a take, whatever the audience made of it, changing a coin leaves the drum still" {
+  set_time_limit(3m)
+  tab = open_with(:first_spin, [tossed(:ducat, each(400, 680, 700, 710, 720))])
+  play_through(tab)
+  expect_still_drum(tab, "Ducat")
 }

@@ -78,6 +78,30 @@ pub fn open_whole_purse() -> BrowserTab {
   tab
 }
 
+// The Thaler is selected, and no coin is near the middle.
+pub fn open_three_on_phone() -> BrowserTab {
+  tosses = [
+    tossed(:heller, 500, x: -75, y: 10),
+    tossed(:florin, 900, x: 45, y: 65, landing: 300),
+    tossed(:thaler, 600, x: 35, y: -70),
+  ]
+  tab = open_with(:grand_waltz, tosses, is_phone: true)
+
+  // This has the page write the save in its own words, so that it can be compared.
+  for number in [1, 8] { open_piece(tab, number) }
+  tab
+}
+
+pub fn open_lone_ducat() -> BrowserTab {
+  open_with(:first_spin, [tossed(:ducat, 600, x: -60)], is_phone: true)
+}
+
+pub fn is_ducat_unchanged(tab: BrowserTab) -> Bool {
+  spot_of(tab, "Ducat") == "60 mm left and 0 mm forward"
+    and tab.value("Spin") == "600"
+    and tab.texts(css(".reading")) == ["600 rpm, about 4.50 s"]
+}
+
 // These two are the house's coins for Cutting In.
 pub const cutting_florin = tossed(:florin, 320, x: -58, turning: :counter)
 pub const cutting_thaler = tossed(:thaler, 755, x: 23, y: 47)
@@ -126,6 +150,12 @@ pub fn slide(tab: BrowserTab, x_mm: F64, y_mm: F64, right: F64, down: F64) {
   tab.finger_down(whole_page(), x, y)
   tab.finger_move(whole_page(), x + right, y + down)
 }
+
+pub fn lift_both(tab: BrowserTab) {
+  for finger in [1, 2] { tab.finger_up(finger: finger) }
+}
+
+pub fn top_of_page(tab: BrowserTab) -> F64 { tab.bounding_box(whole_page()).y }
 
 pub fn spot_of(tab: BrowserTab, coin: Str) -> Text {
   description = tab.attribute("{coin}'s landing spot", "aria-description") else ""

@@ -1,5 +1,5 @@
 import test_tabs { BrowserTab, css, open_tab }
-import ../helpers { open_piece }
+import ../helpers { lift_both, open_piece, open_whole_purse, saved_text }
 
 with test_tabs
 
@@ -45,4 +45,23 @@ test "a drag that's interrupted is undone" {
   expect tab.value("Spin") == "800"
   tab.cancel_touch()
   expect tab.value("Spin") == "600"
+}
+
+test "a pinch on the score changes no coin, and one finger still does" {
+  tab = open_whole_purse()
+  before = saved_text(tab)
+  (kreuzer, groschen) = (css(".kreuzer .staff"), css(".groschen .staff"))
+  middle = tab.bounding_box(kreuzer).width / 2.0
+  tab.finger_down(kreuzer, middle + 30.0, 15.0)
+  tab.finger_down(groschen, middle - 30.0, 15.0, finger: 2)
+  tab.finger_move(kreuzer, middle + 70.0, -15.0)
+  tab.finger_move(groschen, middle - 70.0, 45.0, finger: 2)
+  lift_both(tab)
+  expect saved_text(tab) == before
+
+  tab.reload()
+  tab.finger_down(kreuzer, middle + 30.0, 15.0)
+  tab.finger_move(kreuzer, middle + 50.0, 15.0)
+  tab.finger_up()
+  expect tab.texts(css(".settings h3")) == ["Kreuzer"] and tab.value("Spin") == "845"
 }

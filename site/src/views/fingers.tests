@@ -1,77 +1,34 @@
+// What fingers do on every control alike. What they do on just one is in that control's tests.
 import random
 import test_tabs { BrowserTab, css, wait }
 import ../helpers {
-  drumhead, finger_down_at_mm, finger_move_to_mm, moment_of, open_whole_purse, open_with,
-  saved_text, spot_of, tossed, whole_page,
+  drumhead, moment_of, open_three_on_phone, open_with, saved_text, top_of_page, tossed, whole_page,
 }
 
 with test_tabs
 
-test "a pinch on the score changes no coin, and one finger still does" {
-  tab = open_whole_purse()
+test "a swipe that scrolls from any control off the drum changes no coin" {
+  set_time_limit(3m)
+  tab = open_three_on_phone()
   before = saved_text(tab)
-  (kreuzer, groschen) = (css(".kreuzer .staff"), css(".groschen .staff"))
-  middle = tab.bounding_box(kreuzer).width / 2.0
-  tab.finger_down(kreuzer, middle + 30.0, 15.0)
-  tab.finger_down(groschen, middle - 30.0, 15.0, finger: 2)
-  tab.finger_move(kreuzer, middle + 70.0, -15.0)
-  tab.finger_move(groschen, middle - 70.0, 45.0, finger: 2)
-  lift_both(tab)
-  expect saved_text(tab) == before
-
-  tab.reload()
-  tab.finger_down(kreuzer, middle + 30.0, 15.0)
-  tab.finger_move(kreuzer, middle + 50.0, 15.0)
-  tab.finger_up()
-  expect tab.texts(css(".settings h3")) == ["Kreuzer"] and tab.value("Spin") == "845"
-}
-
-fn lift_both(tab: BrowserTab) {
-  for finger in [1, 2] { tab.finger_up(finger: finger) }
-}
-
-fn open_lone_ducat() -> BrowserTab {
-  open_with(:first_spin, [tossed(:ducat, 600, x: -60)], is_phone: true)
-}
-
-fn is_as_it_was(tab: BrowserTab) -> Bool {
-  spot_of(tab, "Ducat") == "60 mm left and 0 mm forward"
-    and tab.value("Spin") == "600"
-    and tab.texts(css(".reading")) == ["600 rpm, about 4.50 s"]
-}
-
-test "a pinch from a coin and the bare head leaves the coin where it was" {
-  tab = open_lone_ducat()
-  finger_down_at_mm(tab, -60.0, 0.0)
-  finger_down_at_mm(tab, 25.0, 0.0, finger: 2)
-  finger_move_to_mm(tab, -88.0, -25.0)
-  finger_move_to_mm(tab, 58.0, 27.0, finger: 2)
-  lift_both(tab)
-  expect is_as_it_was(tab)
-}
-
-test "a pinch from the slider's thumb leaves the spin as it was" {
-  tab = open_lone_ducat()
+  control = css(
+    each(
+      "#spin",
+      "#cue",
+      "#purse-ducat",
+      ".segmented > :last-child",
+      ".heller .staff",
+      "#lane-heller",
+    )
+  )
   tab.scroll_by(drumhead(), 0.0, 600.0)
-  (slider, heading) = (css("#spin"), css(".settings header"))
-  thumb = tab.bounding_box(slider).width * 3.0 / 7.0
-  tab.finger_down(slider, thumb, 10.0)
-  tab.finger_down(heading, 200.0, 10.0, finger: 2)
-  tab.finger_move(slider, thumb - 50.0, 15.0)
-  expect is_as_it_was(tab)
-  tab.finger_move(heading, 240.0, -20.0, finger: 2)
-  lift_both(tab)
-  expect is_as_it_was(tab)
-}
-
-test "a second finger undoes the drag of a coin" {
-  tab = open_lone_ducat()
-  finger_down_at_mm(tab, -60.0, 0.0)
-  finger_move_to_mm(tab, -35.0, 0.0)
-  expect spot_of(tab, "Ducat") == "35 mm left and 0 mm forward"
-  tab.finger_down(css(".billboard p"), 100.0, 10.0, finger: 2)
-  lift_both(tab)
-  expect is_as_it_was(tab)
+  wait(1s)
+  (box, top) = (tab.bounding_box(control), top_of_page(tab))
+  (x, y) = (each(0.1, 0.9) * box.width, box.height / 2.0)
+  tab.finger_down(control, x, y)
+  tab.finger_move(control, x + 20.0, y + 40.0)
+  tab.finger_up()
+  expect top_of_page(tab) > top and saved_text(tab) == before
 }
 
 // All that can change a coin or a bell, and one thing that can't.
