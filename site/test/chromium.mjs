@@ -89,9 +89,19 @@ export async function openBrowser(folder) {
       return result.value
     }
 
+    // Scrolls to one of a selector's matches, and returns the middle of it.
+    const middleOf = (selector, index = 0) => evaluate(`{
+      const control = document.querySelectorAll(${JSON.stringify(selector)})[${index}]
+      control.scrollIntoView({ block: "center" })
+      const { x, y, width, height } = control.getBoundingClientRect();
+      ({ x: x + width / 2, y: y + height / 2 })
+    }`)
+
     return {
       command,
       evaluate,
+      boxesOf: selector => evaluate(`[...document.querySelectorAll(${JSON.stringify(selector)})]
+        .map(it => it.getBoundingClientRect().toJSON())`),
       async waitFor(expression) {
         const deadline = Date.now() + 30_000
         while (!await evaluate(`Boolean(${expression})`)) {
@@ -104,7 +114,8 @@ export async function openBrowser(folder) {
           await command("Input.dispatchKeyEvent", { type, key })
         }
       },
-      async click({ x, y }, button) {
+      async click(selector, { index = 0, button = "left" } = {}) {
+        const { x, y } = await middleOf(selector, index)
         for (const type of ["mousePressed", "mouseReleased"]) {
           await command("Input.dispatchMouseEvent", { type, x, y, button, clickCount: 1 })
         }

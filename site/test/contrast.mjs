@@ -3,17 +3,11 @@
 //
 //     stet build --dev && SITE=site/tmp/site site/test/contrast.mjs
 import assert from "node:assert/strict"
-import { readFile } from "node:fs/promises"
-import { after, test } from "node:test"
-import { openBrowser } from "./chromium.mjs"
-
-const studio = await readFile(new URL("studio.js", import.meta.url), "utf8")
-const browser = await openBrowser(process.env.SITE)
-after(() => browser.close())
+import { test } from "node:test"
+import { openInStudio, saveOf, tossed } from "./page.mjs"
 
 // Plays a take to its end. The screen has two pixels across each of the page's.
 async function play(theme, saved) {
-  const settings = { rate: 4000, latencies: {}, saved: { ...saved, is_muted: true } }
   const features = [
     { name: "forced-colors", value: "active" },
     { name: "prefers-color-scheme", value: theme },
@@ -24,9 +18,7 @@ async function play(theme, saved) {
     "Emulation.setDeviceMetricsOverride":
       { width: 1366, height: 768, deviceScaleFactor: 2, mobile: false },
   }
-  const prelude = `${studio}\ninstallStudio(${JSON.stringify(settings)})`
-  const tab = await browser.openTab(prelude, { device })
-  await tab.evaluate("studio.loaded()")
+  const tab = await openInStudio({ ...saved, is_muted: true }, { device, rate: 4000 })
   await tab.press(" ")
   await tab.evaluate("studio.wait(20_000)")
   return tab
@@ -49,7 +41,7 @@ async function countContrasts(pictures) {
 // For each match, its size and its `ink`, which is the area that would plainly change if it went.
 async function look(tab, selector) {
   const all = `document.querySelectorAll(${JSON.stringify(selector)})`
-  const boxes = await tab.evaluate(`[...${all}].map(it => it.getBoundingClientRect().toJSON())`)
+  const boxes = await tab.boxesOf(selector)
   assert(boxes.length > 0, `there's no ${selector}`)
   for (const [i, box] of boxes.entries()) {
     const { x, y, width, height } = box
@@ -95,19 +87,14 @@ async function assertMarksShow(tab, selectors, share = 0) {
   }
 }
 
-const ducat = spin => ({ plans: { first_spin: [{ kind: "ducat", spin, spot: { x: 0, y: 0 } }] } })
-
 // Its bells end up perfect, claimed and free, and the encore's hooks lie over them.
 const busyEncore = {
-  piece: "encore",
+  ...saveOf("encore", [
+    tossed("kreuzer", 760, 17, 78),
+    tossed("thaler", 890, -70, -46, { landing: 300 }),
+  ]),
   encore_targets: [6, 12, 20],
   bests_by_hand: { first_spin: 59, partners: 60, oom_pah_pah: 80, cutting_in: 95 },
-  plans: {
-    encore: [
-      { kind: "kreuzer", spin: 760, spot: { x: 17, y: 78 } },
-      { kind: "thaler", spin: 890, spot: { x: -70, y: -46 }, landing: 300 },
-    ],
-  },
 }
 
 for (const theme of ["dark", "light"]) {
@@ -120,7 +107,7 @@ for (const theme of ["dark", "light"]) {
   })
 
   test(`in a ${theme} theme, 89 points has two solid stars, there and on its tab`, async () => {
-    const tab = await play(theme, ducat(700))
+    const tab = await play(theme, saveOf("first_spin", [tossed("ducat", 700)]))
     assert.equal(await starsIn(tab, ".notice"), "★★☆")
     assert.equal(await starsIn(tab, "[role=tab]:first-of-type"), "★★☆")
     await tab.close()

@@ -4,15 +4,16 @@
 //     stet build --dev && SITE=site/tmp/site site/test/listen.mjs
 import assert from "node:assert/strict"
 import { test } from "node:test"
+import { saveOf, tossed } from "./page.mjs"
 import { assertInStep, latencyMs, record, stall } from "./recorder.mjs"
 
 for (const rate of [44_100, 48_000]) {
   test(`at ${rate} Hz, each coin is heard for as long as it's seen to spin`, async () => {
-    const crowded_floor = [
-      { kind: "heller", spin: 300, spot: { x: -80, y: 0 } },
-      { kind: "ducat", spin: 400, spot: { x: 80, y: 0 }, landing: 450 },
-    ]
-    const { seen, heard } = await record([" ", 6500], { plans: { crowded_floor }, rate })
+    const saved = saveOf("crowded_floor", [
+      tossed("heller", 300, -80),
+      tossed("ducat", 400, 80, 0, { landing: 450 }),
+    ])
+    const { seen, heard } = await record([" ", 6500], { saved, rate })
     assert.equal(seen.length, 2)
     assertInStep(heard, seen)
   })
@@ -132,11 +133,11 @@ for (let round = 0; round < 2 * names.length; round++) {
 }
 
 test("six coins get the same verdicts, and fall silent on time, whatever the device does", async () => {
-  const grand_waltz = ["heller", "kreuzer", "ducat", "groschen", "florin", "thaler"]
-    .map((kind, i) => ({ kind, spin: 1000, spot: { x: 38 * i - 95, y: i % 2 ? 30 : -30 } }))
+  const saved = saveOf("grand_waltz", ["heller", "kreuzer", "ducat", "groschen", "florin", "thaler"]
+    .map((kind, i) => tossed(kind, 1000, 38 * i - 95, i % 2 ? 30 : -30)))
   const changes = [1500, 3000, 4500].flatMap((end, i) => troubles[names[i]](end, pick))
-  const steady = await record([" ", 13_000], { plans: { grand_waltz } })
-  const troubled = await record([" ", 13_000], { plans: { grand_waltz }, changes })
+  const steady = await record([" ", 13_000], { saved })
+  const troubled = await record([" ", 13_000], { saved, changes })
   assert.equal(steady.verdicts.length, 6)
   assert.deepEqual(troubled.verdicts, steady.verdicts)
   assertInStep([troubled.heard.at(-1)[1]], [steady.heard.at(-1)[1]])

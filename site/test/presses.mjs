@@ -3,58 +3,37 @@
 //
 //     stet build --dev && SITE=site/tmp/site site/test/presses.mjs
 import assert from "node:assert/strict"
-import { readFile } from "node:fs/promises"
-import { after, test } from "node:test"
-import { openBrowser } from "./chromium.mjs"
+import { test } from "node:test"
+import { openInStudio, savedText, saveOf, tossed } from "./page.mjs"
 
-const studio = await readFile(new URL("studio.js", import.meta.url), "utf8")
-const browser = await openBrowser(process.env.SITE)
-after(() => browser.close())
+const partners = [tossed("heller", 500, -80), tossed("groschen", 500, 80, 0, { landing: 300 })]
 
-const partners = [
-  { kind: "heller", spin: 500, spot: { x: -80, y: 0 } },
-  { kind: "groschen", spin: 500, spot: { x: 80, y: 0 }, landing: 300 },
-]
-const saved = { piece: "partners", plans: { partners }, is_muted: true }
-const settings = JSON.stringify({ rate: 48_000, latencies: {}, saved })
-
-// The studio's clock stands still between waits, so only a click can change the page.
-async function open(isByHand) {
-  const tab = await browser.openTab(`${studio}\ninstallStudio(${settings})`)
-  await tab.evaluate("studio.loaded()")
+// By hand, this stops at the first beat. The clock then stands still, so only a click can change
+// the page.
+async function setUpPartners(isByHand) {
+  const tab = await openInStudio(saveOf("partners", partners, { is_muted: true }))
   if (isByHand) await tab.press("h")
   await tab.evaluate("studio.wait(2850)")
   return tab
 }
 
-async function click(tab, selector, index, button) {
-  const middle = await tab.evaluate(`{
-    const control = document.querySelectorAll("${selector}")[${index}]
-    control.scrollIntoView({ block: "center" })
-    const { x, y, width, height } = control.getBoundingClientRect();
-    ({ x: x + width / 2, y: y + height / 2 })
-  }`)
-  await tab.click(middle, button)
-}
-
 const notice = tab => tab.evaluate(`document.querySelector(".notice").textContent`)
-const stored = tab => tab.evaluate(`localStorage.getItem("coins-on-a-snare")`)
 
 for (const button of ["right", "middle"]) {
   for (const isByHand of [false, true]) {
     test(`a ${button} click does nothing ${isByHand ? "by hand" : "between takes"}`, async () => {
-      const tab = await open(isByHand)
+      const tab = await setUpPartners(isByHand)
       const controls = "main :is(button, input, .head, .ring, .staff)"
-      const before = [await notice(tab), await stored(tab)]
+      const before = [await notice(tab), await savedText(tab)]
       const count = await tab.evaluate(`document.querySelectorAll("${controls}").length`)
       for (let index = 0; index < count; index++) {
-        await click(tab, controls, index, button)
-        assert.deepEqual([await notice(tab), await stored(tab)], before)
+        await tab.click(controls, { index, button })
+        assert.deepEqual([await notice(tab), await savedText(tab)], before)
       }
 
       if (isByHand) {
         assert.equal(before[0], "Let go on bar 1, beat 1.")
-        await click(tab, ".by-hand", 0, "left")
+        await tab.click(".by-hand")
         assert.equal(await notice(tab), "Let go on bar 1, beat 3.")
       }
 
@@ -91,33 +70,33 @@ async function stopCoasting(selector) {
 
 for (const selector of [".head", ".ring", ".staff", "#spin", "#cue"]) {
   test(`a finger that stops a coasting page on ${selector} changes no coin`, async () => {
-    const tab = await open(false)
-    await click(tab, "#purse-heller", 0, "left")
-    const before = await stored(tab)
+    const tab = await setUpPartners(false)
+    await tab.click("#purse-heller")
+    const before = await savedText(tab)
     await tab.evaluate(`(${stopCoasting})("${selector}")`)
-    assert.equal(await stored(tab), before)
+    assert.equal(await savedText(tab), before)
     await tab.close()
   })
 }
 
 test("in a study, only the main button or a true tap chooses a moment", async () => {
-  const tab = await open(false)
+  const tab = await setUpPartners(false)
   await tab.press(" ")
   await tab.evaluate("studio.wait(2000)")
   await tab.press("s")
   const moment = () =>
     tab.evaluate(`studio.wait(1).then(() => document.querySelector(".moment").textContent)`)
   const before = await moment()
-  await click(tab, ".logbook button", 0, "left")
+  await tab.click(".logbook button")
   const start = await moment()
   assert.notEqual(start, before)
-  for (const button of ["right", "middle"]) await click(tab, ".scrubber", 0, button)
+  for (const button of ["right", "middle"]) await tab.click(".scrubber", { button })
   for (const selector of [".scrubber", "#moment"]) {
     await tab.evaluate(`(${stopCoasting})("${selector}")`)
   }
 
   assert.equal(await moment(), start)
-  await click(tab, ".scrubber", 0, "left")
+  await tab.click(".scrubber")
   assert.equal(await moment(), before)
   await tab.close()
 })

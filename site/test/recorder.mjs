@@ -1,8 +1,6 @@
 // Records the built page in the studio, and finds the rattles and bells in what it played.
 import assert from "node:assert/strict"
-import { readFile } from "node:fs/promises"
-import { after } from "node:test"
-import { openBrowser } from "./chromium.mjs"
+import { openInStudio, saveOf, tossed } from "./page.mjs"
 
 // This is long, as a wireless headset's is, so that a page that ignored it would be heard late.
 export const latencyMs = 120
@@ -12,23 +10,18 @@ const headset = { baseLatency: latencyMs / 3000, outputLatency: 2 * latencyMs / 
 export const toleranceMs = 40
 
 const windowMs = 5
-const studio = await readFile(new URL("studio.js", import.meta.url), "utf8")
-const browser = await openBrowser(process.env.SITE)
-after(() => browser.close())
 
 // In the very middle, a ducat lasts 6.25 ms for each unit of spin. This one misses its bell, so no
 // cymbal covers its ending.
-const loneDucat = { first_spin: [{ kind: "ducat", spin: 400, spot: { x: 0, y: 0 } }] }
+const loneDucat = saveOf("first_spin", [tossed("ducat", 400)])
 
 // Each step is a key to press, a number of milliseconds to wait, or a tick for a study's slider.
 export async function record(steps, options = {}) {
-  const { plans = loneDucat, rate = 48_000, latencies = headset, isMuted = false } = options
-  const { changes = [] } = options
+  const { saved = loneDucat, isMuted = false } = options
+  const { rate = 48_000, latencies = headset, changes } = options
   const seconds = 1 + Math.ceil(steps.filter(Number.isInteger).reduce((a, b) => a + b) / 1000)
-  const saved = { piece: Object.keys(plans)[0], plans, is_muted: isMuted }
-  const settings = JSON.stringify({ rate, latencies, changes, seconds, saved })
-  const tab = await browser.openTab(`${studio}\ninstallStudio(${settings})`)
-  await tab.evaluate("studio.loaded()")
+  const tab =
+    await openInStudio({ ...saved, is_muted: isMuted }, { rate, latencies, changes, seconds })
   const presses = []
   let now = await tab.evaluate("studio.wait(50)")
   for (const step of steps) {

@@ -4,15 +4,14 @@
 //
 //     stet build --dev && SITE=site/tmp/site site/test/silence.mjs
 import assert from "node:assert/strict"
-import { after, test } from "node:test"
-import { openBrowser, plainHost } from "./chromium.mjs"
+import { beforeEach, test } from "node:test"
+import { plainHost } from "./chromium.mjs"
+import { network, openPage, saveOf, tossed } from "./page.mjs"
 
-const browser = await openBrowser(process.env.SITE)
-after(() => browser.close())
+beforeEach(() => { network.state = "up" })
 
 // Runs in the tab before the page does. It sets `wasHeard` once any sound reaches the speakers.
-function listen(saved) {
-  localStorage.setItem("coins-on-a-snare", JSON.stringify(saved))
+function listen() {
   window.wasHeard = false
   const connect = AudioNode.prototype.connect
   AudioNode.prototype.connect = function (...to) {
@@ -49,39 +48,25 @@ function breakable() {
   }
 }
 
-// This coin earns 0 points, 2.5 s after it lands.
-const plans = { first_spin: [{ kind: "ducat", spin: 400, spot: { x: 0, y: 0 } }] }
+const prelude = `(${listen})(); (${breakable})()`
+const overPlainHttp = { prelude, host: plainHost }
 
-async function open({ host, saved = { plans } } = {}) {
-  browser.network.state = "up"
-  const prelude = `(${listen})(${JSON.stringify(saved)}); (${breakable})()`
-  const tab = await browser.openTab(prelude, { host })
-  await tab.waitFor(`document.querySelector(".drum")`)
-  return tab
-}
+// This coin earns 0 points, 2.5 s after it lands.
+const loneDucat = saveOf("first_spin", [tossed("ducat", 400)])
 
 const shows = text => `document.body.innerText.includes(${JSON.stringify(text)})`
 const says = shows("The sound couldn't start.")
 
 // A key that the DevTools protocol presses doesn't let a page make sound, but a click does.
-async function click(tab, selector) {
-  await tab.click(await tab.evaluate(`{
-    const control = document.querySelector('${selector}')
-    control.scrollIntoView({ block: "center" })
-    const { x, y, width, height } = control.getBoundingClientRect();
-    ({ x: x + width / 2, y: y + height / 2 })
-  }`), "left")
-}
-
-const release = tab => click(tab, ".podium .primary")
-const mute = tab => click(tab, "[aria-label=Mute]")
+const release = tab => tab.click(".podium .primary")
+const mute = tab => tab.click("[aria-label=Mute]")
 
 test("a take with no connection says so and scores, and the next one is heard", async () => {
-  const tab = await open()
-  browser.network.state = "down"
+  const tab = await openPage(loneDucat, { prelude })
+  network.state = "down"
   await release(tab)
   await tab.waitFor(says)
-  browser.network.state = "up"
+  network.state = "up"
   await tab.waitFor(`${shows("0 points")} && !${shows("Stop")}`)
   assert(await tab.evaluate(`${says} && !wasHeard`))
   await release(tab)
@@ -91,7 +76,7 @@ test("a take with no connection says so and scores, and the next one is heard", 
 })
 
 test("over plain http, Release brings the message, and Mute clears it", async () => {
-  const tab = await open({ host: plainHost })
+  const tab = await openPage(loneDucat, overPlainHttp)
   assert(await tab.evaluate(`!isSecureContext && !${says}`))
   await release(tab)
   await tab.waitFor(says)
@@ -101,7 +86,7 @@ test("over plain http, Release brings the message, and Mute clears it", async ()
 })
 
 test("a muted page never has the message", async () => {
-  const tab = await open({ host: plainHost, saved: { plans, is_muted: true } })
+  const tab = await openPage({ ...loneDucat, is_muted: true }, overPlainHttp)
   await release(tab)
   await tab.waitFor(`${says} || ${shows("0 points")}`)
   assert(!await tab.evaluate(says))
@@ -116,17 +101,16 @@ async function boxesOf(tab, selector) {
   for (const [width, height] of windows) {
     await tab.command("Emulation.setDeviceMetricsOverride",
       { width, height, deviceScaleFactor: 1, mobile: true })
-    found.push(await tab.evaluate(`[...document.querySelectorAll("${selector}")]
-      .map(it => it.getBoundingClientRect().toJSON())`))
+    found.push(await tab.boxesOf(selector))
   }
 
   return found
 }
 
-for (const saved of [{ plans }, "unreadable"]) {
+for (const saved of [loneDucat, "unreadable"]) {
   const where = saved.plans ? "by itself" : "beside the one about the save"
   test(`${where}, the message is in sight, and moves and covers no coin or control`, async () => {
-    const tab = await open({ host: plainHost, saved })
+    const tab = await openPage(saved, overPlainHttp)
     const controls = ".head, button, input, .ring, .staff"
     const before = await boxesOf(tab, controls)
     await tab.press(" ")
@@ -157,15 +141,15 @@ const troubles = [
 ]
 
 async function setTrouble(tab, part, how) {
-  if (part === "connection") browser.network.state = how ?? "up"
+  if (part === "connection") network.state = how ?? "up"
   else await tab.evaluate(`setTrouble(${JSON.stringify(how)})`)
 }
 
 // Each is a way to ask for sound. It's used twice, and nothing is playing before either time.
 const requests = {
   "Release": release,
-  "By hand": tab => click(tab, ".by-hand"),
-  "Show me": tab => click(tab, ".podium .ghost:not(.study)"),
+  "By hand": tab => tab.click(".by-hand"),
+  "Show me": tab => tab.click(".podium .ghost:not(.study)"),
   async "unmuting a take"(tab) {
     for (const press of [mute, release, mute]) await press(tab)
   },
@@ -176,7 +160,7 @@ const requests = {
     await tab.press("s")
     await tab.waitFor(shows("Events"))
     await mute(tab)
-    await click(tab, ".transport .play")
+    await tab.click(".transport .play")
   },
 }
 
@@ -184,7 +168,7 @@ const requests = {
 for (const [i, [part, how]] of troubles.entries()) {
   for (const name of [Object.keys(requests)[i % 4], "a study's Play"]) {
     test(`${part} ${how}: ${name} says so, and is heard once that's over`, async () => {
-      const tab = await open()
+      const tab = await openPage(loneDucat, { prelude })
       await setTrouble(tab, part, how)
       await requests[name](tab)
       await tab.waitFor(`${says} && (${shows("Stop")} || ${shows("Pause")})`)

@@ -5,7 +5,7 @@
 //
 // `changes` says what becomes of the device. Each takes effect `at` so many milliseconds after the
 // first press, and sets any of the fields of `device` below.
-function installStudio({ rate, latencies, changes, seconds, saved }) {
+function installStudio({ rate = 48_000, latencies = {}, changes = [], seconds }) {
   const samplesPerFrame = 512
   const frameMs = 1000 * samplesPerFrame / rate
 
@@ -21,7 +21,6 @@ function installStudio({ rate, latencies, changes, seconds, saved }) {
   // When each frame's samples begin to be heard.
   const heardAt = []
 
-  const realTimeout = setTimeout.bind(window)
   const frames = []
   const timers = new Map()
   const frameRequests = new Map()
@@ -30,7 +29,6 @@ function installStudio({ rate, latencies, changes, seconds, saved }) {
   let lastId = 0
   let context, createdAt, rendering
 
-  localStorage.setItem("coins-on-a-snare", JSON.stringify(saved))
   performance.now = () => now
   Object.defineProperty(Event.prototype, "timeStamp", { get: () => now })
   window.setTimeout = (run, ms = 0) => (timers.set(++lastId, { run, due: now + ms }), lastId)
@@ -143,10 +141,6 @@ function installStudio({ rate, latencies, changes, seconds, saved }) {
       }
 
       return { frames, start: createdAt, sound: new Uint8Array(samples.buffer).toBase64() }
-    },
-
-    async loaded() {
-      while (!document.querySelector(".drum")) await new Promise(done => realTimeout(done, 10))
     },
   }
 }

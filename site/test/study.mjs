@@ -4,6 +4,7 @@
 //     stet build --dev && SITE=site/tmp/site site/test/study.mjs
 import assert from "node:assert/strict"
 import { test } from "node:test"
+import { cuttingIn, saveOf, tossed } from "./page.mjs"
 import { assertInStep, latencyMs, record, stall, toleranceMs } from "./recorder.mjs"
 
 const slowDevice = { baseLatency: 0.05, outputLatency: 0.15 }
@@ -48,16 +49,11 @@ test("a study is heard from its moment on, each time, and is silent while paused
   assert(isSilent(presses[4] + 120, again - 20))
 })
 
-const cutting_in = [
-  { kind: "florin", spin: 320, spot: { x: -58, y: 0 }, turning: "counter" },
-  { kind: "thaler", spin: 755, spot: { x: 23, y: 47 } },
-]
-
 for (const latencies of [{}, slowDevice, { outputLatency: 0.3 }]) {
   test(`Play from a knock begins with its clink, given ${JSON.stringify(latencies)}`, async () => {
     const { presses, frames, levelOf, isSilent } = await record(
       [" ", 3000, "s", 500, { tick: 417 }, 100, " ", 1000, { tick: 418 }, 500, " ", 1000],
-      { plans: { cutting_in }, latencies },
+      { saved: cuttingIn, latencies },
     )
     const [onKnock, justAfter] = presses.slice(2).map(press => startOf(frames, press))
     assert(isSilent(presses[2], onKnock - 20))
@@ -91,13 +87,13 @@ test("Space silences a study, which is heard in step after a stall or Mute", asy
 })
 
 test("a coin that lands on one that's moving away is heard to clink", async () => {
-  const cutting_in = [
-    { kind: "florin", spin: 505, spot: { x: -24, y: 2 }, turning: "counter", landing: 300 },
-    { kind: "thaler", spin: 750, spot: { x: -20, y: 6 }, landing: 150 },
-  ]
+  const saved = saveOf("cutting_in", [
+    tossed("florin", 505, -24, 2, { turning: "counter", landing: 300 }),
+    tossed("thaler", 750, -20, 6, { landing: 150 }),
+  ])
   const { presses, frames, levelOf } = await record(
     [" ", 3000, "s", 500, { tick: 301 }, 100, " ", 1000, { tick: 302 }, 500, " ", 1000],
-    { plans: { cutting_in } },
+    { saved },
   )
   const [clink, rest] = presses.slice(2).map(press => levelOf(1714, startOf(frames, press) - 10))
   assert(clink > 0.02 && rest < clink / 4, `the levels were ${clink} and ${rest}`)

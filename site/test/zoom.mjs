@@ -3,11 +3,8 @@
 //
 //     stet build --dev && SITE=site/tmp/site site/test/zoom.mjs
 import assert from "node:assert/strict"
-import { after, test } from "node:test"
-import { openBrowser } from "./chromium.mjs"
-
-const browser = await openBrowser(process.env.SITE)
-after(() => browser.close())
+import { test } from "node:test"
+import { openPage, savedText, saveOf, tossed } from "./page.mjs"
 
 const phone = {
   "Emulation.setDeviceMetricsOverride":
@@ -15,14 +12,12 @@ const phone = {
   "Emulation.setTouchEmulationEnabled": { enabled: true, maxTouchPoints: 5 },
 }
 
-const grand_waltz = ["heller", "kreuzer", "ducat", "groschen", "florin", "thaler"]
-  .map((kind, i) => ({ kind, spin: 600, spot: { x: 38 * i - 95, y: 0 } }))
-const saved = JSON.stringify({ piece: "grand_waltz", plans: { grand_waltz }, is_muted: true })
+const sixCoins = ["heller", "kreuzer", "ducat", "groschen", "florin", "thaler"]
+  .map((kind, i) => tossed(kind, 600, 38 * i - 95))
 
-async function open(isStudy) {
-  const prelude = `localStorage.setItem("coins-on-a-snare", ${JSON.stringify(saved)})`
-  const tab = await browser.openTab(prelude, { device: phone })
-  await tab.waitFor(`document.querySelector(".staff")`)
+// Leaves the score in the middle of the screen.
+async function showScore(isStudy) {
+  const tab = await openPage(saveOf("grand_waltz", sixCoins, { is_muted: true }), { device: phone })
   if (isStudy) {
     await tab.press(" ")
     await tab.waitFor(`!document.querySelector(".study").disabled`)
@@ -41,13 +36,11 @@ const frames = tab =>
 
 // Each finger lands on a coin's lane, `aside` pixels right of its middle, and moves by `by`.
 async function swipe(tab, fingers) {
-  const middles = await Promise.all(fingers.map(({ coin }) => tab.evaluate(`{
-    const lane = document.querySelector(".${coin} .staff")
-    const { x, y, width, height } = lane.getBoundingClientRect();
-    [x + width / 2, y + height / 2]
-  }`)))
-  const at = part => fingers.map(({ aside, by }, id) =>
-    ({ id, x: middles[id][0] + aside + part * by[0], y: middles[id][1] + part * by[1] }))
+  const lanes = await Promise.all(fingers.map(({ coin }) => tab.boxesOf(`.${coin} .staff`)))
+  const at = part => fingers.map(({ aside, by }, id) => {
+    const [{ x, y, width, height }] = lanes[id]
+    return { id, x: x + width / 2 + aside + part * by[0], y: y + height / 2 + part * by[1] }
+  })
   const send = async (type, touchPoints) => {
     await tab.command("Input.dispatchTouchEvent", { type, touchPoints })
     await frames(tab)
@@ -59,14 +52,14 @@ async function swipe(tab, fingers) {
   await send("touchEnd", [])
 }
 
-const state = tab => tab.evaluate(
-  `[localStorage.getItem("coins-on-a-snare"), document.querySelector(".moment")?.textContent]`)
+const state = async tab =>
+  [await savedText(tab), await tab.evaluate(`document.querySelector(".moment")?.textContent`)]
 
 for (const isStudy of [false, true]) {
   const where = isStudy ? "in a study" : "between takes"
 
   test(`${where}, a pinch on the score zooms the page and does nothing else`, async () => {
-    const tab = await open(isStudy)
+    const tab = await showScore(isStudy)
     const before = await state(tab)
     await swipe(tab, [
       { coin: "kreuzer", aside: 30, by: [40, -30] },
@@ -78,7 +71,7 @@ for (const isStudy of [false, true]) {
   })
 
   test(`${where}, two fingers down a lane scroll the page and do nothing else`, async () => {
-    const tab = await open(isStudy)
+    const tab = await showScore(isStudy)
     const [before, top] = [await state(tab), await tab.evaluate("scrollY")]
     await swipe(tab, [-30, 30].map(aside => ({ coin: "groschen", aside, by: [8, 100] })))
     assert(await tab.evaluate("scrollY") < top - 30)
