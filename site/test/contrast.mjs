@@ -21,6 +21,9 @@ async function play(theme, saved) {
   const tab = await openInStudio({ ...saved, is_muted: true }, { device, rate: 4000 })
   await tab.press(" ")
   await tab.evaluate("studio.wait(20_000)")
+
+  // A bell swings back on the browser's own clock, which the studio has outrun.
+  await tab.waitFor("document.getAnimations().length === 0")
   return tab
 }
 
