@@ -138,6 +138,15 @@ test "by hand, a coin lands when it's let go, and the score is kept apart" {
   expect tab.texts(css(".record, .notice strong")) == ["By hand 100", "35 points"]
 }
 
+test "a coin that's let go just before the first beat is seen to drop onto it" {
+  tab = start_by_hand()
+  wait(2600ms)
+  tab.click("Let go")
+  expect tab.count(css(".coin.held")) == 1
+  wait(150ms)
+  expect tab.count(css(".coin.held, .ripples")) == 0
+}
+
 test "a coin that's never let go slips a beat after the last cue" {
   tab = start_by_hand()
   wait(9s)

@@ -285,6 +285,33 @@ test "Space plays a take by hand with no count-in, and then pauses it and lets n
   expect tab.count(css(".coin.held")) == 1 and tab.count(css(".count")) == 0
 }
 
+test "a take by hand is studied just the same after Show me" {
+  set_time_limit(2m)
+  tab = open_with(:first_spin, [middle_ducat])
+  tab.set_frame_rate(20)
+  tab.click("By hand")
+  wait(3150ms)
+  tab.press("space")
+  wait(8s)
+  var poses = List<Text?>()
+  for is_after_show_me in [false, true] {
+    if is_after_show_me {
+      tab.click("Show me")
+      wait(9s)
+    }
+
+    tab.click("Study")
+    expect tab.texts(css(".logbook li"))
+      == ["0.30 s: Ducat lands at 400 rpm", "2.80 s: Ducat falls, just as it would alone"]
+    tab.type("Moment", "50")
+    expect moment_of(tab).starts_with("0.25 s") and tab.count(css(".coin.held")) == 1
+    poses.push(tab.attribute(css(".coin .face"), "transform"))
+    tab.click("Study")
+  }
+
+  expect poses[0] is not none and poses[0] == poses[1]
+}
+
 test "a study that's ended while it plays opens again paused at its first beat" {
   set_time_limit(2m)
   tab = study_cutting_in()

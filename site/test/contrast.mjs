@@ -4,20 +4,16 @@
 //     stet build --dev && SITE=site/tmp/site site/test/contrast.mjs
 import assert from "node:assert/strict"
 import { test } from "node:test"
-import { openInStudio, saveOf, tossed } from "./page.mjs"
+import { laptop, openInStudio, saveOf, tossed } from "./page.mjs"
 
-// Plays a take to its end. The screen has two pixels across each of the page's.
+// Plays a take to its end.
 async function play(theme, saved) {
   const features = [
     { name: "forced-colors", value: "active" },
     { name: "prefers-color-scheme", value: theme },
     { name: "prefers-reduced-motion", value: "reduce" },
   ]
-  const device = {
-    "Emulation.setEmulatedMedia": { features },
-    "Emulation.setDeviceMetricsOverride":
-      { width: 1366, height: 768, deviceScaleFactor: 2, mobile: false },
-  }
+  const device = { ...laptop, "Emulation.setEmulatedMedia": { features } }
   const tab = await openInStudio({ ...saved, is_muted: true }, { device, rate: 4000 })
   await tab.press(" ")
   await tab.evaluate("studio.wait(20_000)")

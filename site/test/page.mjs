@@ -22,6 +22,12 @@ export const cuttingIn = saveOf("cutting_in", [
   tossed("thaler", 755, 23, 47),
 ])
 
+// A window of 1366 by 768, whose screen has two pixels across each of the page's.
+export const laptop = {
+  "Emulation.setDeviceMetricsOverride":
+    { width: 1366, height: 768, deviceScaleFactor: 2, mobile: false },
+}
+
 export const savedText = tab => tab.evaluate(`localStorage.getItem("${saveKey}")`)
 
 // The page runs on the browser's real clock and real audio. The options are those of `openTab`.

@@ -1,10 +1,10 @@
 #!/usr/bin/env node
-// Tries presses that shouldn't act and that a page test can't make, such as a middle click.
+// Tries presses that a page test can't make, such as a middle click or a pen's.
 //
 //     stet build --dev && SITE=site/tmp/site site/test/presses.mjs
 import assert from "node:assert/strict"
 import { test } from "node:test"
-import { openInStudio, savedText, saveOf, tossed } from "./page.mjs"
+import { laptop, openInStudio, savedText, saveOf, tossed } from "./page.mjs"
 
 const partners = [tossed("heller", 500, -80), tossed("groschen", 500, 80, 0, { landing: 300 })]
 
@@ -100,3 +100,25 @@ test("in a study, only the main button or a true tap chooses a moment", async ()
   assert.equal(await moment(), before)
   await tab.close()
 })
+
+const pointers = [["pen", "lifts", "60 mm left"], ["mouse", "is pressed", "50 mm right"]]
+
+for (const [pointerType, when, whileDown] of pointers) {
+  test(`a ${pointerType} on the bare head brings the coin as it ${when}`, async () => {
+    const saved = saveOf("first_spin", [tossed("ducat", 600, -60)], { is_muted: true })
+    const tab = await openInStudio(saved, { device: laptop })
+
+    // The picture is 720 units wide, with the head's middle at 360 and 258, and 2.4 to a millimeter.
+    const [head] = await tab.boxesOf(".head")
+    const scale = head.width / 720
+    const place = { x: head.x + scale * (360 + 50 * 2.4), y: head.y + scale * 258 }
+    for (const [type, spot] of [["mousePressed", whileDown], ["mouseReleased", "50 mm right"]]) {
+      await tab.command("Input.dispatchMouseEvent",
+        { type, pointerType, button: "left", clickCount: 1, ...place })
+      assert.equal(await tab.evaluate(`document.querySelector(".ring").ariaDescription`),
+        `${spot} and 0 mm forward. The arrow keys move it.`)
+    }
+
+    await tab.close()
+  })
+}

@@ -2,7 +2,8 @@
 import random
 import test_tabs { BrowserTab, css, wait }
 import ../helpers {
-  drumhead, moment_of, open_three_on_phone, open_with, saved_text, top_of_page, tossed, whole_page,
+  drumhead, lift_both, moment_of, open_lone_ducat, open_three_on_phone, open_with, play_through,
+  saved_text, top_of_page, tossed, whole_page,
 }
 
 with test_tabs
@@ -158,4 +159,35 @@ test "two fingers leave a study at its moment, and a second one undoes a drag of
     2,
   )
   expect moment_of(tab) == before
+}
+
+test "by hand, a second finger lets a coin go while the first is resting, and changes none" {
+  tosses = [tossed(:heller, 500, x: -80), tossed(:groschen, 500, x: 80, landing: 300)]
+  tab = open_with(:partners, tosses, is_phone: true)
+  tab.set_frame_rate(10)
+  before = saved_text(tab)
+  tab.tap("By hand")
+  tab.finger_down(css(Place.hint.selector), 100.0, 10.0)
+  wait(2850ms)
+  expect tab.texts(css(".notice")) == ["Let go on bar 1, beat 1."]
+  (x, y) = middle_of(tab, each(".head", ".by-hand"))
+  tab.finger_down(whole_page(), x, y, finger: 2)
+  expect tab.count(css(".coin.held")) == 1 and tab.count(css(".coin.held.groschen")) == 1
+  lift_both(tab)
+  expect tab.texts(css(".notice")) == ["Let go on bar 1, beat 3."] and saved_text(tab) == before
+}
+
+test "an interrupted drag of a study's moment stays where it had got to" {
+  set_time_limit(2m)
+  tab = open_lone_ducat()
+  play_through(tab)
+  tab.tap("Study")
+  control = css(each(".scrubber", "#moment"))
+  width = tab.bounding_box(control).width
+  tab.finger_down(control, 0.1 * width, 10.0)
+  tab.finger_move(control, 0.5 * width, 10.0)
+  reached = tab.value("Moment")
+  expect 600 < (reached.to_int() else 0) < 1000
+  tab.cancel_touch()
+  expect tab.value("Moment") == reached
 }

@@ -65,3 +65,16 @@ test "a pinch from the slider's thumb leaves the spin as it was" {
   lift_both(tab)
   expect is_ducat_unchanged(tab)
 }
+
+test "an interrupted slide leaves the spin where it had got to" {
+  tab = open_lone_ducat()
+  tab.scroll_by(drumhead(), 0.0, 600.0)
+  wait(1s)
+  slider = css("#spin")
+  width = tab.bounding_box(slider).width
+  tab.finger_down(slider, width * 3.0 / 7.0, 10.0)
+  tab.finger_move(slider, width * 0.553, 10.0)
+  expect tab.texts(css(".reading")) == ["690 rpm, about 5.18 s"]
+  tab.cancel_touch()
+  expect tab.value("Spin") == "690" and tab.texts(css(".reading")) == ["690 rpm, about 5.18 s"]
+}
