@@ -13,11 +13,13 @@ const names = ["chromium", "chromium-browser", "google-chrome"]
 // Chromium is told that this name is the loopback address, but doesn't trust it as it does that.
 export const plainHost = "coins.test"
 
-// `network.state` is "up", "down" to break each connection, or "stuck" to leave each unanswered.
+// `network.state` is "up", "down" to break each connection, "stuck" to leave each unanswered, or
+// "slow" to take 3 s over each answer.
 async function serve(folder, network) {
   const server = createServer(async (request, response) => {
     if (network.state === "down") request.socket.destroy()
-    if (network.state !== "up") return
+    if (network.state === "down" || network.state === "stuck") return
+    if (network.state === "slow") await sleep(3000)
     const path = new URL(request.url, "http://127.0.0.1").pathname
     const file = join(folder, path === "/" ? "index.html" : path)
     const body = await readFile(file).catch(() => null)

@@ -128,3 +128,4 @@ export function assertInStep(heard, expected) {
 }
 
 export const stall = (from, to) => [{ at: from, isStalled: true }, { at: to, isStalled: false }]
+export const freeze = (from, to) => [{ at: from, isFrozen: true }, { at: to, isFrozen: false }]

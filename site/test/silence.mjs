@@ -85,6 +85,41 @@ test("over plain http, Release brings the message, and Mute clears it", async ()
   await tab.close()
 })
 
+test("a message that Mute cleared is back with the sound, with no new take", async () => {
+  const tab = await openPage(loneDucat, overPlainHttp)
+  await release(tab)
+  await tab.waitFor(`${shows("0 points")} && !${shows("Stop")}`)
+  assert(await tab.evaluate(says))
+  await mute(tab)
+  await tab.waitFor(`!${says}`)
+  await mute(tab)
+  assert(await tab.evaluate(`${says} && !${shows("Stop")}`))
+  await tab.close()
+})
+
+// Runs in the tab. `changes` has when the message came and went, in milliseconds after a click.
+function timeTheMessage() {
+  let clickedAt
+  window.changes = []
+  addEventListener("click", () => { clickedAt = performance.now() }, { capture: true })
+  new MutationObserver(() => changes.push(performance.now() - clickedAt))
+    .observe(document.querySelector(".troubles"), { childList: true })
+}
+
+test("with a slow server, the message comes at 2 s, and goes as that take is heard", async () => {
+  const tab = await openPage(saveOf("first_spin", [tossed("florin", 1000, 105)]), { prelude })
+  await tab.evaluate(`(${timeTheMessage})()`)
+  network.state = "slow"
+  await release(tab)
+  await tab.waitFor("wasHeard")
+  assert(await tab.evaluate(`!${says} && ${shows("Stop")}`))
+  const changes = await tab.evaluate("changes")
+  assert.equal(changes.length, 2)
+  const [came, went] = changes
+  assert(2000 <= came && came < 3000 && 3000 <= went && went < 5000, `it showed from ${changes}`)
+  await tab.close()
+})
+
 test("a muted page never has the message", async () => {
   const tab = await openPage({ ...loneDucat, is_muted: true }, overPlainHttp)
   await release(tab)

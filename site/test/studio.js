@@ -15,8 +15,10 @@ function installStudio({ rate = 48_000, latencies = {}, changes = [], seconds })
   // `latencies` has those of baseLatency and outputLatency that this browser reports, in seconds.
   const latencyMs = 1000 * Object.values(latencies).reduce((a, b) => a + b, 0)
 
-  // The browser reports `reportedMs` as the delay if that's set, and otherwise the true one.
-  const device = { isStalled: false, delayMs: latencyMs, reportedMs: null, clockErrorMs: 0 }
+  // The browser reports `reportedMs` as the delay if that's set, and otherwise the true one. A stall
+  // stops the audio and not the page, and a freeze stops the page and not the audio.
+  const device =
+    { isStalled: false, isFrozen: false, delayMs: latencyMs, reportedMs: null, clockErrorMs: 0 }
 
   // When each frame's samples begin to be heard.
   const heardAt = []
@@ -107,8 +109,11 @@ function installStudio({ rate = 48_000, latencies = {}, changes = [], seconds })
 
     now += frameMs
     if (context) changeDevice()
-    for (const [id, { run, due }] of [...timers]) if (due <= now && timers.delete(id)) run()
-    for (const [id, run] of [...frameRequests]) if (frameRequests.delete(id)) run(now)
+    if (!device.isFrozen) {
+      for (const [id, { run, due }] of [...timers]) if (due <= now && timers.delete(id)) run()
+      for (const [id, run] of [...frameRequests]) if (frameRequests.delete(id)) run(now)
+    }
+
     await settle()
     frames.push({
       time: now,

@@ -5,7 +5,7 @@
 import assert from "node:assert/strict"
 import { test } from "node:test"
 import { cuttingIn, saveOf, tossed } from "./page.mjs"
-import { assertInStep, latencyMs, record, stall, toleranceMs } from "./recorder.mjs"
+import { assertInStep, freeze, latencyMs, record, stall, toleranceMs } from "./recorder.mjs"
 
 const slowDevice = { baseLatency: 0.05, outputLatency: 0.15 }
 const since = (time, runs) => runs.filter(run => [run].flat()[0] > time)
@@ -72,6 +72,19 @@ test("a study of a stopped take is heard up to the stop, and not past it", async
   const stop = start + 5 * frames.at(-1).studyTick
   assertInStep(since(presses[2], heard), [[start, stop]])
   assert(isSilent(stop + toleranceMs, stop + 1000))
+})
+
+test("a rattle isn't heard past a study's stop, even if the page is frozen then", async () => {
+  // The coin would fall 1 s after the stop, which Play reaches about 7.16 s after the first press.
+  const { presses, frames, heard } = await record(
+    [" ", 4600, "s", { tick: 500 }, 500, " ", 3500],
+    { saved: saveOf("first_spin", [tossed("ducat", 800)]), changes: freeze(6960, 7560) },
+  )
+  const stopTick = frames.at(-1).studyTick
+  const stop = startOf(frames, presses[2]) + 5 * (stopTick - 500)
+  const thawed = frames.findLast(({ studyTick }) => studyTick < stopTick).time
+  assertInStep([stop, thawed], [presses[0] + 7160, presses[0] + 7560])
+  assertInStep(since(presses[2], heard).map(([, end]) => end), [stop])
 })
 
 test("Space silences a study, which is heard in step after a stall or Mute", async () => {
