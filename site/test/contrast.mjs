@@ -4,7 +4,7 @@
 //     stet build --dev && SITE=site/tmp/site site/test/contrast.mjs
 import assert from "node:assert/strict"
 import { test } from "node:test"
-import { laptop, openInStudio, saveOf, tossed } from "./page.mjs"
+import { laptop, openInStudio, pixelsOver, saveOf, tossed } from "./page.mjs"
 
 // Plays a take to its end.
 async function play(theme, saved) {
@@ -23,35 +23,24 @@ async function play(theme, saved) {
   return tab
 }
 
-// Runs in the tab. It counts the pixels where two pictures have a contrast of 3 to 1 or more.
-async function countContrasts(pictures) {
-  const linear = byte => byte <= 10 ? byte / 3295 : ((byte / 255 + 0.055) / 1.055) ** 2.4
-  const [first, second] = await Promise.all(pictures.map(async picture => {
-    const image = await createImageBitmap(new Blob([Uint8Array.fromBase64(picture)]))
-    const pen = new OffscreenCanvas(image.width, image.height).getContext("2d")
-    pen.drawImage(image, 0, 0)
-    const { data } = pen.getImageData(0, 0, image.width, image.height)
-    return Array.from({ length: data.length / 4 }, (_, i) => [0.2126, 0.7152, 0.0722]
-      .reduce((sum, part, at) => sum + part * linear(data[4 * i + at]), 0.05))
-  }))
-  return first.filter((light, i) => Math.max(light / second[i], second[i] / light) >= 3).length
+const linear = byte => byte <= 10 ? byte / 3295 : ((byte / 255 + 0.055) / 1.055) ** 2.4
+const lightOf = color =>
+  [0.2126, 0.7152, 0.0722].reduce((sum, part, at) => sum + part * linear(color[at]), 0.05)
+
+// It has a contrast of 3 to 1 or more with what's behind it.
+function standsOut({ color, behind }) {
+  const ratio = lightOf(color) / lightOf(behind)
+  return Math.max(ratio, 1 / ratio) >= 3
 }
 
 // For each match, its size and its `ink`, which is the area that would plainly change if it went.
 async function look(tab, selector) {
-  const all = `document.querySelectorAll(${JSON.stringify(selector)})`
   const boxes = await tab.boxesOf(selector)
   assert(boxes.length > 0, `there's no ${selector}`)
   for (const [i, box] of boxes.entries()) {
     const { x, y, width, height } = box
-    const clip = { x: x - 5, y: y - 5, width: width + 10, height: height + 10, scale: 1 }
-    const pictures = []
-    for (const opacity of ["0", ""]) {
-      await tab.evaluate(`${all}[${i}].style.opacity = "${opacity}"`)
-      pictures.push((await tab.command("Page.captureScreenshot", { clip })).data)
-    }
-
-    box.ink = await tab.evaluate(`(${countContrasts})(${JSON.stringify(pictures)})`) / 4
+    const around = { x: x - 5, y: y - 5, width: width + 10, height: height + 10 }
+    box.ink = (await pixelsOver(tab, around, selector, i)).filter(standsOut).length / 4
   }
 
   return boxes

@@ -44,3 +44,35 @@ export function openInStudio(saved, { device, ...settings } = {}) {
   const prelude = `${studio}\ninstallStudio(${JSON.stringify(settings)})`
   return openPage(saved, { prelude, device })
 }
+
+// Runs in the tab, since Node can't read a PNG.
+async function decode(picture) {
+  const image = await createImageBitmap(new Blob([Uint8Array.fromBase64(picture)]))
+  const pen = new OffscreenCanvas(image.width, image.height).getContext("2d")
+  pen.drawImage(image, 0, 0)
+  const { data } = pen.getImageData(0, 0, image.width, image.height)
+  return { across: image.width, bytes: new Uint8Array(data.buffer).toBase64() }
+}
+
+// The screen's pixels in a box, row by row. Each has its `color`, and its place in the window.
+export async function pixelsIn(tab, box) {
+  const [x, y, width, height] = [box.x, box.y, box.width, box.height].map(Math.round)
+  const clip = { x, y, width, height, scale: 1 }
+  const { data } = await tab.command("Page.captureScreenshot", { clip })
+  const { across, bytes } = await tab.evaluate(`(${decode})("${data}")`)
+  const colors = Buffer.from(bytes, "base64")
+  return Array.from({ length: colors.length / 4 }, (_, i) => ({
+    x: x + (i % across + 0.5) * width / across,
+    y: y + (Math.floor(i / across) + 0.5) * width / across,
+    color: [...colors.subarray(4 * i, 4 * i + 3)],
+  }))
+}
+
+// The same, but each pixel also has the color `behind` one of a selector's matches.
+export async function pixelsOver(tab, box, selector, index = 0) {
+  const element = `document.querySelectorAll(${JSON.stringify(selector)})[${index}]`
+  await tab.evaluate(`${element}.style.opacity = "0"`)
+  const without = await pixelsIn(tab, box)
+  await tab.evaluate(`${element}.style.opacity = ""`)
+  return (await pixelsIn(tab, box)).map((pixel, i) => ({ ...pixel, behind: without[i].color }))
+}
