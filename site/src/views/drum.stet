@@ -16,81 +16,55 @@ import ./snare { Snare }
 // A coin that's being dragged away from the spot `home`. It's at `start` in the picture while the
 // pointer is at `from` in the window, so it goes only as far as the pointer does, even if the drum
 // moves.
-data Grip { pointer: Int, kind: Kind, home: Spot, start: Point, from: Point }
+data Hold { kind: Kind, home: Spot, start: Point, from: Point }
 
-fn Grip.new(event: PointerEvent, toss: Toss, start: Point) -> Grip {
-  Grip { pointer: event.id, kind: toss.kind, home: toss.spot, start, from: in_window(event) }
+fn Hold.new(event: PointerEvent, toss: Toss, start: Point) -> Hold {
+  Hold { kind: toss.kind, home: toss.spot, start, from: in_window(event) }
 }
 
-fn Grip.spot_for(self, event: PointerEvent) -> Spot {
+fn Hold.spot_for(self, event: PointerEvent) -> Spot {
   camera.spot_at(@start + (in_window(event) - @from) * (camera.width / event.width))
 }
 
 pub view Drum() {
-  var grip: Grip? = none
-
-  // Where a finger landed on the bare head. It may be tapping, or about to scroll the page.
-  var touched: Spot? = none
+  live drag = fingers.drag<Hold>(if_interrupted: :keep, on.undo: move_coin(value.kind, value.home))
+  live tap = fingers.tap<Spot>(on.tap: bring_selected(value))
 
   // A press on a coin takes hold of it, and a press elsewhere on the head brings the selected one.
   fn press(event: PointerEvent) {
-    @touched = none
-    if event.button != 0 or studying.is_open { return }
-    if stage.is_playing { return stage.let_go(event.time_stamp) }
-    if fingers.are_several { return }
+    @tap.forget()
+
+    // By hand, any finger lets a coin go, even if another is resting on the screen.
+    if stage.is_playing and event.button == 0 { return stage.let_go(event.time_stamp) }
+    if not fingers.may_begin(event) or studying.is_open { return }
     point = point_under(event)
     if camera.toss_under(point, setup.plan.tosses) is some(toss) {
       setup.pick(toss.kind)
-      @grip = Grip(event, toss, camera.point_of_spot(toss.spot))
+      @drag.begin(event, Hold(event, toss, camera.point_of_spot(toss.spot)))
     } else if camera.is_on_head(point) and setup.selected is some(toss) {
-      if event.touch or event.pen {
-        @touched = camera.spot_at(point)
+      if fingers.is_finger(event) {
+        @tap.aim_at(camera.spot_at(point))
       } else {
-        @grip = Grip(event, toss, point)
-        drag(event)
+        @drag.begin(event, Hold(event, toss, point))
+        move(event)
       }
     }
 
     // The browser would focus whichever ring is on top, which may be another coin's.
-    if @grip is not none or @touched is not none { event.prevent_default() }
-    if @grip is some(held) { focus_ring(held.kind) }
+    if @drag.hold is not none or @tap.aim is not none { event.prevent_default() }
+    if @drag.hold is some(held) { focus_ring(held.kind) }
   }
 
   // This comes just after a finger's press, and keeps the page still if that took hold of a coin.
   // It's too late if the page is already scrolling, and then the coin is left alone.
   fn begin_touch(event: TouchEvent) {
-    if @grip is none { return }
-    if event.cancelable { event.prevent_default() } else { @grip = none }
+    if @drag.hold is none { return }
+    if event.cancelable { event.prevent_default() } else { @drag.end() }
   }
 
-  // A finger clicks only if it wasn't scrolling.
-  fn tap() {
-    spot = @touched.take() else return
-    toss = setup.selected else return
-    if studying.is_open { return }
-    setup.adjust(Toss { ..toss, spot })
-    focus_ring(toss.kind)
-  }
-
-  fn drag(event: PointerEvent) {
-    held = @grip else return
-    toss = setup.plan.toss_of(held.kind) else return
-    if held.pointer == event.id and not studying.is_open {
-      setup.adjust(Toss { ..toss, spot: held.spot_for(event) })
-    }
-  }
-
-  fn let_go(event: PointerEvent) {
-    if @grip?.pointer == some(event.id) { @grip = none }
-  }
-
-  task undo_for_second_finger {
-    run while fingers.are_several
-
-    @touched = none
-    held = @grip.take() else return
-    toss = setup.plan.toss_of(held.kind) else return
-    setup.adjust(Toss { ..toss, spot: held.home })
+  fn move(event: PointerEvent) {
+    held = @drag.held_by(event) else return
+    if not studying.is_open { move_coin(held.kind, held.spot_for(event)) }
   }
 
   <div id="drum" class="drum">
@@ -101,15 +75,15 @@ pub view Drum() {
       role="group"
       aria-label="The drumhead"
       on.pointerdown={press(event)}
-      on.pointermove={drag(event)}
-      on.pointerup={let_go(event)}
+      on.pointermove={move(event)}
+      on.pointerup={@drag.lift(event)}
       on.pointercancel={
-        @touched = none
-        let_go(event)
+        @drag.interrupt(event)
+        @tap.forget()
       }
       on.mount={
         element.on_touchstart(touch => begin_touch(touch), passive: false)
-        element.on_click(_ => tap())
+        element.on_click(_ => @tap.confirm())
       }
     >
       if scene.performance is some(performance) {
@@ -126,6 +100,17 @@ pub view Drum() {
       if not scene.is_in_take { <Arrangement/> }
     </svg>
   </div>
+}
+
+fn move_coin(kind: Kind, spot: Spot) {
+  if setup.plan.toss_of(kind) is some(toss) { setup.adjust(Toss { ..toss, spot }) }
+}
+
+fn bring_selected(spot: Spot) {
+  kind = setup.selected?.kind else return
+  if studying.is_open { return }
+  move_coin(kind, spot)
+  focus_ring(kind)
 }
 
 fn focus_ring(kind: Kind) {

@@ -2,46 +2,38 @@
 import browser
 import ./fingers
 
-// The browser moves the thumb as soon as a finger lands, before it knows whether that's to scroll.
-// So that first value is held back until the finger slides the thumb or lifts.
-pub view Slider(setting: Int, on.slide: Int, ...input) {
-  var is_landing = false
-  var was_coasting = false
-  var held_back: Int? = none
+// How far a finger on the slider has got. Once it has slid the thumb, `from` is the setting before.
+type Progress = landed | moved | slid(from: Int)
 
-  // The setting as it was before the finger that's down began to slide it.
-  var slid_from: Int? = none
-  var is_touched = false
-  live shown = @held_back else setting
+// The browser does the dragging here, so only a finger is followed. The thumb jumps as soon as one
+// lands, before it's known whether that's to scroll, so that first value is held back as a tap.
+pub view Slider(setting: Int, on.slide: Int, ...input) {
+  live drag = fingers.drag<Progress>(if_interrupted: :keep, on.undo: go_back(value))
+  live tap = fingers.tap<Int>(on.tap: on.slide(value))
+
+  // The latest touch landed while the page was still moving, so it was only to stop that.
+  var was_coasting = false
+  live shown = @tap.aim else setting
 
   fn press(event: PointerEvent) {
-    @is_landing = event.touch or event.pen
-    @is_touched = @is_landing
+    if fingers.is_finger(event) { @drag.begin(event, :landed) } else { @drag.end() }
   }
-
-  // A touch can't be canceled if it lands while the page is still moving.
-  fn begin_touch(event: TouchEvent) { @was_coasting = not event.cancelable }
 
   fn set(next: Int) {
     if fingers.are_several { return }
-    @held_back = if @is_landing { next } else { none }
-    if @is_landing { return }
-    if @is_touched and @slid_from is none { @slid_from = setting }
+    if @drag.hold is some(:landed) { return @tap.aim_at(next) }
+    if @drag.hold is some(:moved) { @drag.update(:slid(setting)) }
+    @tap.forget()
     on.slide(next)
   }
 
-  fn end_touch(is_scrolling: Bool) {
-    @is_landing = false
-    @is_touched = false
-    @slid_from = none
-    if @held_back.take() is some(next) and not is_scrolling { on.slide(next) }
+  fn lift(event: PointerEvent) {
+    @drag.lift(event)
+    if @was_coasting { @tap.forget() } else { @tap.confirm() }
   }
 
-  task undo_for_second_finger {
-    run while fingers.are_several
-
-    @held_back = none
-    if @slid_from.take() is some(before) { on.slide(before) }
+  fn go_back(held: Progress) {
+    if held is :slid(from) { on.slide(from) }
   }
 
   <input
@@ -49,10 +41,13 @@ pub view Slider(setting: Int, on.slide: Int, ...input) {
     value={@shown}
     on.input={set(value)}
     on.pointerdown={press(event)}
-    on.touchmove={@is_landing = false}
-    on.pointerup={end_touch(@was_coasting)}
-    on.pointercancel={end_touch(true)}
-    on.mount={element.on_touchstart(touch => begin_touch(touch), passive: false)}
+    on.touchmove={if @drag.hold is some(:landed) { @drag.update(:moved) }}
+    on.pointerup={lift(event)}
+    on.pointercancel={
+      @drag.interrupt(event)
+      @tap.forget()
+    }
+    on.mount={element.on_touchstart(touch => @was_coasting = not touch.cancelable, passive: false)}
     ...
   />
 }

@@ -78,3 +78,17 @@ test "an interrupted slide leaves the spin where it had got to" {
   tab.cancel_touch()
   expect tab.value("Spin") == "690" and tab.texts(css(".reading")) == ["690 rpm, about 5.18 s"]
 }
+
+test "a second finger on the slider itself undoes the first one's slide" {
+  tab = open_lone_ducat()
+  tab.scroll_by(drumhead(), 0.0, 600.0)
+  wait(1s)
+  slider = css("#spin")
+  width = tab.bounding_box(slider).width
+  tab.finger_down(slider, width * 3.0 / 7.0, 10.0)
+  tab.finger_move(slider, 0.8 * width, 10.0)
+  expect not is_ducat_unchanged(tab)
+  tab.finger_down(slider, 0.1 * width, 10.0, finger: 2)
+  lift_both(tab)
+  expect is_ducat_unchanged(tab)
+}

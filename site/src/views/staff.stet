@@ -8,50 +8,36 @@ import ../setup
 import ./fingers
 
 // `toss` is as it was when the pointer went down at tick `from`.
-data Grip { pointer: Int, from: F64, toss: Toss, is_sliding: Bool }
+data Hold { from: F64, toss: Toss, is_sliding: Bool }
 
 // The drawing is `span` ticks wide, and runs from -10 at the top to 10 at the bottom.
 pub view Staff(toss: Toss, span: Int, children: view()) {
-  var grip: Grip? = none
+  // A drag begins at once, so a finger that turns out to be scrolling may have changed the coin.
+  live drag = fingers.drag<Hold>(if_interrupted: :undo, on.undo: setup.adjust(value.toss))
 
   fn tick_under(event: PointerEvent) -> F64 { event.x / event.width * F64(span) }
 
   fn press(event: PointerEvent) {
-    if event.button != 0 or scene.is_in_take or fingers.are_several { return }
+    if not fingers.may_begin(event) or scene.is_in_take { return }
     from = tick_under(event)
     is_sliding = setup.piece.last_cue > 0 and from < F64(toss.landing + usual_lifetime(toss) / 2)
-    @grip = Grip { pointer: event.id, from, toss, is_sliding }
+    @drag.begin(event, Hold { from, toss, is_sliding })
     setup.pick(toss.kind)
   }
 
-  fn drag(event: PointerEvent) {
-    held = @grip else return
-    if held.pointer != event.id or scene.is_in_take { return }
+  fn move(event: PointerEvent) {
+    held = @drag.held_by(event) else return
+    if scene.is_in_take { return }
     ticks = tick_under(event) - held.from
     setup.adjust(if held.is_sliding { slid(held.toss, ticks) } else { stretched(held.toss, ticks) })
-  }
-
-  fn let_go(event: PointerEvent) {
-    if @grip?.pointer == some(event.id) { @grip = none }
-  }
-
-  // A finger that turns out to be scrolling or zooming the page shouldn't have changed the coin.
-  fn undo() {
-    if @grip.take() is some(held) { setup.adjust(held.toss) }
-  }
-
-  task undo_for_second_finger {
-    run while fingers.are_several
-
-    undo()
   }
 
   <div
     class="staff"
     on.pointerdown={press(event)}
-    on.pointermove={drag(event)}
-    on.pointerup={let_go(event)}
-    on.pointercancel={if @grip?.pointer == some(event.id) { undo() }}
+    on.pointermove={move(event)}
+    on.pointerup={@drag.lift(event)}
+    on.pointercancel={@drag.interrupt(event)}
   >
     <svg viewBox="0 -10 {span} 20" preserveAspectRatio="none" aria-hidden="true">children()</svg>
   </div>
