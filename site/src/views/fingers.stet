@@ -30,9 +30,7 @@ pub helper drag<Hold: Copy>(if_interrupted: IfInterrupted, on.undo: Hold) {
     @hold = first
   }
 
-  pub fn update(take next: Hold) {
-    if @hold is not none { @hold = next }
-  }
+  pub fn update(take next: Hold) { @hold = next }
 
   // This is none for any pointer but the one that's dragging.
   pub fn held_by(event: PointerEvent) -> Hold? {

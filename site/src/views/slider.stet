@@ -32,7 +32,9 @@ pub view Slider(setting: Int, on.slide: Int, ...input) {
     if @was_coasting { @tap.forget() } else { @tap.confirm() }
   }
 
+  // The browser's drag lasts until the finger lifts, so that finger is still followed.
   fn go_back(held: Progress) {
+    @drag.update(:moved)
     if held is :slid(from) { on.slide(from) }
   }
 
