@@ -12,9 +12,6 @@ var picked: Kind? = none
 
 pub live plan = progress.plan_for(@piece)
 
-// The coins or the bells aren't those of the latest take.
-pub live is_changed = stage.played != @plan
-
 // If the coin that was picked has left the drum, the newest one stands in.
 pub live selected: Toss? =
   @plan.tosses.first_where(toss => @picked == some(toss.kind)) else @plan.tosses.last()

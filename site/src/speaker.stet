@@ -66,7 +66,7 @@ task play {
   await mixer.run((edit it) => it.seek(tick))
 
   while stage.is_playing {
-    (parts, revision) = (Parts.of(stage.latest else return), stage.revision)
+    (parts, revision) = (Parts.of(stage.latest?.performance else return), stage.revision)
     await mixer.run((edit it) => it.load(parts))
     while is_current(revision) {
       due = tick_due(context, first_beat_at)
@@ -88,7 +88,7 @@ task play_study {
   playback = studying.playback else return
   study = studying.study else return
   var mixer = await connect_mixer(context) else return
-  whole = Parts.of(study.performance)
+  whole = Parts.of(study.played.performance)
   tick = tick_due(context, playback.first_beat_at)
 
   // If the sound was muted at first, it joins later.

@@ -1,14 +1,12 @@
-// The performance that's playing, or the last one, and how far it has got.
+// The take that's playing, or the last one, and the clock that moves it on.
 import browser
 import ./progress { Best }
 import ./rules/hand { Hand }
 import ./rules/house
 import ./rules/meter { beats_per_bar, ms_per_tick, tick_of }
-import ./rules/performance { Performance }
 import ./rules/pieces { Piece }
 import ./rules/plan { Plan }
-import ./rules/score { Points }
-import ./rules/toss { Toss }
+import ./rules/played { Manner, Played }
 import ./speaker
 import ./studying
 
@@ -16,20 +14,12 @@ import ./studying
 const pause_ticks = 120
 const bow_ticks = 100
 
-// In a demonstration, the house plays its own coins.
-pub type Manner = on_cue | by_hand | demonstration
-
-pub var manner = Manner.on_cue
-
-// The plan that the performance is of.
-pub var played = Plan.opening(:first_spin)
-pub var latest: Frozen<Performance>? = none
+// The latest take, and how far it has got.
+pub var latest: Frozen<Played>? = none
 pub var tick = 0
-var hand = Hand(Plan.opening(:first_spin))
 
-// The player's latest take waits here while the house plays.
-data OwnTake { manner: Manner, played: Plan, latest: Frozen<Performance>?, tick: Int }
-var set_aside: OwnTake? = none
+// The player's latest take waits here while the house plays, with the tick that it had got to.
+var set_aside: (Frozen<Played>?, Int)? = none
 
 // This counts the times that the performance has been worked out, so that the sound can follow.
 pub var revision = 0
@@ -38,58 +28,38 @@ pub var revision = 0
 pub var first_beat_at: F64? = none
 
 pub live is_playing = keep_time.running
-pub live is_demonstrating = @is_playing and @manner == :demonstration
-pub live is_by_hand = @is_playing and @manner == :by_hand
-pub live next_cue = if @is_by_hand { @hand.next_cue(@tick) } else { none }
-
-// The score is known once the last coin is down.
-pub live points: Points? = if @latest is some(performance)
-    and @tick >= performance.run.last_tick() {
-  performance.points()
-} else {
-  none
-}
+pub live is_by_hand = @is_playing and @latest?.manner is some(:by_hand(_))
+pub live next_cue = if @is_playing { @latest?.hand()?.next_cue(@tick) } else { none }
 
 pub fn release(plan: Plan) { begin(plan, :on_cue) }
 
-pub fn play_by_hand(plan: Plan) { begin(plan, :by_hand) }
+pub fn play_by_hand(plan: Plan) { begin(plan, :by_hand(Hand(plan))) }
 
 // `time_stamp` is that of the press, which is more exact than the latest frame.
 pub fn let_go(time_stamp: F64) {
   start = @first_beat_at else return
-  if @is_by_hand and @hand.let_go(max(ticks_in(time_stamp - start), @tick)) {
-    work_out(@hand.tosses)
-  }
+  now = max(ticks_in(time_stamp - start), @tick)
+  if @is_playing and @latest?.after_letting_go(now) is some(played) { put_on(played) }
 }
 
 pub fn demonstrate(piece: Piece) {
   begin(Plan.for_piece(piece, house.solution(piece)), :demonstration)
 }
 
-fn begin(plan: Plan, how: Manner) {
+fn begin(plan: Plan, manner: Manner) {
   if plan.tosses.is_empty() { return }
   leave()
-  if how == :demonstration {
-    @set_aside = OwnTake { manner: @manner, played: @played, latest: @latest, tick: @tick }
-  }
-
+  if manner is :demonstration { @set_aside = (@latest, @tick) }
   speaker.wake()
-  @manner = how
-  @played = plan
-  if how == :by_hand {
-    @hand = Hand(plan)
-    work_out(@hand.tosses)
+  put_on(Played(plan, manner))
 
-    // The band counts in for a bar.
-    keep_time(-pause_ticks - tick_of(beats_per_bar))
-  } else {
-    work_out(plan.tosses)
-    keep_time(-pause_ticks)
-  }
+  // By hand, the band counts in for a bar.
+  count_in_ticks = if manner is :by_hand(_) { tick_of(beats_per_bar) } else { 0 }
+  keep_time(-pause_ticks - count_in_ticks)
 }
 
-fn work_out(tosses: [Toss]) {
-  @latest = Frozen.of(Performance(@played.piece, @played.targets, tosses))
+fn put_on(take played: Played) {
+  @latest = Frozen.of(played)
   @revision += 1
 }
 
@@ -107,11 +77,7 @@ pub fn leave() {
 
 // A demonstration isn't left on show, where it would pass for the player's own take.
 fn bring_back_own_take() {
-  own = @set_aside.take() else return
-  @manner = own.manner
-  @played = own.played
-  @latest = own.latest
-  @tick = own.tick
+  if @set_aside.take() is some(own) { (@latest, @tick) = own }
 }
 
 pub fn clear() {
@@ -149,24 +115,28 @@ task keep_time_unseen {
 }
 
 fn advance_to(now: Int) {
-  was_scored = @points is not none
+  was_scored = @latest?.points_by(@tick) is not none
   @tick = min(now, last_tick())
   if not was_scored { record_score() }
 }
 
 pub fn ticks_in(ms: F64) -> Int { (ms / F64(ms_per_tick)).floor().to_int_clamped() }
 
-fn last_tick() -> Int { tick_of(@latest?.final_beat() else 0) + bow_ticks }
+fn last_tick() -> Int {
+  tick_of(@latest?.performance.final_beat() else 0) + bow_ticks
+}
 
 // This doesn't wait for the last chord, since the player may move on before that.
 fn record_score() {
-  earned = @points else return
+  played = @latest else return
+  points = played.points_by(@tick) else return
+  piece = played.plan.piece
 
   // The encore's beats are the player's own, so its scores can't be compared.
-  if @played.piece == :encore { return }
-  match @manner {
-    :on_cue => progress.record(@played.piece, Best { points: earned, tosses: @played.tosses })
-    :by_hand => progress.record_by_hand(@played.piece, earned)
+  if piece == :encore { return }
+  match played.manner {
+    :on_cue => progress.record(piece, Best { points, tosses: played.plan.tosses })
+    :by_hand(_) => progress.record_by_hand(piece, points)
     :demonstration => return
   }
 }

@@ -2,10 +2,9 @@
 // the stage is just as it was when the study ends.
 import browser
 import ./rules/meter { ms_per_tick }
-import ./rules/plan { Plan }
 import ./rules/study { Study }
 import ./speaker
-import ./stage { Manner, ticks_in }
+import ./stage { ticks_in }
 
 // After Play, the picture holds still this long, so that the sound can reach the ear by its start.
 const lead_ticks = 110
@@ -17,13 +16,8 @@ pub data Playback { from: Int, first_beat_at: F64 }
 pub var study: Study? = none
 pub var playback: Playback? = none
 
-// The plan that the studied take was of, and how it was played.
-pub var played = Plan.opening(:first_spin)
-pub var manner = Manner.on_cue
-
 pub live is_open = @study is not none
 pub live is_playing = @playback is not none
-pub live is_of_house = @is_open and @manner == :demonstration
 pub live can_open = stage.latest is not none and stage.tick >= 0
 
 pub fn toggle() {
@@ -31,14 +25,12 @@ pub fn toggle() {
 }
 
 fn open() {
-  performance = stage.latest else return
+  played = stage.latest else return
   if not @can_open { return }
-  reached = if stage.is_demonstrating { performance.run.last_tick() } else { stage.tick }
-  var opened = Study(performance, reached)
-  if stage.is_playing { opened.go_to(stage.tick) }
-  @study = opened
-  @played = stage.played
-  @manner = stage.manner
+  is_house = played.manner is :demonstration
+  reached = if is_house { played.performance.run.last_tick() } else { stage.tick }
+  @study = Study(played, reached)
+  if stage.is_playing { show(stage.tick) }
   stage.stop()
 }
 

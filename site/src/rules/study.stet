@@ -2,39 +2,40 @@
 import ./events { Event, events_of }
 import ./matching { Ending }
 import ./meter { tick_of }
-import ./performance { Performance }
+import ./played { Played }
 
 // The take was played as far as the tick `reached`, and the study runs from 0 to `end`.
 pub type Study {
-  pub readonly performance: Frozen<Performance>,
-  reached: Size,
+  pub readonly played: Frozen<Played>,
+  pub readonly reached: Size,
   pub readonly end: Int,
   pub readonly moment: Int,
   pub readonly events: List<Event>,
 }
   claim 0 <= @moment <= @end
   claim @end
-    == if @reached < @performance.run.last_tick() {
+    == if @reached < @played.performance.run.last_tick() {
       @reached
     } else {
-      150 * @performance.final_beat()
+      150 * @played.performance.final_beat()
     }
-  claim @events == events_of(@performance.run, @end)
+  claim @events == events_of(@played.performance.run, @end)
   // If a coin had yet to fall when the take was stopped, nothing later is given away.
-  claim if any ending in @performance.run.endings { ending > @reached } {
+  claim if any ending in @played.performance.run.endings { ending > @reached } {
     @moment <= @reached and every event in @events { event.tick <= @reached }
   }
 
-pub fn Study.new(performance: Frozen<Performance>, reached: Size) -> Study {
-  claim result.performance == performance and result.reached == reached and result.moment == 0
+pub fn Study.new(played: Frozen<Played>, reached: Size) -> Study {
+  claim result.played == played and result.reached == reached and result.moment == 0
 
+  performance = played.performance
   end = if reached < performance.run.last_tick() {
     Int(reached)
   } else {
     tick_of(performance.final_beat())
   }
 
-  Study { performance, reached, end, moment: 0, events: events_of(performance.run, end) }
+  Study { played, reached, end, moment: 0, events: events_of(performance.run, end) }
 }
 
 // Goes to a tick, or as near to it as the study runs.
@@ -85,8 +86,8 @@ pub data Pencil { rattle: (Int, Int)?, knocks: List<Int>, ending: Ending?, runs_
 // All that a lane will have in ink by the study's end, and doesn't have at the moment. The score is
 // `span` ticks long.
 pub fn Study.pencil(self, coin: Int, span: Int) -> Pencil {
-  require 0 <= coin < @performance.run.tosses.size
-  spec take_run = @performance.run
+  require 0 <= coin < @played.performance.run.tosses.size
+  spec take_run = @played.performance.run
   spec falls = take_run.endings[coin]
 
   // Each mark is in pencil or in ink, and never both. Together they're the ink at the end.
@@ -105,7 +106,7 @@ pub fn Study.pencil(self, coin: Int, span: Int) -> Pencil {
 
   // The ending is the very one that the coin gets, so its bell and its verdict are too.
   claim if result.ending is some(ending) {
-    every later in falls..=@end { @performance.ending_by(coin, later) == some(ending) }
+    every later in falls..=@end { @played.performance.ending_by(coin, later) == some(ending) }
   }
 
   // A finished take hides no ending.
@@ -119,12 +120,16 @@ pub fn Study.pencil(self, coin: Int, span: Int) -> Pencil {
       and (if result.runs_on { span <= @reached })
   }
 
-  run = @performance.run
+  run = @played.performance.run
   (from, to) = (max(@moment, run.tosses[coin].landing), min(@end, run.endings[coin]))
   Pencil {
     rattle: if from < to { (from, to) } else { none },
     knocks: run.knocks_on(coin, @end).filter(tick => tick > @moment),
-    ending: if @moment < run.endings[coin] { @performance.ending_by(coin, @end) } else { none },
+    ending: if @moment < run.endings[coin] {
+      @played.performance.ending_by(coin, @end)
+    } else {
+      none
+    },
     runs_on: run.runs_on(coin, span, @end) and not run.runs_on(coin, span, @moment),
   }
 }

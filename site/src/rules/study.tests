@@ -1,3 +1,4 @@
+import ./plan { Plan }
 import ./toss { Spot, Toss }
 
 // The Florin is knocked at tick 417 and falls at 444. The Thaler is knocked at 417 and 860, and
@@ -7,7 +8,7 @@ fn cutting_in(reached: Size, moment: Int) -> Study {
     Toss { kind: :florin, spin: 320, spot: Spot { x: -58, y: 0 }, turning: :counter },
     Toss { kind: :thaler, spin: 755, spot: Spot { x: 23, y: 47 } },
   ]
-  var study = Study(Frozen.of(Performance(:cutting_in, [3, 9], tosses)), reached)
+  var study = Study(Frozen.of(Played(Plan.for_piece(:cutting_in, tosses), :on_cue)), reached)
   study.go_to(moment)
   study
 }

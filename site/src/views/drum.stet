@@ -86,13 +86,13 @@ pub view Drum() {
         element.on_click(_ => @tap.confirm())
       }
     >
-      if scene.performance is some(performance) {
+      if scene.performance() is some(performance) {
         <Trails performance={performance} tick={scene.tick}/>
         if scene.is_in_take {
           <Dance
             performance={performance}
             tick={scene.tick}
-            is_counted_in={stage.is_by_hand}
+            is_counted_in={scene.is_by_hand}
             held_until={scene.held_until}
           />
         }

@@ -19,7 +19,7 @@ const ticks_per_stroke = 10
 
 // The lane is `span` ticks long.
 pub view Lane(toss: Toss, span: Int) {
-  live place = scene.performance?.place_of(toss.kind)
+  live place = scene.performance()?.place_of(toss.kind)
   live pencil = if @place is some(coin) { studying.study?.pencil(coin, span) } else { none }
 
   // A study can show a coin that has since been put back, and picking that would bring it out.
@@ -40,11 +40,11 @@ pub view Lane(toss: Toss, span: Int) {
     </button>
     <Staff toss={toss} span={span}>
       <Hairpin toss={toss}/>
-      if scene.performance is some(performance) and @place is some(coin) {
+      if scene.performance() is some(performance) and @place is some(coin) {
         <Heard performance={performance} coin={coin} pencil={@pencil}/>
       }
     </Staff>
-    if scene.performance is some(performance)
+    if scene.performance() is some(performance)
         and @place is some(coin)
         and performance.run.runs_on(coin, span, scene.tick) {
       <span class="running-on">"runs on →"</span>
@@ -52,7 +52,7 @@ pub view Lane(toss: Toss, span: Int) {
     if @pencil is some(pencil) and pencil.runs_on {
       <span class="pencil pencil-running-on">"runs on →"</span>
     }
-    if scene.performance is some(performance)
+    if scene.performance() is some(performance)
         and @place is some(coin)
         and performance.ending_by(coin, scene.tick) is some(ending) {
       <Verdict ending={ending} knocks={performance.run.knocks_on(coin, scene.tick).size}/>

@@ -22,7 +22,7 @@ pub view Logbook() {
   <section class="logbook">
     <h2>"Events"</h2>
     <ol aria-label="Events">
-      if scene.performance is some(performance) {
+      if scene.performance() is some(performance) {
         for i, told in @events key i {
           <li>
             <button

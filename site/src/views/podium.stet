@@ -10,8 +10,6 @@ import ./stars { Stars }
 import ./words
 
 pub view Podium() {
-  live points = if scene.is_house { none } else { stage.points }
-
   <div class="podium">
     <button
       class="primary"
@@ -37,9 +35,11 @@ pub view Podium() {
       <Icon name={icons.search}/>"Study"
     </button>
     <p class="notice" role="status">
-      if @points is some(points) { <Result points={points}/> } else { {advice()} }
+      if scene.points is some(points) { <Result points={points}/> } else { {advice()} }
     </p>
-    if @points is some(points) and score.stars(points) > 0 and setup.piece.next() is some(next) {
+    if scene.points is some(points)
+        and score.stars(points) > 0
+        and setup.piece.next() is some(next) {
       <button class="next" on.click={setup.open(next)}>
         <span>"Next piece"</span><Icon name={icons.arrow_right}/>
       </button>
@@ -72,8 +72,8 @@ view HandButton() {
 }
 
 view Result(points: Points) {
-  <span class="reception" data-unsaid={wording(points, not setup.is_changed)}>
-    <span>{wording(points, setup.is_changed)}</span>
+  <span class="reception" data-unsaid={wording(points, not scene.is_changed)}>
+    <span>{wording(points, scene.is_changed)}</span>
   </span>
   <strong>{Int(points).with_noun("point")}</strong>
   <Stars points={points}/>
@@ -95,7 +95,7 @@ fn advice() -> Text {
   if scene.is_house { return "This is how the house plays it." }
   if stage.next_cue is some(cue) { return "Let go on {words.beat_name(cue / ticks_per_beat)}." }
   if stage.is_playing { return "Listen…" }
-  if setup.is_changed and (studying.is_open or shows_verdict()) { return "Before your changes" }
+  if scene.is_changed and (studying.is_open or shows_verdict()) { return "Before your changes" }
   if studying.is_open { return "This take was stopped early, so it has no total." }
   if setup.plan.targets.is_empty() { return "Hang a bell for a coin to aim at." }
   missing = setup.plan.targets.size - setup.plan.tosses.size
@@ -109,9 +109,9 @@ fn advice() -> Text {
 
 // A coin that has been put back has no lane, so its verdict doesn't show.
 fn shows_verdict() -> Bool {
-  performance = stage.latest else return false
+  performance = scene.performance() else return false
   setup.plan.tosses.any(
     toss => performance.place_of(toss.kind) is some(coin)
-      and performance.ending_by(coin, stage.tick) is not none
+      and performance.ending_by(coin, scene.tick) is not none
   )
 }

@@ -6,7 +6,6 @@ import ../rules/pieces
 import ../rules/score
 import ../scene
 import ../setup
-import ../stage
 import ../studying
 import ./lane { Lane }
 import ./scrubber { Scrubber }
@@ -31,7 +30,7 @@ pub view Sheet() {
         </div>
       }
       for beat in @targets { <Target beat={beat} beats={@beats}/> }
-      if setup.piece == :encore and not stage.is_demonstrating and not studying.is_open {
+      if setup.piece == :encore and not scene.is_house and not studying.is_open {
         <Hooks beats={@beats}/>
       }
       if scene.is_in_take {
@@ -88,7 +87,7 @@ view Hooks(beats: Int) {
 }
 
 view Target(beat: Beat, beats: Int) {
-  live ending = scene.performance?.claim_on(beat, scene.tick)
+  live ending = scene.performance()?.claim_on(beat, scene.tick)
 
   <div
     class="target"

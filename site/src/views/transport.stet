@@ -70,5 +70,5 @@ view Step(label: Str, icon: icons.Drawing, to: Int?) {
 fn latest_line() -> Text {
   study = studying.study else return ""
   at = study.latest_event() else return "No coin has landed yet."
-  words.event_line(study.performance.run, study.events[at])
+  words.event_line(study.played.performance.run, study.events[at])
 }
