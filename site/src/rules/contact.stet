@@ -6,14 +6,12 @@ import ./vector { Vector }
 const unit = 1000
 
 // Spinning rims fling each other apart at this speed, and by up to `upright_kick` more.
-pub const least_kick = 30_000
+const least_kick = 30_000
 const upright_kick = 60_000
 
-// Two coins met. They're given by their places in the list, and `speed` is how much the blow
-// changed the speed between them. That's 0 if they met with no blow.
-pub data Knock { first: Int, second: Int, place: Vector, speed: Int }
-
-pub fn Knock.involves(self, coin: Int) -> Bool { @first == coin or @second == coin }
+// Two coins bounced off each other. They're given by their places in the list, and `speed` is how
+// much that changed the speed between them.
+pub data Blow { first: Int, second: Int, place: Vector, speed: Int }
 
 // Two coins that both lie flat have no motion to lose, and don't count.
 pub fn are_touching(a: Coin, b: Coin) -> Bool {
@@ -77,7 +75,7 @@ spec fn is_clear(coins: [Coin], second: Int, count: Int) -> Bool {
 }
 
 // Bounces apart each pair of coins that touch, and returns the blows.
-pub fn settle_contacts(edit coins: [Coin]) -> List<Knock> {
+pub fn settle_contacts(edit coins: [Coin]) -> List<Blow> {
   // Coins that touch always lose energy overall, and coins that don't are left alone.
   claim if are_apart(old coins, coins.size) {
     identical(coins, old coins) and result.is_empty()
@@ -88,14 +86,14 @@ pub fn settle_contacts(edit coins: [Coin]) -> List<Knock> {
   // That goes for each coin, however many others touch at the same time.
   claim is_settled(old coins, coins)
 
-  var knocks = List<Knock>()
+  var blows = List<Blow>()
   for second in 0..coins.size {
     invariant is_settled_until(old coins, coins, 0, second)
 
     for first in 0..second {
       // Nothing changes until the first pair that touches, and after that the energy is lower.
       invariant if are_apart(old coins, second) and is_clear(old coins, second, first) {
-        identical(coins, old coins) and knocks.is_empty()
+        identical(coins, old coins) and blows.is_empty()
       } else {
         total_energy(coins) < total_energy(old coins)
       }
@@ -106,12 +104,11 @@ pub fn settle_contacts(edit coins: [Coin]) -> List<Knock> {
       prove are_touching(old coins[first], old coins[second])
       prove are_touching(old coins[second], old coins[first])
       prove is_touched(old coins, first) and is_touched(old coins, second)
-      knock = bounce_pair(edit coins, first, second)
-      if knock.speed > 0 { knocks.push(knock) }
+      if bounce_pair(edit coins, first, second) is some(blow) { blows.push(blow) }
     }
   }
 
-  knocks
+  blows
 }
 
 // The pairs that come before `first` and `second` have been settled.
@@ -130,7 +127,8 @@ spec fn is_settled_until(before: [Coin], after: [Coin], first: Int, second: Int)
     }
 }
 
-fn bounce_pair(edit coins: [Coin], first: Int, second: Int) -> Knock {
+// Coins that are already parting trade no blow.
+fn bounce_pair(edit coins: [Coin], first: Int, second: Int) -> Blow? {
   proved require 0 <= first < second < coins.size and are_touching(coins[first], coins[second])
   claim total_energy(coins) < total_energy(old coins)
   claim every i in 0..coins.size { is_only_slowed(old coins[i], coins[i]) }
@@ -142,7 +140,7 @@ fn bounce_pair(edit coins: [Coin], first: Int, second: Int) -> Knock {
   (a, b, speed) = collide(coins[first], coins[second])
   coins[first] = a
   coins[second] = b
-  Knock { first, second, place: meeting_place(a, b), speed }
+  if speed > 0 { Blow { first, second, place: meeting_place(a, b), speed } } else { none }
 }
 
 // Returns the two coins after the touch, and the speed of the blow.

@@ -18,10 +18,10 @@ test "coins touch when their rims meet, and not while one is in the air" {
 
 test "a blow sends the lighter coin off faster, and costs it more of its tilt" {
   var coins = [coin_at(:heller, 0), coin_at(:groschen, 26)]
-  knocks = settle_contacts(edit coins)
+  blows = settle_contacts(edit coins)
 
   // The kick at half tilt is 60 mm/s, and it's shared between 3 g and 12 g.
-  expect knocks == [Knock { first: 0, second: 1, place: Vector { x: 10_000 }, speed: 60_000 }]
+  expect blows == [Blow { first: 0, second: 1, place: Vector { x: 10_000 }, speed: 60_000 }]
   expect coins.map(coin => coin.velocity) == [Vector { x: -48_000 }, Vector { x: 12_000 }]
   expect coins[0].tilt() < 440_000 and 480_000 < coins[1].tilt() < 490_000
 }
@@ -56,7 +56,7 @@ test "coins that land on the very same spot still part" {
 
 test "three pairs that touch at once all bounce" {
   var coins = [-100, -80, -10, 10, 80, 100].map(x => coin_at(:heller, x))
-  knocks = settle_contacts(edit coins)
-  expect knocks.map(knock => (knock.first, knock.second)) == [(0, 1), (2, 3), (4, 5)]
+  blows = settle_contacts(edit coins)
+  expect blows.map(blow => (blow.first, blow.second)) == [(0, 1), (2, 3), (4, 5)]
   expect coins.map(coin => coin.velocity.x) == [-30_000, 30_000, -30_000, 30_000, -30_000, 30_000]
 }

@@ -30,11 +30,9 @@ pub fn events_of(run: Take, until: Int) -> List<Event> {
     toss.landing > until or result.has(Event { tick: toss.landing, incident: :landing(coin) })
   }
 
-  claim every timed in run.knocks {
-    timed.tick > until or result.has(Event {
-      tick: timed.tick,
-      incident: :knock(timed.knock.first, timed.knock.second),
-    })
+  claim every knock in run.knocks {
+    knock.tick > until
+      or result.has(Event { tick: knock.tick, incident: :knock(knock.first, knock.second) })
   }
 
   claim every coin, tick in run.endings {
@@ -51,10 +49,8 @@ fn all_events(run: Take) -> List<Event> {
     incident: :landing(coin),
   })
 
-  knocks = run.knocks.map(timed => Event {
-    tick: timed.tick,
-    incident: :knock(timed.knock.first, timed.knock.second),
-  })
+  knocks =
+    run.knocks.map(knock => Event { tick: knock.tick, incident: :knock(knock.first, knock.second) })
 
   endings = List.filled_by(run.tosses.size, coin => Event {
     tick: run.endings[coin],

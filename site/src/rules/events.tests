@@ -13,10 +13,10 @@ fn watched(run: Take, until: Int) -> List<Event> {
       }
     }
 
-    knocks = run.knocks.filter(timed => timed.tick == tick)
+    knocks = run.knocks.filter(knock => knock.tick == tick)
     for a in 0..now.size {
       for b in a + 1..now.size {
-        if knocks.any(timed => timed.knock.involves(a) and timed.knock.involves(b)) {
+        if knocks.any(knock => knock.involves(a) and knock.involves(b)) {
           seen.push(Event { tick, incident: :knock(a, b) })
         }
       }

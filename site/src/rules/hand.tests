@@ -43,8 +43,8 @@ test "no press changes what any coin has done, or any knock so far" (piece: Piec
     _ = hand.let_go(now)
     after = Take(hand.tosses)
     for tick in 0..=now { expect motion(after, tick) == motion(before, tick) }
-    expect after.knocks.filter(timed => timed.tick <= now)
-      == before.knocks.filter(timed => timed.tick <= now)
+    expect after.knocks.filter(knock => knock.tick <= now)
+      == before.knocks.filter(knock => knock.tick <= now)
     before = after
   }
 }

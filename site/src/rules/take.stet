@@ -2,15 +2,13 @@
 // the score are all read from it, so they can't disagree.
 import ./coin { Coin, full_wobble, rattle_only_rises, whirl }
 import ./contact {
-  Knock, are_touching, is_only_slowed, is_touched, is_settled, meeting_place, settle_contacts,
-  total_energy,
+  Blow, are_touching, is_only_slowed, is_settled, is_touched, settle_contacts, total_energy,
 }
+import ./knocks { Knock, has_each_meeting, has_knock, knocks_after, touch_in }
 import ./toss { Toss }
 
 // Each tick takes at least 1 from a coin's wait or its wobble, so no take has this many frames.
 const never_reached = 2 * full_wobble(:thaler)
-
-pub data TimedKnock { tick: Int, knock: Knock }
 
 // There's a frame for each tick, with a coin for each toss. `endings` has the tick at which each
 // coin falls flat.
@@ -18,7 +16,7 @@ pub type Take {
   pub readonly tosses: List<Toss>,
   pub readonly frames: List<List<Coin>>,
   pub readonly endings: List<Int>,
-  pub readonly knocks: List<TimedKnock>,
+  pub readonly knocks: List<Knock>,
 }
   claim @frames.size > 0 and @endings.size == @tosses.size
   claim every frame in @frames { frame.size == @tosses.size }
@@ -33,39 +31,6 @@ pub type Take {
   claim every tick in 1..@frames.size { is_one_tick_on(@frames[tick - 1], @frames[tick]) }
   // Whenever two coins begin to touch, there's a knock.
   claim every tick in 1..@frames.size { has_each_meeting(@frames, @knocks, tick) }
-
-spec fn has_each_meeting(frames: [List<Coin>], knocks: [TimedKnock], tick: Int) -> Bool {
-  require 0 < tick < frames.size
-
-  every second in 0..frames[tick - 1].size {
-    every first in 0..second { is_kept(frames, knocks, tick, first, second) }
-  }
-}
-
-// A knock's tick is the first that shows what the touch did, so the coins met in the frame before.
-spec fn is_kept(
-  frames: [List<Coin>],
-  knocks: [TimedKnock],
-  tick: Int,
-  first: Int,
-  second: Int,
-) -> Bool {
-  if touch_in(frames, tick - 1, first, second) and not touch_in(frames, tick - 2, first, second) {
-    has_knock(knocks, tick, first, second)
-  }
-}
-
-spec fn touch_in(frames: [List<Coin>], tick: Int, first: Int, second: Int) -> Bool {
-  0 <= tick < frames.size
-    and 0 <= first < second < frames[tick].size
-    and are_touching(frames[tick][first], frames[tick][second])
-}
-
-spec fn has_knock(knocks: [TimedKnock], tick: Int, first: Int, second: Int) -> Bool {
-  any timed in knocks {
-    timed.tick == tick and timed.knock.first == first and timed.knock.second == second
-  }
-}
 
 // A tick settles every contact, and then moves each coin on. It does nothing else.
 spec fn is_one_tick_on(before: [Coin], after: [Coin]) -> Bool {
@@ -186,15 +151,16 @@ pub fn Take.new(take tosses: List<Toss>) -> Take {
   var coins = tosses.map(toss => Coin(toss))
   var frames: List<List<Coin>> = [coins]
   var endings = List.filled(coins.size, 1)
-  var blows = List<TimedKnock>()
+  var knocks = List<Knock>()
   while not coins.all(coin => coin.is_flat()) {
     invariant frames.size > 0 and identical(frames[frames.size - 1], coins)
     invariant endings.size == tosses.size and every frame in frames { frame.size == tosses.size }
 
-    // These three are Take's own claims, of the frames so far.
+    // These four are Take's own claims, of the frames so far.
     invariant every tick in 1..frames.size { runs_down(frames[tick - 1], frames[tick]) }
     invariant every i, toss in tosses { frames[0][i] == Coin(toss) }
     invariant every tick in 1..frames.size { is_one_tick_on(frames[tick - 1], frames[tick]) }
+    invariant every tick in 1..frames.size { has_each_meeting(frames, knocks, tick) }
     invariant every i, coin in coins {
       coin.wait == max(tosses[i].landing - (frames.size - 1), 0)
         and (if coin.is_flat() {
@@ -216,70 +182,13 @@ pub fn Take.new(take tosses: List<Toss>) -> Take {
 
     decreases never_reached - frames.size
 
-    tick = frames.size
-    for knock in step(edit coins) { blows.push(TimedKnock { tick, knock }) }
+    blows = step(edit coins)
+    knocks.append(knocks_after(frames, blows))
     frames.push(coins)
-    put_off(edit endings, coins, tick + 1)
+    put_off(edit endings, coins, frames.size)
   }
 
-  knocks = with_meetings(frames, blows)
   Take { tosses, frames, endings, knocks }
-}
-
-// Coins that are already parting as they begin to touch trade no blow, as when one lands on another
-// that's rolling away. The touch still costs them both, so it's a knock too.
-fn with_meetings(frames: [List<Coin>], blows: [TimedKnock]) -> List<TimedKnock> {
-  proved require every frame in frames { frame.size == frames[0].size }
-  claim every tick in 1..frames.size { has_each_meeting(frames, result, tick) }
-  claim terminates
-  claim never panics
-
-  var knocks = blows.list()
-  for tick in 1..frames.size { add_meetings(edit knocks, frames, tick) }
-
-  spec unsorted = knocks
-  knocks.sort_by(timed => timed.tick)
-  prove every tick in 1..frames.size { has_each_meeting(frames, knocks, tick) } by {
-    keeps_meetings(frames, unsorted, knocks, tick)
-  }
-
-  knocks
-}
-
-proof fn keeps_meetings(
-  frames: [List<Coin>],
-  some_knocks: [TimedKnock],
-  more: [TimedKnock],
-  tick: Int,
-) {
-  require 0 < tick < frames.size and has_each_meeting(frames, some_knocks, tick)
-  require every timed in some_knocks { more.has(timed) }
-  claim has_each_meeting(frames, more, tick)
-}
-
-fn add_meetings(edit knocks: List<TimedKnock>, frames: [List<Coin>], tick: Int) {
-  proved require 0 < tick < frames.size and every frame in frames { frame.size == frames[0].size }
-  claim has_each_meeting(frames, knocks, tick)
-  claim every timed in old knocks { knocks.has(timed) }
-
-  for second, b in frames[tick - 1] {
-    for first in 0..second {
-      invariant every earlier in 0..first { is_kept(frames, knocks, tick, earlier, second) }
-
-      a = frames[tick - 1][first]
-      if not are_touching(a, b) { continue }
-      if tick > 1 and are_touching(frames[tick - 2][first], frames[tick - 2][second]) { continue }
-      is_blow = knocks.any(
-        timed => timed.tick == tick and timed.knock.first == first and timed.knock.second == second
-      )
-      if not is_blow {
-        knocks.push(TimedKnock {
-          tick,
-          knock: Knock { first, second, place: meeting_place(a, b), speed: 0 },
-        })
-      }
-    }
-  }
 }
 
 // A coin that's still up can't end before `tick`.
@@ -294,19 +203,19 @@ fn put_off(edit endings: [Int], coins: [Coin], tick: Int) {
   }
 }
 
-fn step(edit coins: [Coin]) -> List<Knock> {
+fn step(edit coins: [Coin]) -> List<Blow> {
   claim runs_down(old coins, coins)
   claim is_one_tick_on(old coins, coins)
 
   // Contacts come first, so that a coin is heard for at least a tick before it can be knocked down.
-  knocks = settle_contacts(edit coins)
+  blows = settle_contacts(edit coins)
   spec settled = coins.list()
   advance_all(edit coins)
   prove every i, coin in coins { follows(old coins[i], coin) } by {
     slowed_and_advanced(old coins[i], settled[i], coin)
   }
 
-  knocks
+  blows
 }
 
 fn advance_all(edit coins: [Coin]) {
@@ -336,9 +245,7 @@ pub fn Take.last_tick(self) -> Int { @frames.size - 1 }
 // count.
 pub fn Take.knocks_on(self, coin: Int, now: Int) -> List<Int> {
   until = min(now, @endings[coin])
-  @knocks
-    .filter(timed => timed.tick <= until and timed.knock.involves(coin))
-    .map(timed => timed.tick)
+  @knocks.filter(knock => knock.tick <= until and knock.involves(coin)).map(knock => knock.tick)
 }
 
 // By `now`, a coin has been seen to outlast a score that's `span` ticks long.

@@ -114,22 +114,26 @@ fn seem_to_touch(a: Coin, b: Coin) -> Bool {
 
 test "a take's knocks are its blows, and one for each other touch as it begins" (seed: u32) {
   for run in [crowded_take(seed), staggered_take(seed)] {
-    var expected = List<TimedKnock>(), were_touching = List.filled(36, false)
+    var expected = List<Knock>(), were_touching = List.filled(36, false)
     for tick in 1..run.frames.size {
       before = run.frames[tick - 1]
       var coins = before.list()
       blows = settle_contacts(edit coins)
-      for knock in blows { expected.push(TimedKnock { tick, knock }) }
+      for blow in blows {
+        (first, second, place) = (blow.first, blow.second, blow.place)
+        expected.push(Knock { tick, first, second, place, impact: :blow(blow.speed) })
+      }
+
       for second, b in before {
         for first, a in before[..second] {
           was_touching = replace(edit were_touching[6 * first + second], seem_to_touch(a, b))
           if was_touching or not seem_to_touch(a, b) { continue }
-          if blows.any(blow => blow.involves(first) and blow.involves(second)) { continue }
+          if blows.any(blow => blow.first == first and blow.second == second) { continue }
           place = a.position.plus(
             b.position.minus(a.position)
               .scaled(a.kind.radius_mm, a.kind.radius_mm + b.kind.radius_mm)
           )
-          expected.push(TimedKnock { tick, knock: Knock { first, second, place, speed: 0 } })
+          expected.push(Knock { tick, first, second, place, impact: :graze })
         }
       }
     }

@@ -1,10 +1,10 @@
 // Arranges all the notes of a performance: the waltz, the bells, and the coins' knocks and falls.
-import ../rules/contact { least_kick }
+import ../rules/knocks { Knock }
 import ../rules/matching { Ending }
 import ../rules/meter { beats_per_bar, tick_of }
 import ../rules/performance { Performance }
 import ../rules/score
-import ../rules/take { Take, TimedKnock }
+import ../rules/take { Take }
 import ./instruments { Note }
 import ./rattle { head_hz, pan_of, pitch_of }
 import ./tunes { Bar, bars_of }
@@ -16,7 +16,7 @@ const lowest_guitar = 55
 // In the order that they're played.
 pub fn notes_of(performance: Performance) -> List<Note> {
   var notes = count_in() + waltz(performance)
-  for timed in performance.run.knocks { notes.append(clinks(performance.run, timed)) }
+  for knock in performance.run.knocks { notes.append(clinks(performance.run, knock)) }
   for ending in performance.endings { notes.append(fall(performance.run, ending)) }
   notes.sorted_by(note => note.tick)
 }
@@ -83,15 +83,19 @@ fn last_chord(bar: Bar, tick: Int) -> List<Note> {
     + [oom(bar, tick)]
 }
 
-// Coins that meet with no blow ring as they would for the lightest.
-fn clinks(run: Take, timed: TimedKnock) -> List<Note> {
-  gain = min(F64(max(timed.knock.speed, least_kick)) / 400_000.0, 0.4)
-  [timed.knock.first, timed.knock.second].map(coin => Note {
-    tick: timed.tick,
+// A graze is as loud as the lightest blow.
+fn clinks(run: Take, knock: Knock) -> List<Note> {
+  gain = match knock.impact {
+    :blow(speed) => min(F64(speed) / 400_000.0, 0.4)
+    :graze => 0.075
+  }
+
+  [knock.first, knock.second].map(coin => Note {
+    tick: knock.tick,
     instrument: :clink,
     hz: pitch_of(run.tosses[coin].kind),
     gain,
-    pan: pan_of(timed.knock.place.x),
+    pan: pan_of(knock.place.x),
   })
 }
 

@@ -61,5 +61,11 @@ test "every knock in a heap of coins can be heard, from both of them" (spin: Spi
   performance = Performance(:grand_waltz, [6], heap)
   heard = notes_of(performance).filter(note => note.instrument == :clink and note.gain >= 0.075)
   expect heard.map(note => note.tick)
-    == performance.run.knocks.flat_map(timed => [timed.tick, timed.tick].list())
+    == performance.run.knocks.flat_map(knock => [knock.tick, knock.tick].list())
+}
+
+test "a graze clinks as a blow of 30 mm a second does, which is the lightest that there is" {
+  run = lone_ducat(400).run
+  graze = Knock { tick: 1, first: 0, second: 0, place: run.frames[0][0].position, impact: :graze }
+  expect clinks(run, graze) == clinks(run, Knock { ..graze, impact: :blow(30_000) })
 }

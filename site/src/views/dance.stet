@@ -1,10 +1,11 @@
 // A performance as it looks on the drumhead at one tick.
 import ../rules/coin { Coin, upright }
+import ../rules/knocks { Knock }
 import ../rules/matching { Ending }
 import ../rules/meter { beats_per_bar, tick_of, ticks_per_beat }
 import ../rules/performance { Performance }
 import ../rules/score
-import ../rules/take { Take, TimedKnock }
+import ../rules/take { Take }
 import ./camera
 import ./coins
 import ./words
@@ -52,8 +53,8 @@ pub view Dance(performance: Frozen<Performance>, tick: Int, is_counted_in: Bool,
       class.fallen={@now[i].is_flat()}
     />
   }
-  for i, timed in @run.knocks key i {
-    if 0 <= tick - timed.tick < spark_ticks { <Spark timed={timed} tick={tick}/> }
+  for i, knock in @run.knocks key i {
+    if 0 <= tick - knock.tick < spark_ticks { <Spark knock={knock} tick={tick}/> }
   }
 
   if is_counted_in and -tick_of(beats_per_bar) <= tick < 0 {
@@ -103,9 +104,9 @@ view Splash(coin: Coin, age: F64) {
   />
 }
 
-view Spark(timed: TimedKnock, tick: Int) {
-  live age = F64(tick - timed.tick) / F64(spark_ticks)
-  live point = camera.point_of(timed.knock.place)
+view Spark(knock: Knock, tick: Int) {
+  live age = F64(tick - knock.tick) / F64(spark_ticks)
+  live point = camera.point_of(knock.place)
 
   <g class="spark" transform="translate({@point.x} {@point.y - 8.0})" opacity={1.0 - @age}>
     for ray in 0..8 {
@@ -142,9 +143,9 @@ pub view Trails(performance: Frozen<Performance>, tick: Int) {
       }
     </g>
   }
-  for i, timed in performance.run.knocks key i {
-    if timed.tick <= tick {
-      point = camera.point_of(timed.knock.place)
+  for i, knock in performance.run.knocks key i {
+    if knock.tick <= tick {
+      point = camera.point_of(knock.place)
       <path class="scuff" d="M {point.x - 5.0} {point.y - 4.0} l 10 8 m 0 -8 l -10 8"/>
     }
   }
