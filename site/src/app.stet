@@ -2,9 +2,10 @@ import widgets/tabs
 import widgets/tooltips
 import ./views/tools { Tools }
 import ./views/sheet { Sheet }
+import ./audio
 import ./keys
 import ./progress
-import ./speaker
+import ./speaker  // Nothing calls this, but its tasks have to run.
 import ./studying
 import ./views/coins
 import ./views/desk { Desk }
@@ -32,7 +33,7 @@ view Page() {
                 "Your saved coins and scores couldn't be read, so this is a fresh start."
               </p>
             }
-            if speaker.has_failed { <p role="alert">"The sound couldn't start."</p> }
+            if audio.has_failed { <p role="alert">"The sound couldn't start."</p> }
           </div>
         </div>
         <Desk/>

@@ -1,7 +1,7 @@
 // The page's keyboard shortcuts.
 import widgets/shortcuts { Command }
+import ./audio
 import ./setup
-import ./speaker
 import ./stage
 import ./studying
 
@@ -33,6 +33,6 @@ pub fn press(event: KeyEvent) {
     :play_by_hand => stage.play_by_hand(setup.plan)
     :study => studying.toggle()
     :stop => stage.leave()
-    :mute => speaker.toggle_mute()
+    :mute => audio.toggle_mute()
   }
 }

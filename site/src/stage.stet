@@ -1,5 +1,6 @@
 // The take that's playing, or the last one, and the clock that moves it on.
 import browser
+import ./audio
 import ./progress { Best }
 import ./rules/hand { Hand }
 import ./rules/house
@@ -7,7 +8,6 @@ import ./rules/meter { beats_per_bar, ms_per_tick, tick_of }
 import ./rules/pieces { Piece }
 import ./rules/plan { Plan }
 import ./rules/played { Manner, Played }
-import ./speaker
 import ./studying
 
 // The coins are held up for a moment before the first beat, and the last chord is left to ring.
@@ -50,7 +50,7 @@ fn begin(plan: Plan, manner: Manner) {
   if plan.tosses.is_empty() { return }
   leave()
   if manner is :demonstration { @set_aside = (@latest, @tick) }
-  speaker.wake()
+  audio.wake()
   put_on(Played(plan, manner))
 
   // By hand, the band counts in for a bar.

@@ -1,9 +1,9 @@
 // The study that's open, if there is one. It has its own copy of the take and its own moment, so
 // the stage is just as it was when the study ends.
 import browser
+import ./audio
 import ./rules/meter { ms_per_tick }
 import ./rules/study { Study }
-import ./speaker
 import ./stage { ticks_in }
 
 // After Play, the picture holds still this long, so that the sound can reach the ear by its start.
@@ -52,7 +52,7 @@ fn show(tick: Int) {
 pub fn play_or_pause() {
   if @playback.take() is not none { return }
   from = @study?.start_of_play() else return
-  speaker.wake()
+  audio.wake()
   show(from)
   @playback = Playback {
     from,

@@ -5,6 +5,7 @@
 //     stet build --dev && SITE=site/tmp/site site/test/silence.mjs
 import assert from "node:assert/strict"
 import { beforeEach, test } from "node:test"
+import { setTimeout as sleep } from "node:timers/promises"
 import { plainHost } from "./chromium.mjs"
 import { network, openPage, saveOf, tossed } from "./page.mjs"
 
@@ -117,6 +118,19 @@ test("with a slow server, the message comes at 2 s, and goes as that take is hea
   assert.equal(changes.length, 2)
   const [came, went] = changes
   assert(2000 <= came && came < 3000 && 3000 <= went && went < 5000, `it showed from ${changes}`)
+  await tab.close()
+})
+
+test("beginning a take again while the sound is stuck doesn't put the message off", async () => {
+  const tab = await openPage(loneDucat, { prelude })
+  await tab.evaluate(`(${timeTheMessage})()`)
+  network.state = "stuck"
+  await release(tab)
+  await sleep(1500)
+  await tab.press(" ")
+  await tab.waitFor(says)
+  const [came] = await tab.evaluate("changes")
+  assert(2000 <= came && came < 3500, `it came after ${came} ms`)
   await tab.close()
 })
 

@@ -1,6 +1,6 @@
 // The buttons at the end of the page's header.
 import icons { Icon }
-import ../speaker
+import ../audio
 import ./help { Help }
 
 pub view Tools() {
@@ -10,11 +10,11 @@ pub view Tools() {
     <button
       class="ghost icon"
       aria-label="Mute"
-      aria-pressed={speaker.is_muted}
+      aria-pressed={audio.is_muted}
       data-tip="Mute"
-      on.click={speaker.toggle_mute()}
+      on.click={audio.toggle_mute()}
     >
-      <Icon name={if speaker.is_muted { icons.volume_x } else { icons.volume_2 }}/>
+      <Icon name={if audio.is_muted { icons.volume_x } else { icons.volume_2 }}/>
     </button>
     <button
       class="ghost icon"
