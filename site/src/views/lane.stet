@@ -3,6 +3,7 @@
 import ../rules/coin { lifetime_alone, upright, usual_lifetime }
 import ../rules/matching { Ending }
 import ../rules/meter { tick_of }
+import ../rules/mint { Kind }
 import ../rules/performance { Performance }
 import ../rules/score
 import ../rules/study { Pencil }
@@ -17,15 +18,23 @@ import ./words
 
 const ticks_per_stroke = 10
 
+// A coin's part in a performance, in which it's at the place `coin`.
+data Part { performance: Frozen<Performance>, coin: Int }
+
+fn part_of(kind: Kind) -> Part? {
+  performance = try scene.performance()
+  Part { performance, coin: try performance.place_of(kind) }
+}
+
 // The lane is `span` ticks long.
 pub view Lane(toss: Toss, span: Int) {
-  live place = scene.performance()?.place_of(toss.kind)
-  live pencil = if @place is some(coin) { studying.study?.pencil(coin, span) } else { none }
-
   // A study can show a coin that has since been put back, and picking that would bring it out.
   fn select() {
     if not studying.is_open or setup.plan.toss_of(toss.kind) is not none { setup.pick(toss.kind) }
   }
+
+  part = part_of(toss.kind)
+  pencil = if part is some(own) { studying.study?.pencil(own.coin, span) } else { none }
 
   <li class="lane {toss.kind.name}" class.selected={setup.is_selected(toss.kind)}>
     <button
@@ -40,26 +49,9 @@ pub view Lane(toss: Toss, span: Int) {
     </button>
     <Staff toss={toss} span={span}>
       <Hairpin toss={toss}/>
-      if scene.performance() is some(performance) and @place is some(coin) {
-        <Heard performance={performance} coin={coin} pencil={@pencil}/>
-      }
+      if part is some(own) { <Trace part={own} pencil={pencil}/> }
     </Staff>
-    if scene.performance() is some(performance)
-        and @place is some(coin)
-        and performance.run.runs_on(coin, span, scene.tick) {
-      <span class="running-on">"runs on →"</span>
-    }
-    if @pencil is some(pencil) and pencil.runs_on {
-      <span class="pencil pencil-running-on">"runs on →"</span>
-    }
-    if scene.performance() is some(performance)
-        and @place is some(coin)
-        and performance.ending_by(coin, scene.tick) is some(ending) {
-      <Verdict ending={ending} knocks={performance.run.knocks_on(coin, scene.tick).size}/>
-    }
-    if @pencil?.ending is some(ending) {
-      <p class="pencil pencil-verdict">"({words.verdict(ending)})"</p>
-    }
+    if part is some(own) { <Outcome part={own} pencil={pencil} span={span}/> }
   </li>
 }
 
@@ -73,53 +65,55 @@ view Hairpin(toss: Toss) {
   <path class="handles" d="M {toss.landing} 0 h 0 M {@end} -7 h 0 m 0 14 h 0"/>
 }
 
-// Pencil marks lie over the inked rattle, as they will in ink, but under the marks that are inked.
-view Heard(performance: Frozen<Performance>, coin: Int, pencil: Pencil?) {
-  live landing = performance.run.tosses[coin].landing
-  live heard_until = min(scene.tick, performance.run.endings[coin])
+// All that's drawn of a coin's part. The pencil lies over the inked rattle, as it will in ink, but
+// under the marks that are inked.
+view Trace(part: Part, pencil: Pencil?) {
+  run = part.performance.run
+  (landing, heard_until) = (run.tosses[part.coin].landing, min(scene.tick, run.endings[part.coin]))
 
-  <polygon class="rattle" points={outline(performance.run, coin, @landing, @heard_until)}/>
+  <polygon class="rattle" points={outline(run, part.coin, landing, heard_until)}/>
   if pencil is some(coming) {
-    <Coming performance={performance} coin={coin} pencil={coming}/>
+    <g class="pencil">
+      if coming.rattle is some((first, last)) { <Hatching part={part} first={first} last={last}/> }
+      <Marks medium={:pencil} knocks={coming.knocks} ending={coming.ending}/>
+    </g>
   }
-  for i, tick in performance.run.knocks_on(coin, scene.tick) key i {
-    <path class="knock-halo" d={dot(tick)}/>
-    <path class="knock" d={dot(tick)}/>
-  }
-  if performance.ending_by(coin, scene.tick) is some(ending) {
-    if ending.beat is some(beat) { <path class="miss" d={line_to_bell(ending.tick, beat)}/> }
-    <path class="ending" d={upright_mark(ending.tick)}/>
-  }
+  <Marks
+    medium={:ink}
+    knocks={run.knocks_on(part.coin, scene.tick)}
+    ending={part.performance.ending_by(part.coin, scene.tick)}
+  />
 }
 
-view Coming(performance: Frozen<Performance>, coin: Int, pencil: Pencil) {
-  <g class="pencil">
-    if pencil.rattle is some((first, last)) {
-      points = outline(performance.run, coin, first, last)
+// A stretch of a rattle, in pencil. It's filled by one thick dashed line, since a pattern would be
+// stretched with the lane.
+view Hatching(part: Part, first: Int, last: Int) {
+  points = outline(part.performance.run, part.coin, first, last)
 
-      // The hatching is one thick dashed line, since a pattern would be stretched with the lane.
-      <clipPath id="to-come-{coin}"><polygon points={points}/></clipPath>
-      <path class="hatching" clip-path="url(#to-come-{coin})" d="M 0 0 H {last}"/>
-      <polygon class="pencil-rattle" points={points}/>
-    }
-    for i, tick in pencil.knocks key i {
-      <path class="pencil-knock" d={dot(tick)}/>
-      <path class="hollow" d={dot(tick)}/>
-    }
-    if pencil.ending is some(ending) {
-      if ending.beat is some(beat) {
-        <path class="pencil-miss" d={line_to_bell(ending.tick, beat)}/>
-      }
-      <path class="pencil-ending" d={upright_mark(ending.tick)}/>
-    }
-  </g>
+  <clipPath id="to-come-{part.coin}"><polygon points={points}/></clipPath>
+  <path class="hatching" clip-path="url(#to-come-{part.coin})" d="M 0 0 H {last}"/>
+  <polygon class="pencil-rattle" points={points}/>
 }
 
-fn dot(tick: Int) -> Text { "M {tick} 0 h 0" }
+// The class of each mark. A knock is a small dot on a large one.
+table Medium | large_dot: Literal | small_dot: Literal | miss: Literal | ending: Literal {
+  ink        | "knock-halo"       | "knock"            | "miss"        | "ending"
+  pencil     | "pencil-knock"     | "hollow"           | "pencil-miss" | "pencil-ending"
+}
 
-fn line_to_bell(tick: Int, beat: Int) -> Text { "M {tick} 0 H {tick_of(beat)}" }
-
-fn upright_mark(tick: Int) -> Text { "M {tick} -9 v 18" }
+// A coin's knocks, its ending, and the line from there to its bell.
+view Marks(medium: Medium, knocks: [Int], ending: Ending?) {
+  for i, tick in knocks key i {
+    <path class={medium.large_dot} d="M {tick} 0 h 0"/>
+    <path class={medium.small_dot} d="M {tick} 0 h 0"/>
+  }
+  if ending is some(fall) {
+    if fall.beat is some(beat) {
+      <path class={medium.miss} d="M {fall.tick} 0 H {tick_of(beat)}"/>
+    }
+    <path class={medium.ending} d="M {fall.tick} -9 v 18"/>
+  }
+}
 
 // The shape of a stretch of a rattle, which swells as the coin leans over. Its strokes are counted
 // from the landing, so that the pencil's are the ink's.
@@ -137,6 +131,22 @@ fn outline(run: Take, coin: Int, first: Int, last: Int) -> Text {
 
 fn swell(run: Take, coin: Int, tick: Int) -> F64 {
   8.0 - 7.5 * (F64(run.coins_at(tick)[coin].tilt()) / F64(upright)).pow(0.35)
+}
+
+// All that's written of a coin's part, at the lane's end.
+view Outcome(part: Part, pencil: Pencil?, span: Int) {
+  run = part.performance.run
+
+  if run.runs_on(part.coin, span, scene.tick) { <span class="running-on">"runs on →"</span> }
+  if pencil is some(coming) and coming.runs_on {
+    <span class="pencil pencil-running-on">"runs on →"</span>
+  }
+  if part.performance.ending_by(part.coin, scene.tick) is some(ending) {
+    <Verdict ending={ending} knocks={run.knocks_on(part.coin, scene.tick).size}/>
+  }
+  if pencil?.ending is some(ending) {
+    <p class="pencil pencil-verdict">"({words.verdict(ending)})"</p>
+  }
 }
 
 view Verdict(ending: Ending, knocks: Int) {
