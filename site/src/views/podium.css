@@ -54,8 +54,7 @@
   .podium > button:not(.next) :global(svg) { display: none; }
 }
 
-/* Here a result may wrap, so it has room for both its wordings. If a change to a coin made the page
-   shorter, one that's scrolled to the bottom would move. */
+/* Here a result may wrap, so it has room for both its wordings, as Reception explains. */
 @media (max-width: 30rem) {
   .reception { display: grid; align-items: center; }
   .reception > span, .reception::after { grid-area: 1 / 1; }

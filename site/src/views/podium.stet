@@ -72,15 +72,19 @@ view HandButton() {
 }
 
 view Result(points: Points) {
-  <span class="reception" data-unsaid={wording(points, not scene.is_changed)}>
-    <span>{wording(points, scene.is_changed)}</span>
-  </span>
+  <Reception points={points}/>
   <strong>{Int(points).with_noun("point")}</strong>
   <Stars points={points}/>
 }
 
-fn wording(points: Points, is_changed: Bool) -> Text {
-  if is_changed { "Before your changes:" } else { reception(points) }
+// Changing a coin swaps one wording for the other, and on a narrow phone only one of them may wrap.
+// The page would then change its height, and move under a drag if it's scrolled to the bottom. So
+// the wording that isn't shown goes in `data-unsaid`, and podium.css keeps room for it.
+view Reception(points: Points) {
+  (fresh, stale) = (reception(points), "Before your changes:")
+  (said, unsaid) = if scene.is_changed { (stale, fresh) } else { (fresh, stale) }
+
+  <span class="reception" data-unsaid={unsaid}><span>{said}</span></span>
 }
 
 table reception(points: Points) -> Str {
