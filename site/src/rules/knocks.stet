@@ -13,26 +13,22 @@ pub data Knock { tick: Int, first: Int, second: Int, place: Vector, impact: Impa
 
 pub fn Knock.involves(self, coin: Int) -> Bool { @first == coin or @second == coin }
 
-// The knocks of the tick that comes after these frames, in which the coins traded these blows.
-pub fn knocks_after(frames: [List<Coin>], blows: [Blow]) -> List<Knock> {
+// Adds the knocks of the tick that comes after these frames, in which the coins traded these blows.
+pub fn add_knocks(edit knocks: List<Knock>, frames: [List<Coin>], blows: [Blow]) {
   proved require frames.size > 0 and every frame in frames { frame.size == frames[0].size }
-  claim has_each_meeting(frames, result, frames.size)
-  claim every knock in result { knock.tick == frames.size }
+  claim has_each_meeting(frames, knocks, frames.size)
+  claim every knock in old knocks { knocks.has(knock) }
   claim terminates
   claim never panics
 
   (tick, coins) = (frames.size, frames[frames.size - 1])
-  var knocks = blows.map(blow => Knock {
-    tick,
-    first: blow.first,
-    second: blow.second,
-    place: blow.place,
-    impact: :blow(blow.speed),
-  })
+  for blow in blows {
+    (first, second, place) = (blow.first, blow.second, blow.place)
+    knocks.push(Knock { tick, first, second, place, impact: :blow(blow.speed) })
+  }
 
   for second, b in coins {
     for first in 0..second {
-      invariant every knock in knocks { knock.tick == tick }
       invariant every earlier in 0..first {
         has_knock_if_met(frames, knocks, tick, earlier, second)
       }
@@ -40,13 +36,13 @@ pub fn knocks_after(frames: [List<Coin>], blows: [Blow]) -> List<Knock> {
       a = coins[first]
       if not are_touching(a, b) { continue }
       if tick > 1 and are_touching(frames[tick - 2][first], frames[tick - 2][second]) { continue }
-      if not knocks.any(knock => knock.first == first and knock.second == second) {
+      is_blow =
+        knocks.any(knock => knock.tick == tick and knock.first == first and knock.second == second)
+      if not is_blow {
         knocks.push(Knock { tick, first, second, place: meeting_place(a, b), impact: :graze })
       }
     }
   }
-
-  knocks
 }
 
 // Any two coins that began to touch in the frame before this tick have a knock at it.

@@ -6,7 +6,7 @@ import ./coin { Coin, full_wobble, rattle_only_rises, whirl }
 import ./contact {
   Blow, are_touching, is_only_slowed, is_settled, is_touched, settle_contacts, total_energy,
 }
-import ./knocks { Knock, has_each_meeting, has_knock, knocks_after, touch_in }
+import ./knocks { Knock, add_knocks, has_each_meeting, has_knock, touch_in }
 import ./toss { Toss }
 
 part take_laws
@@ -54,7 +54,7 @@ pub fn Take.new(take tosses: List<Toss>) -> Take {
     decreases never_reached - frames.size
 
     blows = step(edit coins)
-    knocks.append(knocks_after(frames, blows))
+    add_knocks(edit knocks, frames, blows)
     frames.push(coins)
     put_off(edit endings, coins, frames.size)
   }
