@@ -36,11 +36,12 @@ pub fn pan_of(x: Int) -> F64 { 0.9 * F64(x) / F64(drum_radius) }
 // how many the rim has made, counting the part of the next one.
 data Sample { strikes: F64, force: F64, pan: F64 }
 
-// There's a sample for each tick from the coin's landing to its ending, including both.
-pub type Wobble { kind: Kind, landing: Int, samples: List<Sample> }
+// There's a sample for each tick from `first_tick` on. For a whole wobble, those run from the
+// coin's landing to its ending, including both.
+pub type Wobble { kind: Kind, first_tick: Int, samples: List<Sample> }
 
 pub spec fn Wobble.is_sounding(self, tick: Int) -> Bool {
-  @landing <= tick < @landing + @samples.size - 1
+  @first_tick <= tick < @first_tick + @samples.size - 1
 }
 
 // It's that coin's wobble in that take, tick for tick.
@@ -48,9 +49,11 @@ pub spec fn Wobble.is_of(self, run: Take, coin: Int) -> Bool {
   require 0 <= coin < run.tosses.size
 
   @kind == run.tosses[coin].kind
-    and @landing == run.tosses[coin].landing
-    and @landing + @samples.size - 1 == run.endings[coin]
-    and every i, sample in @samples { identical(sample, sample_of(run.frames[@landing + i][coin])) }
+    and @first_tick == run.tosses[coin].landing
+    and @first_tick + @samples.size - 1 == run.endings[coin]
+    and every i, sample in @samples {
+      identical(sample, sample_of(run.frames[@first_tick + i][coin]))
+    }
 }
 
 pub fn Wobble.of(run: Take, coin: Int) -> Wobble {
@@ -61,22 +64,21 @@ pub fn Wobble.of(run: Take, coin: Int) -> Wobble {
     run.endings[coin] - toss.landing + 1,
     i => sample_of(run.frames[toss.landing + i][coin]),
   )
-  Wobble { kind: toss.kind, landing: toss.landing, samples }
+  Wobble { kind: toss.kind, first_tick: toss.landing, samples }
 }
 
-// The part of it that sounds from the tick `from` until the tick `until`. If the coin is already
-// spinning by then, that part's `landing` is just where it begins.
+// The part of it that sounds from the tick `from` until the tick `until`.
 pub fn Wobble.between(self, from: Int, until: Int) -> Wobble {
   claim result.is_part_of(self, from, until)
 
-  (first, last) = (max(from - @landing, 0), min(until - @landing, @samples.size - 1))
+  (first, last) = (max(from - @first_tick, 0), min(until - @first_tick, @samples.size - 1))
   samples = if first < last { @samples[first..last + 1] } else { [] }
-  Wobble { kind: @kind, landing: @landing + first, samples }
+  Wobble { kind: @kind, first_tick: @first_tick + first, samples }
 }
 
 // It's the same as `whole` in those ticks, and silent in all others.
 pub spec fn Wobble.is_part_of(self, whole: Wobble, from: Int, until: Int) -> Bool {
-  skipped = @landing - whole.landing
+  skipped = @first_tick - whole.first_tick
   @kind == whole.kind
     and (every tick: Int {
       @is_sounding(tick) == (whole.is_sounding(tick) and from <= tick < until)
@@ -125,18 +127,18 @@ pub fn Rattle.follow(edit self, take wobble: Wobble) {
 
 // Adds the next sample, which falls `fraction` of the way through `tick`.
 pub fn Rattle.play(edit self, tick: Int, fraction: F64, edit out: Stereo) {
-  // The rattle adds nothing before the coin lands, or once it has ended.
+  // The rattle adds nothing before its wobble begins, or once it has ended.
   claim if not @wobble.is_sounding(tick) { identical(out, old out) }
   claim identical(@wobble, old @wobble)
 
   // It ends only once, whatever wobble it's given to follow afterward.
-  claim @has_ended == (old @has_ended or tick >= @wobble.landing + @wobble.samples.size - 1)
+  claim @has_ended == (old @has_ended or tick >= @wobble.first_tick + @wobble.samples.size - 1)
   claim if @has_ended { identical(out, old out) }
 
-  at = tick - @wobble.landing
+  at = tick - @wobble.first_tick
   if at >= @wobble.samples.size - 1 { @has_ended = true }
 
-  // If the mixer has gone back to before the landing, its thump dies away unheard.
+  // If the mixer has gone back to before the wobble begins, what's ringing dies away unheard.
   if at < 0 and @strikes >= 0 { _ = @ring() }
   if at < 0 or @has_ended { return }
   (now, next) = (@wobble.samples[at], @wobble.samples[at + 1])
