@@ -12,6 +12,25 @@ test "the first piece opens with a coin on the drum" {
   expect tab.count(css(".coin")) == 1 and tab.count(css(".coin.ducat")) == 1
 }
 
+test "README.md's first take goes just as it's shown" {
+  set_time_limit(2m)
+  tab = open_muted()
+  expect tab.texts(css(".desk h2, h3")) == ["First Spin", "Ducat"] and tab.value("Spin") == "500"
+  expect_take(tab, "0.81 s early", points: 0, stars: 0)
+  tab.type("Spin", "600")
+  expect_take(tab, "0.12 s early", points: 90, stars: 2)
+  for _ in 0..4 { tab.click("More spin") }
+  expect tab.value("Spin") == "620"
+  expect_take(tab, "On the beat!", points: 100, stars: 3)
+}
+
+fn expect_take(tab: BrowserTab, verdict: Str, points: Int, stars: Int) {
+  play_through(tab)
+  expect tab.texts(css(".miss-by")) == [verdict.text()]
+  expect tab.texts(css(".notice strong")) == ["{points} points"]
+  expect tab.count(css(".notice .earned")) == stars
+}
+
 test "the fullest piece fits a phone, with its result" {
   set_time_limit(2m)
   tab = open_muted()
