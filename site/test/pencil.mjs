@@ -36,8 +36,8 @@ for (const [coin, ending] of [["florin", 2.22], ["thaler", 6.72]]) {
     const last = Math.max(...pixels.filter(isHatched).map(secondsAt))
     assert(Math.abs(last - ending) < 0.06, `it stops at ${last} s`)
 
-    // One pixel in three is a stroke, in the rattle's thin first half as in its thick second one. It
-    // shows only on the paper, and not over the hairpin, which is as dark.
+    // One pixel in three is a stroke, in the rattle's thin first half as in its thick second one.
+    // It shows only on the paper, and not over the hairpin, which is as dark.
     const points = JSON.stringify(pixels.map(({ x, y }) => [x, y]))
     const inside = await tab.evaluate(`(${areInside})(".${coin} .pencil-rattle", ${points})`)
     for (const isLate of [false, true]) {
@@ -65,7 +65,7 @@ test("each knock to come is a red ring with a pale middle", async () => {
       .filter(pixel => Math.hypot(pixel.x - x - right, pixel.y - y - down) <= reach)
       .map(pixel => pixel.color)
 
-    // The ring is 2.5 to 4 px out, give or take half a pixel, since the lane is drawn on whole ones.
+    // The ring is 2.5 to 4 px out, give or take half a pixel, as the lane is drawn on whole ones.
     const middle = colorsNear(0, 0, 1)
     assert(middle.length > 0 && middle.every(color => Math.min(...color) > 220), `${middle}`)
     for (let eighth = 0; eighth < 8; eighth++) {

@@ -108,7 +108,7 @@ for (const [pointerType, when, whileDown] of pointers) {
     const saved = saveOf("first_spin", [tossed("ducat", 600, -60)], { is_muted: true })
     const tab = await openInStudio(saved, { device: laptop })
 
-    // The picture is 720 units wide, with the head's middle at 360 and 258, and 2.4 to a millimeter.
+    // The picture is 720 units wide, at 2.4 to a millimeter. The head's middle is at 360 and 258.
     const [head] = await tab.boxesOf(".head")
     const scale = head.width / 720
     const place = { x: head.x + scale * (360 + 50 * 2.4), y: head.y + scale * 258 }

@@ -15,8 +15,8 @@ function installStudio({ rate = 48_000, latencies = {}, changes = [], seconds })
   // `latencies` has those of baseLatency and outputLatency that this browser reports, in seconds.
   const latencyMs = 1000 * Object.values(latencies).reduce((a, b) => a + b, 0)
 
-  // The browser reports `reportedMs` as the delay if that's set, and otherwise the true one. A stall
-  // stops the audio and not the page, and a freeze stops the page and not the audio.
+  // The browser reports `reportedMs` as the delay if that's set, and otherwise the true one.
+  // A stall stops the audio and not the page, and a freeze stops the page and not the audio.
   const device =
     { isStalled: false, isFrozen: false, delayMs: latencyMs, reportedMs: null, clockErrorMs: 0 }
 
